@@ -1,0 +1,17 @@
+// Reads a workshop from a folder of CSV files.
+import csv { Csv }
+import io
+import ./workshop { Frame, Workshop }
+
+pub data LoadError { message: Text }
+
+pub fn read_workshop(folder: Path) -> Workshop {
+  Workshop.new(read_rows<Frame>("{folder}/frames.csv"))
+}
+
+fn read_rows<T: Csv + Owned>(path: Path) -> List<T> {
+  text = io.read_text(path) catch e { fail LoadError { message: "{e.unquoted()}" } }
+  csv.decode<T>(text, ',', csv.RecordOptions { trim_cells: true }) catch e {
+    fail LoadError { message: "{path.display()}: {e}" }
+  }
+}

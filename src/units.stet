@@ -1,0 +1,16 @@
+// The numbers that a builder writes down. Their ranges are far wider than any bicycle needs, and
+// are only there to catch a slip, such as a missing decimal point.
+
+pub type Mm = Decimal(1)
+pub type Length = Mm where 0 <= it <= 3000
+pub type PositiveLength = Mm where 0 < it <= 3000
+
+// A length that can go either way, such as a setback.
+pub type Offset = Mm where -3000 <= it <= 3000
+
+pub type Degrees = Decimal(2)
+
+// A seat tube's or a head tube's angle from the ground.
+pub type TubeAngle = Degrees where 30 <= it <= 90
+
+pub fn Mm.short_text(self) -> Text { @text().without_trailing_zeros() }
