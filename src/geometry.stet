@@ -1,0 +1,75 @@
+// Where things are on a bicycle, seen from the right. The origin is the center of the bottom
+// bracket, x runs forward and y runs up. Positions are whole microns, so that comparing one with a
+// tolerance is exact.
+import ./units { Degrees, Mm }
+import ./workshop { Frame }
+
+pub const microns_per_mm = 1000
+
+pub fn microns(length: Mm) -> Int { length.units * (microns_per_mm / 10) }
+
+// Converts a length in microns to the nearest whole millimeter.
+pub fn nearest_mm(length: Int) -> Int { (length + microns_per_mm / 2).floor_div(microns_per_mm) }
+
+pub data Point { x: Int, y: Int }
+
+pub const bottom_bracket = Point { x: 0, y: 0 }
+
+// A unit vector, in millionths.
+pub data Direction { x: Int, y: Int }
+
+const million = 1_000_000
+
+// The direction that's `angle` counterclockwise from straight ahead.
+pub fn Direction.at(angle: Degrees) -> Direction {
+  radians = F64(angle).to_radians()
+  Direction { x: millionths(radians.cos()), y: millionths(radians.sin()) }
+}
+
+fn millionths(fraction: F64) -> Int {
+  (fraction * F64(million)).round().to_int(-million, million) else panic("a sine is from -1 to 1")
+}
+
+// The direction a quarter turn counterclockwise, which is rearward for a tube that points up.
+pub fn Direction.turned(self) -> Direction { Direction { x: -@y, y: @x } }
+
+pub fn Point.moved(self, direction: Direction, distance: Int) -> Point {
+  Point { x: @x + direction.x * distance / million, y: @y + direction.y * distance / million }
+}
+
+// A frame, with the points and axes that follow from its tube lengths and angles.
+pub type Skeleton {
+  pub readonly frame: Frame,
+  // Both axes point up their tubes.
+  pub readonly seat_axis: Direction,
+  pub readonly head_axis: Direction,
+  pub readonly head_top: Point,
+  pub readonly front_axle: Point,
+  pub readonly rear_axle: Point,
+}
+
+pub fn Skeleton.new(frame: Frame) -> Skeleton {
+  claim result.frame == frame
+
+  seat_axis = Direction.at(180 - frame.seat_angle)
+  head_axis = Direction.at(180 - frame.head_angle)
+  drop = microns(frame.bb_drop)
+
+  // The front axle's height is known, so the fork and the head tube give the stack. The top tube
+  // then gives the reach, from where the seat tube's axis crosses that height.
+  front_end = microns(frame.fork_length + frame.lower_headset + frame.head_tube)
+  rise =
+    bottom_bracket.moved(head_axis.turned(), microns(frame.fork_rake)).moved(head_axis, front_end)
+  stack = drop + rise.y
+  reach = microns(frame.top_tube) + stack * seat_axis.x / seat_axis.y
+
+  chainstay = microns(frame.chainstay)
+  Skeleton {
+    frame,
+    seat_axis,
+    head_axis,
+    head_top: Point { x: reach, y: stack },
+    front_axle: Point { x: reach - rise.x, y: drop },
+    rear_axle: Point { x: -(chainstay * chainstay - drop * drop).isqrt(), y: drop },
+  }
+}
