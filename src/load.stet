@@ -1,12 +1,18 @@
 // Reads a workshop from a folder of CSV files.
 import csv { Csv }
 import io
-import ./workshop { Frame, Workshop }
+import ./spacers { Spacer }
+import ./workshop { Frame, Seatpost, Stem, Workshop }
 
 pub data LoadError { message: Text }
 
 pub fn read_workshop(folder: Path) -> Workshop {
-  Workshop.new(read_rows<Frame>("{folder}/frames.csv"))
+  Workshop.new(
+    read_rows<Frame>("{folder}/frames.csv"),
+    read_rows<Stem>("{folder}/stems.csv"),
+    read_rows<Spacer>("{folder}/spacers.csv"),
+    read_rows<Seatpost>("{folder}/seatposts.csv"),
+  )
 }
 
 fn read_rows<T: Csv + Owned>(path: Path) -> List<T> {

@@ -36,3 +36,30 @@ test "a missing file is refused" {
   _ = Fs.files.swap_remove("shop/frames.csv")
   expect refusal() == "shop/frames.csv: no such file or folder"
 }
+
+test "parts are read, and the stacks reach the highest limit of any frame" {
+  shop = read_workshop("shop")
+  expect shop.stems.size == 9 and shop.stems[0].flips and not shop.stems[8].flips
+  expect shop.seatposts[1].setback == 20 and shop.seatposts[1].min_insertion == 100
+  expect shop.stacks.map(stack => stack.height).max() == 52.5
+}
+
+test "part of a spacer is refused" {
+  edit_file("spacers.csv", "5,2", "5,2.5")
+  expect refusal().starts_with("shop/spacers.csv: count:")
+}
+
+test "a seatpost with no minimum insertion is refused" {
+  edit_file("seatposts.csv", "0,90,", each("0,,", "0,0,"))
+  expect refusal().starts_with("shop/seatposts.csv: min_insertion:")
+}
+
+test "a seatpost that's shorter than its limits is refused" {
+  edit_file("seatposts.csv", "27.2,330", "27.2,33")
+  expect refusal().contains("add up to more than the length, on line 2")
+}
+
+test "a spreadsheet's extras are accepted" {
+  Fs.files["shop/spacers.csv"] = copy "\u{feff}count,note,thickness\r\n3,carbon, 5.00\r\n".bytes
+  expect read_workshop("shop").spacers == [Spacer { thickness: 5, count: 3 }]
+}

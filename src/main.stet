@@ -11,7 +11,8 @@ import ./app { App }
 import ./load
 import ./view
 
-// Finds the past frames that can fit a new rider. FOLDER holds frames.csv.
+// Finds the past frames that can fit a new rider. FOLDER holds frames.csv, stems.csv,
+// spacers.csv and seatposts.csv.
 data Options { folder: cli.File }
 
 Options is cli.Cli { folder as "FOLDER" }

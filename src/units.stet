@@ -13,4 +13,7 @@ pub type Degrees = Decimal(2)
 // A seat tube's or a head tube's angle from the ground.
 pub type TubeAngle = Degrees where 30 <= it <= 90
 
+// A stem's angle from square to the steerer. It's negative if the stem points down from there.
+pub type StemAngle = Degrees where -90 <= it <= 90
+
 pub fn Mm.short_text(self) -> Text { @text().without_trailing_zeros() }
