@@ -15,8 +15,41 @@ pub data Point { x: Int, y: Int }
 
 pub const bottom_bracket = Point { x: 0, y: 0 }
 
+// The square of the distance between two points, by Pythagoras.
+pub spec fn squared_span(a: Point, b: Point) -> Int {
+  (a.x - b.x) * (a.x - b.x) + (a.y - b.y) * (a.y - b.y)
+}
+
+pub fn Point.squared_distance(self, other: Point) -> Int {
+  claim result == squared_span(self, other)
+
+  (across, up) = (@x - other.x, @y - other.y)
+  across * across + up * up
+}
+
+// Of two points at one height, the one that's nearer in x is nearer.
+pub proof fn nearer_across(near: Point, far: Point, target: Point) {
+  require near.y == far.y
+  require target.x - far.x <= near.x - target.x <= far.x - target.x
+    or far.x - target.x <= near.x - target.x <= target.x - far.x
+  claim squared_span(near, target) <= squared_span(far, target)
+}
+
+// A tolerance is a straight-line distance, and a point that's exactly that far away meets it.
+pub spec fn is_within(point: Point, target: Point, tolerance: Mm) -> Bool {
+  squared_span(point, target) <= (100 * tolerance.units) * (100 * tolerance.units)
+}
+
+pub fn Point.is_near(self, target: Point, tolerance: Mm) -> Bool {
+  claim result == is_within(self, target, tolerance)
+
+  @squared_distance(target) <= microns(tolerance) * microns(tolerance)
+}
+
 // A unit vector, in millionths.
-pub data Direction { x: Int, y: Int }
+pub data Direction { x: Millionths, y: Millionths }
+
+pub type Millionths = Int where -million <= it <= million
 
 const million = 1_000_000
 
@@ -26,7 +59,7 @@ pub fn Direction.at(angle: Degrees) -> Direction {
   Direction { x: millionths(radians.cos()), y: millionths(radians.sin()) }
 }
 
-fn millionths(fraction: F64) -> Int {
+fn millionths(fraction: F64) -> Millionths {
   (fraction * F64(million)).round().to_int(-million, million) else panic("a sine is from -1 to 1")
 }
 

@@ -1,6 +1,7 @@
 // Frames and parts for tests to start from.
 import system { FakeDisk }
-import ./workshop { Frame }
+import ./rider { Rider }
+import ./workshop { Frame, Seatpost }
 
 const example_files = embed "../example/"
 
@@ -41,5 +42,35 @@ pub fn upright_frame() -> Frame {
     top_tube: 400,
     head_tube: 148,
     head_angle: 90,
+  }
+}
+
+// It can show from 50 to 200 mm.
+pub fn inline_post() -> Seatpost {
+  Seatpost {
+    name: "Inline",
+    diameter: 27.2,
+    length: 300,
+    setback: 0,
+    min_insertion: 100,
+    min_extension: 50,
+  }
+}
+
+// She suits the upright frame, with 150 mm of post, 20 mm of spacers and a level 100 mm stem.
+pub fn upright_rider() -> Rider {
+  Rider {
+    saddle_height: 690,
+    saddle_setback: 0,
+    saddle_tolerance: 3,
+    hand_height: 655,
+    hand_reach: 500,
+    hand_tolerance: 3,
+    saddle_thickness: 40,
+    rail_travel: 20,
+    bar_reach: 0,
+    bar_rise: 0,
+    crank_length: 170,
+    toe_length: 80,
   }
 }

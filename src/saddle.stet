@@ -1,0 +1,149 @@
+// Putting the saddle in place, with a seatpost.
+import ./geometry {
+  Point, Skeleton, is_within, microns, microns_per_mm, nearer_across, nearest_mm, squared_span,
+}
+import ./rider { Rider }
+import ./trial { Trial }
+import ./workshop { Frame, Seatpost }
+
+// `post` is a position in the workshop's list. `extension` is how much of the post shows, and
+// `slide` is how far forward the saddle is on its rails. Both are whole millimeters.
+pub data Setting { post: Size, extension: Int, slide: Int }
+
+// Whether the setting can be built, and is safe to ride. A length's units are tenths.
+pub spec fn is_allowed(trial: Trial, setting: Setting) -> Bool {
+  post = trial.shop.seatposts.get(setting.post) else return false
+  frame = trial.skeleton.frame
+  inserted = post.length.units - 10 * setting.extension
+  post.diameter == frame.post_diameter
+    and post.min_insertion.units <= inserted <= frame.seat_tube.units
+    and 10 * setting.extension >= post.min_extension.units
+    and -trial.rider.rail_travel.units <= 10 * setting.slide <= trial.rider.rail_travel.units
+}
+
+pub spec fn is_workable(trial: Trial, setting: Setting) -> Bool {
+  is_allowed(trial, setting)
+    and is_within(position(trial, setting), trial.rider.saddle(), trial.rider.saddle_tolerance)
+}
+
+// The point on the seat tube's axis that's this many millimeters above the tube's top.
+pub fn post_top(skeleton: Skeleton, extension: Int) -> Point {
+  distance = microns(skeleton.frame.seat_tube) + extension * microns_per_mm
+  geometry.bottom_bracket.moved(skeleton.seat_axis, distance)
+}
+
+// Where the saddle's top is, above the middle of its rails. The rails are level.
+pub fn position(trial: Trial, setting: Setting) -> Point {
+  setback = microns(trial.shop.seatposts[setting.post].setback)
+  rearward = trial.skeleton.seat_axis.turned()
+  clamp = post_top(trial.skeleton, setting.extension).moved(rearward, setback)
+  Point {
+    x: clamp.x + setting.slide * microns_per_mm,
+    y: clamp.y + microns(trial.rider.saddle_thickness),
+  }
+}
+
+// A post stops going down when its head meets the frame, or its end meets the bottom bracket.
+fn lowest_extension(frame: Frame, post: Seatpost) -> Int {
+  max(post.min_extension.units, post.length.units - frame.seat_tube.units).ceil_div(10)
+}
+
+fn highest_extension(post: Seatpost) -> Int { (post.length.units - post.min_insertion.units) / 10 }
+
+fn longest_slide(rider: Rider) -> Int { rider.rail_travel.units / 10 }
+
+// The square of the distance from where the rider wants the saddle.
+fn squared_miss(trial: Trial, setting: Setting) -> Int {
+  claim result == exact_squared_miss(trial, setting)
+
+  position(trial, setting).squared_distance(trial.rider.saddle())
+}
+
+// Slides the saddle as close as it goes, on a post at this extension.
+fn with_best_slide(trial: Trial, post: Size, extension: Int) -> Setting {
+  require post < trial.shop.seatposts.size
+
+  claim result.post == post and result.extension == extension
+  claim -longest_slide(trial.rider) <= result.slide <= longest_slide(trial.rider)
+  claim every other: Setting {
+    if other.post == post and other.extension == extension and is_allowed(trial, other) {
+      exact_squared_miss(trial, result) <= exact_squared_miss(trial, other)
+    }
+  }
+
+  centered = position(trial, Setting { post, extension, slide: 0 })
+  gap = trial.rider.saddle().x - centered.x
+  travel = longest_slide(trial.rider)
+  best = Setting { post, extension, slide: nearest_mm(gap).clamp(-travel, travel) }
+  prove every other: Setting {
+    if other.post == post and other.extension == extension and is_allowed(trial, other) {
+      exact_squared_miss(trial, best) <= exact_squared_miss(trial, other)
+    }
+  } by {
+    nearer_across(position(trial, best), position(trial, other), trial.rider.saddle())
+  }
+
+  best
+}
+
+spec fn exact_squared_miss(trial: Trial, setting: Setting) -> Int {
+  squared_span(position(trial, setting), trial.rider.saddle())
+}
+
+// Returns none if the post can't go in this frame.
+fn closest_setting(trial: Trial, post: Size) -> Setting? {
+  require post < trial.shop.seatposts.size
+
+  claim if result is some(closest) { closest.post == post and is_allowed(trial, closest) }
+  claim every other: Setting {
+    if other.post == post and is_allowed(trial, other) {
+      result is some(closest)
+        and exact_squared_miss(trial, closest) <= exact_squared_miss(trial, other)
+    }
+  }
+
+  (frame, seatpost) = (trial.skeleton.frame, trial.shop.seatposts[post])
+  (lowest, highest) = (lowest_extension(frame, seatpost), highest_extension(seatpost))
+  if seatpost.diameter != frame.post_diameter or lowest > highest { return none }
+
+  var closest = with_best_slide(trial, post, lowest)
+  for extension in lowest + 1..highest + 1 {
+    invariant closest.post == post and is_allowed(trial, closest)
+    invariant every other: Setting {
+      if other.post == post and other.extension < extension and is_allowed(trial, other) {
+        exact_squared_miss(trial, closest) <= exact_squared_miss(trial, other)
+      }
+    }
+
+    setting = with_best_slide(trial, post, extension)
+    if squared_miss(trial, setting) < squared_miss(trial, closest) { closest = setting }
+  }
+
+  closest
+}
+
+// Returns the closest setting of each post that can put the saddle within its tolerance.
+pub fn workable_settings(trial: Trial) -> List<Setting> {
+  claim every setting in result { is_workable(trial, setting) }
+  claim every other: Setting {
+    if is_workable(trial, other) {
+      any setting in result { setting.post == other.post }
+    }
+  }
+
+  var workable = List<Setting>()
+  for post in 0..trial.shop.seatposts.size {
+    invariant every other: Setting {
+      if other.post < post and is_workable(trial, other) {
+        any setting in workable { setting.post == other.post }
+      }
+    }
+
+    closest = closest_setting(trial, post) else continue
+    if position(trial, closest).is_near(trial.rider.saddle(), trial.rider.saddle_tolerance) {
+      workable.push(closest)
+    }
+  }
+
+  workable
+}

@@ -1,0 +1,10 @@
+import ./geometry { Skeleton }
+import ./rider { Rider }
+import ./workshop { Frame, Workshop }
+
+// One frame, tried for one rider with the workshop's parts.
+pub data Trial { shop: read Workshop, skeleton: Skeleton, rider: Rider }
+
+pub fn Trial.new(shop: Workshop, frame: Frame, rider: Rider) -> Trial {
+  Trial { shop, skeleton: Skeleton.new(frame), rider }
+}
