@@ -1,7 +1,8 @@
 // Frames and parts for tests to start from.
 import system { FakeDisk }
 import ./rider { Rider }
-import ./workshop { Frame, Seatpost }
+import ./spacers { Spacer }
+import ./workshop { Frame, Seatpost, Stem }
 
 const example_files = embed "../example/"
 
@@ -74,3 +75,9 @@ pub fn upright_rider() -> Rider {
     toe_length: 80,
   }
 }
+
+pub fn square_stem() -> Stem {
+  Stem { name: "Square", length: 100, angle: 0, clamp_height: 40, flips: true }
+}
+
+pub fn spacers_of_10(count: spacers.Count) -> Spacer { Spacer { thickness: 10, count } }

@@ -1,0 +1,84 @@
+// Putting the hands in place, with a stem and spacers.
+import ./geometry { Direction, Point, is_within, microns }
+import ./spacers { is_built_from }
+import ./trial { Trial }
+
+// `stem` and `stack` are positions in the workshop's lists.
+pub data Setting { stem: Size, is_flipped: Bool, stack: Size }
+
+// Whether the setting can be built. Flipping a square stem changes nothing, so it doesn't count.
+pub spec fn is_allowed(trial: Trial, setting: Setting) -> Bool {
+  stem = trial.shop.stems.get(setting.stem) else return false
+  stack = trial.shop.stacks.get(setting.stack) else return false
+  (not setting.is_flipped or (stem.flips and stem.angle != 0))
+    and is_built_from(stack, trial.shop.spacers)
+    and stack.height <= trial.skeleton.frame.spacer_limit
+}
+
+pub spec fn is_workable(trial: Trial, setting: Setting) -> Bool {
+  is_allowed(trial, setting)
+    and is_within(position(trial, setting), trial.rider.hands(), trial.rider.hand_tolerance)
+}
+
+// Where the stem's center line crosses the steerer's.
+pub fn stem_root(trial: Trial, setting: Setting) -> Point {
+  skeleton = trial.skeleton
+  below_stem = skeleton.frame.upper_headset + trial.shop.stacks[setting.stack].height
+  half_clamp = microns(trial.shop.stems[setting.stem].clamp_height) / 2
+  skeleton.head_top.moved(skeleton.head_axis, microns(below_stem) + half_clamp)
+}
+
+pub fn bar_clamp(trial: Trial, setting: Setting) -> Point {
+  stem = trial.shop.stems[setting.stem]
+  angle = if setting.is_flipped { -stem.angle } else { stem.angle }
+  direction = Direction.at(90 - trial.skeleton.frame.head_angle + angle)
+  stem_root(trial, setting).moved(direction, microns(stem.length))
+}
+
+// Where the hands are.
+pub fn position(trial: Trial, setting: Setting) -> Point {
+  clamp = bar_clamp(trial, setting)
+  Point { x: clamp.x + microns(trial.rider.bar_reach), y: clamp.y + microns(trial.rider.bar_rise) }
+}
+
+// Returns each stem, each way up, on each stack that the frame can take.
+fn allowed_settings(trial: Trial) -> List<Setting> {
+  claim every setting in result { is_allowed(trial, setting) }
+  claim every setting: Setting {
+    if is_allowed(trial, setting) { result.has(setting) }
+  }
+
+  var allowed = List<Setting>()
+  for stem, part in trial.shop.stems {
+    invariant every setting: Setting {
+      if is_allowed(trial, setting) and setting.stem < stem { allowed.has(setting) }
+    }
+
+    for stack, spacers in trial.shop.stacks {
+      invariant every setting: Setting {
+        if is_allowed(trial, setting)
+            and (setting.stem < stem or (setting.stem == stem and setting.stack < stack)) {
+          allowed.has(setting)
+        }
+      }
+
+      if spacers.height > trial.skeleton.frame.spacer_limit { continue }
+      allowed.push(Setting { stem, is_flipped: false, stack })
+      if part.flips and part.angle != 0 { allowed.push(Setting { stem, is_flipped: true, stack }) }
+    }
+  }
+
+  allowed
+}
+
+// Returns every setting that puts the hands within their tolerance.
+pub fn workable_settings(trial: Trial) -> List<Setting> {
+  claim every setting in result { is_workable(trial, setting) }
+  claim every setting: Setting {
+    if is_workable(trial, setting) { result.has(setting) }
+  }
+
+  allowed_settings(trial).filter(
+    setting => position(trial, setting).is_near(trial.rider.hands(), trial.rider.hand_tolerance)
+  )
+}

@@ -1,0 +1,55 @@
+import ./rider { Rider }
+import ./samples { road_frame, spacers_of_10, square_stem, upright_frame, upright_rider }
+import ./spacers { Count }
+import ./units { Length }
+import ./workshop { Frame, Stem, Workshop }
+
+// Returns the height of the spacers in each workable setting, and whether its stem is flipped.
+fn settings(
+  rider: Rider,
+  stem: Stem = square_stem(),
+  frame: Frame = upright_frame(),
+  spacer_count: Count = 9,
+) -> List<(Length, Bool)> {
+  shop = Workshop.new([frame], [stem], [spacers_of_10(spacer_count)], [])
+  workable_settings(Trial.new(shop, frame, rider))
+    .map(setting => (shop.stacks[setting.stack].height, setting.is_flipped))
+}
+
+test "every stack within the tolerance is found, and a square stem isn't flipped" {
+  expect settings(upright_rider()) == [(20, false)]
+  expect settings(Rider { ..upright_rider(), hand_tolerance: 10 })
+    == [(10, false), (20, false), (30, false)]
+}
+
+test "a height between two whole numbers of spacers can't be reached" {
+  expect settings(Rider { ..upright_rider(), hand_height: 660 }) == []
+}
+
+test "spacers stop at the frame's limit" {
+  expect settings(Rider { ..upright_rider(), hand_height: 675 }) == [(40, false)]
+  expect settings(Rider { ..upright_rider(), hand_height: 685 }) == []
+}
+
+test "spacers stop where the stock runs out" {
+  expect settings(upright_rider(), spacer_count: 2) == [(20, false)]
+  expect settings(upright_rider(), spacer_count: 1) == []
+}
+
+test "a stem is turned over only if it's listed as one that flips" {
+  stem = Stem { ..square_stem(), angle: -30 }
+  rider = Rider { ..upright_rider(), hand_reach: 486.6, hand_height: 705 }
+  expect settings(rider, stem) == [(20, true)]
+  expect settings(rider, Stem { ..stem, flips: false }) == []
+}
+
+test "the bar's own reach and rise move the hands" {
+  rider = Rider { ..upright_rider(), hand_reach: 580, bar_reach: 80, bar_rise: 10 }
+  expect settings(rider) == [(10, false)]
+}
+
+// By hand: 55 mm up the steerer from (378.9, 560.8) is (362.8, 613.4).
+test "a -17° stem is level on a 73° head tube" {
+  rider = Rider { ..upright_rider(), hand_reach: 462.8, hand_height: 613.4, hand_tolerance: 0.1 }
+  expect settings(rider, Stem { ..square_stem(), angle: -17 }, road_frame()) == [(20, false)]
+}
