@@ -1,7 +1,9 @@
 // Putting the hands in place, with a stem and spacers.
 import ./geometry { Direction, Point, is_within, microns }
+import ./rating { Rating, Room }
 import ./spacers { is_built_from }
 import ./trial { Trial }
+import ./units { Length, Mm }
 
 // `stem` and `stack` are positions in the workshop's lists.
 pub data Setting { stem: Size, is_flipped: Bool, stack: Size }
@@ -81,4 +83,30 @@ pub fn workable_settings(trial: Trial) -> List<Setting> {
   allowed_settings(trial).filter(
     setting => position(trial, setting).is_near(trial.rider.hands(), trial.rider.hand_tolerance)
   )
+}
+
+fn miss(trial: Trial, setting: Setting) -> Mm {
+  position(trial, setting).distance(trial.rider.hands())
+}
+
+// The bars go down and up by changing spacers, and back and forward by changing the stem. The
+// setting has to be one that's allowed.
+pub fn rate(trial: Trial, setting: Setting) -> Rating {
+  height = trial.shop.stacks[setting.stack].height
+  var tallest = height
+  for stack in trial.shop.stacks {
+    if stack.height <= trial.skeleton.frame.spacer_limit { tallest = max(tallest, stack.height) }
+  }
+
+  length = trial.shop.stems[setting.stem].length
+  var shortest = length, longest = length
+  for stem in trial.shop.stems {
+    (shortest, longest) = (min(shortest, stem.length), max(longest, stem.length))
+  }
+
+  Rating {
+    height: Room { less: height, more: tallest - height },
+    reach: Room { less: length - shortest, more: longest - length },
+    miss: miss(trial, setting),
+  }
 }

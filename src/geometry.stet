@@ -5,8 +5,9 @@ import ./units { Degrees, Mm }
 import ./workshop { Frame }
 
 pub const microns_per_mm = 1000
+const microns_per_tenth = 100
 
-pub fn microns(length: Mm) -> Int { length.units * (microns_per_mm / 10) }
+pub fn microns(length: Mm) -> Int { length.units * microns_per_tenth }
 
 // Converts a length in microns to the nearest whole millimeter.
 pub fn nearest_mm(length: Int) -> Int { (length + microns_per_mm / 2).floor_div(microns_per_mm) }
@@ -25,6 +26,14 @@ pub fn Point.squared_distance(self, other: Point) -> Int {
 
   (across, up) = (@x - other.x, @y - other.y)
   across * across + up * up
+}
+
+// This rounds up, so that a point that's outside a tolerance never seems to be inside it.
+pub fn Point.distance(self, other: Point) -> Mm {
+  squared = @squared_distance(other)
+  root = squared.isqrt()
+  whole_microns = if root * root < squared { root + 1 } else { root }
+  Mm.units(whole_microns.ceil_div(microns_per_tenth))
 }
 
 // Of two points at one height, the one that's nearer in x is nearer.

@@ -33,3 +33,8 @@ test "the head tube and the front axle follow the textbook formulas" (
 test "any frame that can be loaded has a skeleton" (frame: Frame) { _ = Skeleton.new(frame) }
 
 expect [1499, 1500, -499, -501].map(length => nearest_mm(length)) == [1, 2, 0, -1]
+
+test "a distance is rounded up to a tenth of a millimeter" {
+  expect bottom_bracket.distance(Point { x: 3000, y: -4000 }) == 5
+  expect bottom_bracket.distance(Point { x: 1, y: 5000 }) == 5.1
+}

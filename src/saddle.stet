@@ -2,8 +2,10 @@
 import ./geometry {
   Point, Skeleton, is_within, microns, microns_per_mm, nearer_across, nearest_mm, squared_span,
 }
+import ./rating { Rating, Room }
 import ./rider { Rider }
 import ./trial { Trial }
+import ./units { Length, Mm }
 import ./workshop { Frame, Seatpost }
 
 // `post` is a position in the workshop's list. `extension` is how much of the post shows, and
@@ -146,4 +148,27 @@ pub fn workable_settings(trial: Trial) -> List<Setting> {
   }
 
   workable
+}
+
+fn miss(trial: Trial, setting: Setting) -> Mm {
+  position(trial, setting).distance(trial.rider.saddle())
+}
+
+// The setting has to be one that's allowed.
+pub fn rate(trial: Trial, setting: Setting) -> Rating {
+  post = trial.shop.seatposts[setting.post]
+  travel = longest_slide(trial.rider)
+  Rating {
+    height: room_within(
+      lowest_extension(trial.skeleton.frame, post),
+      setting.extension,
+      highest_extension(post),
+    ),
+    reach: room_within(-travel, setting.slide, travel),
+    miss: miss(trial, setting),
+  }
+}
+
+fn room_within(low: Int, value: Int, high: Int) -> Room {
+  Room { less: Length(value - low), more: Length(high - value) }
 }

@@ -2,7 +2,8 @@
 import system { FakeDisk }
 import ./rider { Rider }
 import ./spacers { Spacer }
-import ./workshop { Frame, Seatpost, Stem }
+import ./units { PositiveLength }
+import ./workshop { Frame, Seatpost, Stem, Workshop }
 
 const example_files = embed "../example/"
 
@@ -81,3 +82,11 @@ pub fn square_stem() -> Stem {
 }
 
 pub fn spacers_of_10(count: spacers.Count) -> Spacer { Spacer { thickness: 10, count } }
+
+// Stems of 80, 100 and 130 mm, five 10 mm spacers, and the inline post.
+pub fn small_shop(frames: List<Frame>) -> Workshop {
+  lengths: List<PositiveLength> = [80, 100, 130]
+  stems =
+    lengths.map(length => Stem { ..square_stem(), name: "Square {length.short_text()}", length })
+  Workshop.new(frames, stems, [spacers_of_10(5)], [inline_post()])
+}

@@ -1,0 +1,21 @@
+// How good a setting of the saddle or of the bars is.
+import ./units { Length, Mm }
+
+// How far one adjustment can still go each way: down and up, or back and forward.
+pub data Room { less: Length, more: Length }
+
+pub fn Room.each_way(self) -> Length { min(@less, @more) }
+
+// `miss` is the distance from the rider's point.
+pub data Rating { height: Room, reach: Room, miss: Mm }
+
+// How far it can go in every direction.
+pub fn Rating.room(self) -> Length { min(@height.each_way(), @reach.each_way()) }
+
+// How many of its two adjustments are at an end of their range.
+pub fn Rating.ends(self) -> Int {
+  (if @height.each_way() == 0 { 1 } else { 0 }) + (if @reach.each_way() == 0 { 1 } else { 0 })
+}
+
+// Lower is better.
+pub fn Rating.rank(self) -> (Int, Mm, Mm) { (@ends(), -@room(), @miss) }

@@ -1,0 +1,69 @@
+// The ways to set up one frame for a rider.
+import ./bars
+import ./rating { Rating }
+import ./saddle
+import ./trial { Trial }
+import ./units { Length, Mm }
+
+pub data Setup {
+  saddle: saddle.Setting,
+  bars: bars.Setting,
+  saddle_rating: Rating,
+  bars_rating: Rating,
+}
+
+// Whether the setup can be built from the workshop's parts, and meets both tolerances.
+pub spec fn is_workable(trial: Trial, setup: Setup) -> Bool {
+  saddle.is_workable(trial, setup.saddle) and bars.is_workable(trial, setup.bars)
+}
+
+pub spec fn can_fit(trial: Trial) -> Bool {
+  (any setting: saddle.Setting { saddle.is_workable(trial, setting) })
+    and (any setting: bars.Setting { bars.is_workable(trial, setting) })
+}
+
+fn Setup.new(trial: Trial, seat: saddle.Setting, front: bars.Setting) -> Setup {
+  Setup {
+    saddle: seat,
+    bars: front,
+    saddle_rating: saddle.rate(trial, seat),
+    bars_rating: bars.rate(trial, front),
+  }
+}
+
+// How far all four adjustments can still go, in both directions.
+pub fn Setup.room(self) -> Length { min(@saddle_rating.room(), @bars_rating.room()) }
+
+// Lower is better. Improving either half's own rank always improves this, which `best_setup`
+// relies on.
+pub fn Setup.rank(self) -> (Int, Mm, Mm, Mm) {
+  (seat, front) = (@saddle_rating, @bars_rating)
+  (seat.ends() + front.ends(), -@room(), -(seat.room() + front.room()), seat.miss + front.miss)
+}
+
+// Returns the workable setups, with the best first.
+pub fn all_setups(trial: Trial) -> List<Setup> {
+  claim every setup in result { is_workable(trial, setup) }
+  claim every i in 1..result.size { result[i - 1].room() >= result[i].room() }
+
+  fronts = bars.workable_settings(trial)
+  var setups = List<Setup>()
+  for seat in saddle.workable_settings(trial) {
+    for front in fronts { setups.push(Setup.new(trial, seat, front)) }
+  }
+
+  setups.sort_by(setup => setup.rank())
+  setups
+}
+
+// Returns the first of `all_setups`, without trying every pair of a saddle and a bar setting.
+pub fn best_setup(trial: Trial) -> Setup? {
+  claim (result is not none) == can_fit(trial)
+  claim if result is some(best) { is_workable(trial, best) }
+
+  seats = saddle.workable_settings(trial)
+  seat = try seats.min_by(setting => saddle.rate(trial, setting).rank())
+  fronts = bars.workable_settings(trial)
+  front = try fronts.min_by(setting => bars.rate(trial, setting).rank())
+  Setup.new(trial, seat, front)
+}

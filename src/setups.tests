@@ -1,0 +1,49 @@
+import ./rating { Room }
+import ./rider { Rider }
+import ./samples { inline_post, small_shop, upright_frame, upright_rider }
+import ./workshop { Seatpost, Workshop }
+
+fn setups_for(rider: Rider, shop: Workshop = small_shop([upright_frame()])) -> List<Setup> {
+  trial = Trial.new(shop, shop.frames[0], rider)
+  setups = all_setups(trial)
+  expect best_setup(trial) == setups.first()
+  setups
+}
+
+test "a setup says how much adjustment is left each way" {
+  rider = Rider { ..upright_rider(), saddle_setback: 5, hand_height: 647 }
+  [setup] = setups_for(rider) else panic("there's one setup")
+  expect setup.saddle_rating
+    == Rating { height: Room { less: 100, more: 50 }, reach: Room { less: 15, more: 25 }, miss: 0 }
+  expect setup.bars_rating
+    == Rating { height: Room { less: 10, more: 30 }, reach: Room { less: 20, more: 30 }, miss: 2 }
+  expect setup.room() == 10
+}
+
+test "spacers that aren't in stock don't count as room" {
+  full = small_shop([upright_frame()])
+  shop = Workshop.new(full.frames, full.stems, [samples.spacers_of_10(2)], full.seatposts)
+  expect setups_for(upright_rider(), shop)[0].bars_rating.height == Room { less: 20, more: 0 }
+}
+
+test "meeting one tolerance isn't enough" {
+  expect setups_for(Rider { ..upright_rider(), saddle_height: 800 }) == []
+  expect setups_for(Rider { ..upright_rider(), hand_reach: 600 }) == []
+}
+
+test "room in both directions beats an exact hit at the end of the range" {
+  setups = setups_for(Rider { ..upright_rider(), hand_height: 675, hand_tolerance: 10 })
+  expect setups.map(setup => (setup.room(), setup.bars_rating.miss)) == [(10, 10), (0, 0)]
+}
+
+test "with equal room, the closer setup is first" {
+  setups = setups_for(Rider { ..upright_rider(), hand_height: 656, hand_tolerance: 11 })
+  expect setups.map(setup => (setup.room(), setup.bars_rating.miss)) == [(20, 1), (10, 9), (10, 11)]
+}
+
+test "a post with room to spare beats one at its minimum insertion" {
+  full = small_shop([upright_frame()])
+  posts: List<Seatpost> = [Seatpost { ..inline_post(), length: 250 }, inline_post()]
+  shop = Workshop.new(full.frames, full.stems, full.spacers, posts)
+  expect setups_for(upright_rider(), shop).map(setup => setup.saddle.post) == [1, 0]
+}
