@@ -1,16 +1,16 @@
 // How good a setting of the saddle or of the bars is.
-import ./units { Length, Mm }
+import ./units { Distance, Mm }
 
 // How far one adjustment can still go each way: down and up, or back and forward.
-pub data Room { less: Length, more: Length }
+pub data Room { less: Distance, more: Distance }
 
-pub fn Room.each_way(self) -> Length { min(@less, @more) }
+pub fn Room.each_way(self) -> Distance { min(@less, @more) }
 
 // `miss` is the distance from the rider's point.
 pub data Rating { height: Room, reach: Room, miss: Mm }
 
 // How far it can go in every direction.
-pub fn Rating.room(self) -> Length { min(@height.each_way(), @reach.each_way()) }
+pub fn Rating.room(self) -> Distance { min(@height.each_way(), @reach.each_way()) }
 
 // How many of its two adjustments are at an end of their range.
 pub fn Rating.ends(self) -> Int {

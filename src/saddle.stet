@@ -5,7 +5,7 @@ import ./geometry {
 import ./rating { Rating, Room }
 import ./rider { Rider }
 import ./trial { Trial }
-import ./units { Length, Mm }
+import ./units { Distance, Mm }
 import ./workshop { Frame, Seatpost }
 
 // `post` is a position in the workshop's list. `extension` is how much of the post shows, and
@@ -170,5 +170,5 @@ pub fn rate(trial: Trial, setting: Setting) -> Rating {
 }
 
 fn room_within(low: Int, value: Int, high: Int) -> Room {
-  Room { less: Length(value - low), more: Length(high - value) }
+  Room { less: Distance(value - low), more: Distance(high - value) }
 }

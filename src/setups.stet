@@ -3,7 +3,7 @@ import ./bars
 import ./rating { Rating }
 import ./saddle
 import ./trial { Trial }
-import ./units { Length, Mm }
+import ./units { Distance, Mm }
 
 pub data Setup {
   saddle: saddle.Setting,
@@ -32,13 +32,18 @@ fn Setup.new(trial: Trial, seat: saddle.Setting, front: bars.Setting) -> Setup {
 }
 
 // How far all four adjustments can still go, in both directions.
-pub fn Setup.room(self) -> Length { min(@saddle_rating.room(), @bars_rating.room()) }
+pub fn Setup.room(self) -> Distance { min(@saddle_rating.room(), @bars_rating.room()) }
 
 // Lower is better. Improving either half's own rank always improves this, which `best_setup`
 // relies on.
 pub fn Setup.rank(self) -> (Int, Mm, Mm, Mm) {
   (seat, front) = (@saddle_rating, @bars_rating)
   (seat.ends() + front.ends(), -@room(), -(seat.room() + front.room()), seat.miss + front.miss)
+}
+
+pub proof fn room_follows_rank(better: Setup, worse: Setup) {
+  require better.rank() <= worse.rank()
+  claim better.room() >= worse.room()
 }
 
 // Returns the workable setups, with the best first.
@@ -53,6 +58,10 @@ pub fn all_setups(trial: Trial) -> List<Setup> {
   }
 
   setups.sort_by(setup => setup.rank())
+  prove every i in 1..setups.size { setups[i - 1].room() >= setups[i].room() } by {
+    room_follows_rank(setups[i - 1], setups[i])
+  }
+
   setups
 }
 

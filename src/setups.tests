@@ -47,3 +47,8 @@ test "a post with room to spare beats one at its minimum insertion" {
   shop = Workshop.new(full.frames, full.stems, full.spacers, posts)
   expect setups_for(upright_rider(), shop).map(setup => setup.saddle.post) == [1, 0]
 }
+
+test "the room on the rails can be longer than any length that's entered" {
+  rider = Rider { ..upright_rider(), saddle_setback: 2000, rail_travel: 2000 }
+  expect setups_for(rider)[0].saddle_rating.reach == Room { less: 0, more: 4000 }
+}

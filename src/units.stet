@@ -8,6 +8,9 @@ pub type PositiveLength = Mm where 0 < it <= 3000
 // A length that can go either way, such as a setback.
 pub type Offset = Mm where -3000 <= it <= 3000
 
+// A length that's worked out, and so may be longer than any that can be entered.
+pub type Distance = Mm where it >= 0
+
 pub type Degrees = Decimal(2)
 
 // A seat tube's or a head tube's angle from the ground.

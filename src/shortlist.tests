@@ -1,0 +1,170 @@
+import random
+import ./load
+import ./samples { small_shop, upright_frame, upright_rider }
+import ./setups { all_setups }
+import ./units { Length, Mm }
+import ./workshop { Frame }
+
+with Fs, Disk = samples.example_disk()
+
+fn listed(frames: List<Frame>) -> List<Size> {
+  frames_that_fit(small_shop(frames), upright_rider()).map(fit => fit.frame)
+}
+
+test "frames that can't reach are dropped, and those with room come first" {
+  too_long = Frame { ..upright_frame(), top_tube: 450 }
+  no_spacers_left = Frame { ..upright_frame(), head_tube: 168 }
+  shortest_stem = Frame { ..upright_frame(), top_tube: 420 }
+  at_two_ends = Frame { ..shortest_stem, head_tube: 168 }
+  some_room = Frame { ..upright_frame(), head_tube: 158 }
+  expect listed([too_long, at_two_ends, no_spacers_left, some_room, upright_frame(), shortest_stem])
+    == [4, 3, 2, 5, 1]
+}
+
+test "frames that tie stay in order" { expect listed([upright_frame(), upright_frame()]) == [0, 1] }
+
+test "an empty workshop fits nobody" {
+  expect listed([]) == []
+  expect frames_that_fit(Workshop.new([upright_frame()], [], [], []), upright_rider()) == []
+}
+
+test "any workshop and rider can be searched" (
+  frame: Frame,
+  stem: workshop.Stem,
+  post: workshop.Seatpost,
+  rider: Rider,
+) {
+  shop = Workshop.new(
+    [Frame { ..frame, post_diameter: post.diameter }],
+    [stem],
+    [samples.spacers_of_10(3)],
+    [post],
+  )
+  _ = frames_that_fit(shop, rider)
+}
+
+// The model is written from README.md's measurements, in floats, and tries everything.
+
+fn model_saddle(
+  frame: Frame,
+  post: workshop.Seatpost,
+  rider: Rider,
+  extension: Int,
+  slide: Int,
+) -> F64 {
+  angle = F64(frame.seat_angle).to_radians()
+  along = F64(frame.seat_tube) + F64(extension)
+  behind = along * angle.cos() + F64(post.setback) * angle.sin() - F64(slide)
+  above = along * angle.sin() - F64(post.setback) * angle.cos() + F64(rider.saddle_thickness)
+  (behind - F64(rider.saddle_setback)).hypot(above - F64(rider.saddle_height))
+}
+
+fn model_hands(
+  frame: Frame,
+  stem: workshop.Stem,
+  rider: Rider,
+  is_flipped: Bool,
+  spacers: Mm,
+) -> F64 {
+  (seat, head) = (F64(frame.seat_angle).to_radians(), F64(frame.head_angle).to_radians())
+  front_end = F64(frame.fork_length + frame.lower_headset + frame.head_tube)
+  stack = F64(frame.bb_drop) + front_end * head.sin() - F64(frame.fork_rake) * head.cos()
+  reach = F64(frame.top_tube) - stack / seat.tan()
+  steerer = F64(frame.upper_headset + spacers) + F64(stem.clamp_height) / 2.0
+  tilt = head - F64(if is_flipped { -stem.angle } else { stem.angle }).to_radians()
+  ahead = reach - steerer * head.cos() + F64(stem.length) * tilt.sin() + F64(rider.bar_reach)
+  above = stack + steerer * head.sin() + F64(stem.length) * tilt.cos() + F64(rider.bar_rise)
+  (ahead - F64(rider.hand_reach)).hypot(above - F64(rider.hand_height))
+}
+
+// Returns by how much the frame's closest setup is outside a tolerance. It's negative if it fits.
+fn model_excess(shop: Workshop, frame: Frame, rider: Rider) -> F64 {
+  var saddle = F64.infinity(), hands = F64.infinity()
+  for post in shop.seatposts.filter(post => post.diameter == frame.post_diameter) {
+    for extension in 0..400 {
+      inserted = post.length - Mm(extension)
+      if Mm(extension) < post.min_extension
+          or not (post.min_insertion <= inserted <= frame.seat_tube) {
+        continue
+      }
+
+      for slide in -10..=10 {
+        if Mm(slide.abs()) > rider.rail_travel { continue }
+        saddle = min(saddle, model_saddle(frame, post, rider, extension, slide))
+      }
+    }
+  }
+
+  var piles: List<Mm> = [0]
+  for spacer in shop.spacers {
+    for _ in 0..spacer.count { piles = piles + piles.map(pile => pile + spacer.thickness) }
+  }
+
+  for stem in shop.stems {
+    for pile in piles.filter(pile => pile <= frame.spacer_limit) {
+      hands = min(hands, model_hands(frame, stem, rider, false, pile))
+      if stem.flips {
+        hands = min(hands, model_hands(frame, stem, rider, true, pile))
+      }
+    }
+  }
+
+  max(saddle - F64(rider.saddle_tolerance), hands - F64(rider.hand_tolerance))
+}
+
+// The model doesn't round to microns, so it can't judge a frame that's this close to a tolerance.
+const rounding = 0.02
+
+// Returns how many frames fit.
+fn check_against_model(shop: Workshop, rider: Rider) -> Int {
+  fits = frames_that_fit(shop, rider)
+  for at, frame in shop.frames {
+    excess = model_excess(shop, frame, rider)
+    fit = fits.first_where(fit => fit.frame == at)
+    expect excess.abs() < rounding
+      or fits.count(each_fit => each_fit.frame == at) == (if excess < 0.0 { 1 } else { 0 })
+
+    setups = all_setups(Trial.new(shop, frame, rider))
+    expect setups.first() == fit?.best
+    for setup in setups {
+      (seat, front) = (setup.saddle, setup.bars)
+      saddle = model_saddle(frame, shop.seatposts[seat.post], rider, seat.extension, seat.slide)
+      hands = model_hands(
+        frame,
+        shop.stems[front.stem],
+        rider,
+        front.is_flipped,
+        shop.stacks[front.stack].height,
+      )
+      expect -rounding < F64(setup.saddle_rating.miss) - saddle < 0.1 + rounding
+      expect -rounding < F64(setup.bars_rating.miss) - hands < 0.1 + rounding
+    }
+  }
+
+  fits.size
+}
+
+test "the list agrees with a model, for riders from short to tall" {
+  shop = load.read_workshop("shop")
+  var rng = random.new(1), fit_count = 0
+  for _ in 0..150 {
+    size = rng.below(220)
+    rider = Rider {
+      ..upright_rider(),
+      saddle_height: Length(590 + size),
+      saddle_setback: Length(165 + size / 3 + rng.below(40)),
+      saddle_tolerance: Length(1 + rng.below(8)),
+      hand_height: Length(540 + size / 2 + rng.below(80)),
+      hand_reach: Length(480 + size / 3 + rng.below(60)),
+      hand_tolerance: Length(1 + rng.below(15)),
+      rail_travel: Length(rng.below(11)),
+      bar_reach: 70,
+      bar_rise: 5,
+    }
+
+    fit_count += check_against_model(shop, rider)
+  }
+
+  // Both answers have to be common, or the comparison would show little.
+  expect 150 < fit_count < 1200
+}
