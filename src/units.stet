@@ -1,12 +1,14 @@
 // The numbers that a builder writes down. Their ranges are far wider than any bicycle needs, and
 // are only there to catch a slip, such as a missing decimal point.
 
+pub const longest = 3000
+
 pub type Mm = Decimal(1)
-pub type Length = Mm where 0 <= it <= 3000
-pub type PositiveLength = Mm where 0 < it <= 3000
+pub type Length = Mm where 0 <= it <= longest
+pub type PositiveLength = Mm where 0 < it <= longest
 
 // A length that can go either way, such as a setback.
-pub type Offset = Mm where -3000 <= it <= 3000
+pub type Offset = Mm where -longest <= it <= longest
 
 // A length that's worked out, and so may be longer than any that can be entered.
 pub type Distance = Mm where it >= 0

@@ -1,0 +1,70 @@
+fn filled(entries: [Str]) -> Form {
+  var form = Form.new()
+  for at, entry in entries {
+    form.select(Field.all[at])
+    for char in entry.chars { form.type_char(char) }
+  }
+
+  form
+}
+
+test "each field goes to its own measurement" {
+  expect filled(["1", "2", "3", "4", "5", "6", "7", "8", "9", "10", "11", "12"]).rider() == Rider {
+    saddle_height: 1,
+    saddle_setback: 2,
+    hand_height: 3,
+    hand_reach: 4,
+    saddle_tolerance: 5,
+    hand_tolerance: 6,
+    saddle_thickness: 7,
+    rail_travel: 8,
+    bar_reach: 9,
+    bar_rise: 10,
+    crank_length: 11,
+    toe_length: 12,
+  }
+}
+
+test "the four positions are all that has to be typed" {
+  expect filled(["690", "200", "620"]).rider() is none
+  expect filled(["690", "200", "620", "470"]).rider()?.hand_tolerance == 10
+}
+
+test "a point or a comma starts the tenths" {
+  expect filled([each("690.5", "690,5")]).value(:saddle_height) == 690.5
+  expect filled(["690."]).value(:saddle_height) == 690
+}
+
+test "what isn't a number in range is marked, and gives no rider" {
+  form = filled([each("-1", "3000.1", "6.95", "6.9.5", "-", "6-9", "9".repeat(30)), "1", "1", "1"])
+  expect form.is_invalid(:saddle_height) and form.rider() is none
+}
+
+test "a minus sign in any field gives a rider only if it's signed" {
+  field = each(Field.all)
+  var form = filled(["1", "1", "1", "1"])
+  form.select(field)
+  for char in "-4".chars { form.type_char(char) }
+  expect (form.rider() is not none) == field.is_signed
+}
+
+test "typing replaces a value, and Backspace corrects it" {
+  var form = filled(["690"])
+  form.select(:saddle_height)
+  form.backspace()
+  form.type_char('5')
+  expect form.text(:saddle_height) == "695"
+  form.select(:hand_tolerance)
+  form.type_char('7')
+  expect form.text(:hand_tolerance) == "7"
+}
+
+test "a nudge stays in range, and leaves a blank alone" {
+  var form = filled(["1.5"])
+  form.nudge(-1)
+  form.nudge(-1)
+  expect form.text(:saddle_height) == "0.5"
+  form.select(:hand_reach)
+  form.nudge(1)
+  expect form.text(:hand_reach) == ""
+}
