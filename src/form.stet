@@ -8,7 +8,7 @@ pub table Field    | label: Str         | initial: Str | is_signed: Bool {
   hand_height      | "Hand height"      | ""           | true
   hand_reach       | "Hand reach"       | ""           | true
   saddle_tolerance | "Saddle tolerance" | "5"          | false
-  hand_tolerance   | "Hand tolerance"   | "10"         | false
+  hand_tolerance   | "Hand tolerance"   | "5"          | false
   saddle_thickness | "Saddle thickness" | "40"         | false
   rail_travel      | "Rail travel"      | "20"         | false
   bar_reach        | "Bar reach"        | "0"          | true

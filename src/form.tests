@@ -27,7 +27,7 @@ test "each field goes to its own measurement" {
 
 test "the four positions are all that has to be typed" {
   expect filled(["690", "200", "620"]).rider() is none
-  expect filled(["690", "200", "620", "470"]).rider()?.hand_tolerance == 10
+  expect filled(["690", "200", "620", "470"]).rider()?.hand_tolerance == 5
 }
 
 test "a point or a comma starts the tenths" {

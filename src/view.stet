@@ -1,27 +1,89 @@
-// What the screen shows, and what each key does.
+// The main screen, and what each key does there.
 import extra/term_ui as ui
-import ./app { App }
+import extra/tui { Style }
+import ./app { App, Search }
+import ./form { Field, Form, hint }
 import ./geometry { Skeleton, nearest_mm }
-
-const frame_columns = [
-  ui.TableColumn { title: "Frame" },
-  ui.TableColumn { title: "Seat", width: :fixed(6), align: :right },
-  ui.TableColumn { title: "Top", width: :fixed(6), align: :right },
-  ui.TableColumn { title: "Stack", width: :fixed(6), align: :right },
-  ui.TableColumn { title: "Reach", width: :fixed(6), align: :right },
-]
+import ./tables { bad, good_or_tight, muted, number_column, put_cell }
 
 pub fn show(edit app: App) {
-  ui.panel("Frames", () => frame_list(edit app))
+  ui.row(height: :fill, () => {
+    ui.panel("Rider (mm)", width: :fixed(28), padding: (1, 0), () => rider_form(edit app))
+    frames_panel(edit app)
+  })
+
   if ui.is_pressed(:char('q'), help: "quit") { ui.quit() }
   ui.key_help()
 }
 
-fn frame_list(edit app: App) {
+fn rider_form(edit app: App) {
+  form = app.form
+  row = ui.list("rider", Field.all.size, Int(form.selected), at => field_row(form, Field.all[at]))
+  if form.is_invalid(form.selected) {
+    ui.text(form.selected.range_text(), style: bad)
+  } else {
+    ui.text(hint(form.selected), style: muted)
+  }
+
+  if row != Int(form.selected) { app.edit_form(draft => draft.select(Field.all[row])) }
+  for char in "0123456789.,-".chars {
+    if ui.is_pressed(:char(char)) { app.edit_form(draft => draft.type_char(char)) }
+  }
+
+  if ui.is_pressed(:backspace) { app.edit_form(draft => draft.backspace()) }
+  if ui.is_pressed(:enter, help: "next") {
+    next = Field.all.get(row + 1)
+    app.edit_form(draft => draft.select(next else Field.all[row]))
+    if next is none { ui.focus("frames") }
+  }
+
+  if ui.is_pressed(:left, help: "-1") { app.edit_form(draft => draft.nudge(-1)) }
+  if ui.is_pressed(:right, help: "+1") { app.edit_form(draft => draft.nudge(1)) }
+  if ui.is_pressed(:tab, help: "frames") { ui.focus("frames") }
+}
+
+fn field_row(form: Form, field: Field) {
+  text = form.text(field)
+  style = if form.value(field) is none { bad } else { Style {} }
+  ui.row(() => {
+    ui.label(field.label, width: :fixed(16))
+    ui.label(if text.is_empty() { "?" } else { text }, style: style, align: :right, width: :fill)
+  })
+}
+
+fn frames_panel(edit app: App) {
+  total = app.shop.frames.size
+  title = if app.search is some(search) {
+    "Frames that fit: {search.fits.size} of {total}"
+  } else {
+    "All frames: {total}"
+  }
+
+  ui.panel(title, width: :fill, padding: (1, 0), () => {
+    app.selected_frame = if app.search is some(search) {
+      fit_list(app, search.value)
+    } else {
+      full_list(app)
+    }
+
+    if ui.is_pressed(:tab, help: "rider") { ui.focus("rider") }
+  })
+}
+
+const full_columns = [
+  ui.TableColumn { title: "Frame" },
+  number_column("Seat", 5),
+  number_column("Top", 5),
+  number_column("Stack", 5),
+  number_column("Reach", 5),
+]
+
+// Returns the selected row.
+fn full_list(app: App) -> Size {
   frames = app.shop.frames
   selected = ui.table_list(
     "frames",
-    frame_columns,
+    full_columns,
     frames.size,
     app.selected_frame,
     (row, column) => {
@@ -34,8 +96,48 @@ fn frame_list(edit app: App) {
         else => "{nearest_mm(Skeleton.new(frame).head_top.x)}"
       }
 
-      ui.label(text, align: frame_columns[column].align)
+      put_cell(full_columns[column], text)
     },
   )
-  app.selected_frame = selected
+  ui.text("Fill in the rider's measurements to narrow this list.", style: muted)
+  selected
+}
+
+const fit_columns = [
+  ui.TableColumn { title: "Frame" },
+  number_column("Room", 5),
+  number_column("Saddle", 6),
+  number_column("Hands", 5),
+]
+
+// Returns the selected row.
+fn fit_list(app: App, search: Search) -> Size {
+  selected = ui.table_list(
+    "frames",
+    fit_columns,
+    search.fits.size,
+    app.selected_frame,
+    (row, column) => {
+      fit = search.fits[row]
+      best = fit.best
+      (text, style) = match column {
+        0 => (app.shop.frames[fit.frame].name, Style {})
+        1 => ("±{best.room().short_text()}", good_or_tight(best.room()))
+        2 => (best.saddle_rating.miss.text(), Style {})
+        else => (best.bars_rating.miss.text(), Style {})
+      }
+
+      put_cell(fit_columns[column], text, style)
+    },
+  )
+  if search.fits.is_empty() {
+    ui.text("No frame fits this rider.", style: bad)
+  } else {
+    ui.text(
+      "Room is the adjustment left in every direction. Saddle and Hands are how far off they are.",
+      style: muted,
+    )
+  }
+
+  selected
 }
