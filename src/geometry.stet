@@ -5,7 +5,7 @@ import ./units { Degrees, Mm }
 import ./workshop { Frame }
 
 pub const microns_per_mm = 1000
-const microns_per_tenth = 100
+pub const microns_per_tenth = 100
 
 pub fn microns(length: Mm) -> Int { length.units * microns_per_tenth }
 

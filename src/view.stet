@@ -5,6 +5,7 @@ import ./app { App, Search }
 import ./form { Field, Form, hint }
 import ./geometry { Skeleton, nearest_mm }
 import ./tables { bad, good_or_tight, muted, number_column, put_cell }
+import ./toe
 
 pub fn show(edit app: App) {
   ui.row(height: :fill, () => {
@@ -108,6 +109,7 @@ const fit_columns = [
   number_column("Room", 5),
   number_column("Saddle", 6),
   number_column("Hands", 5),
+  number_column("Toe", 6),
 ]
 
 // Returns the selected row.
@@ -119,12 +121,14 @@ fn fit_list(app: App, search: Search) -> Size {
     app.selected_frame,
     (row, column) => {
       fit = search.fits[row]
-      best = fit.best
+      (frame, best) = (app.shop.frames[fit.frame], fit.best)
+      toe_gap = toe.clearance(Skeleton.new(frame), search.rider)
       (text, style) = match column {
-        0 => (app.shop.frames[fit.frame].name, Style {})
+        0 => (frame.name, Style {})
         1 => ("±{best.room().short_text()}", good_or_tight(best.room()))
         2 => (best.saddle_rating.miss.text(), Style {})
-        else => (best.bars_rating.miss.text(), Style {})
+        3 => (best.bars_rating.miss.text(), Style {})
+        else => (toe_gap.text(), if toe_gap > 0 { Style {} } else { bad })
       }
 
       put_cell(fit_columns[column], text, style)
@@ -134,7 +138,7 @@ fn fit_list(app: App, search: Search) -> Size {
     ui.text("No frame fits this rider.", style: bad)
   } else {
     ui.text(
-      "Room is the adjustment left in every direction. Saddle and Hands are how far off they are.",
+      "Room is the adjustment left in every direction. Saddle and Hands are how far off they are. Toe is the gap to the front tire.",
       style: muted,
     )
   }
