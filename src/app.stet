@@ -2,10 +2,14 @@
 // whatever can be large is frozen.
 import ./form { Form }
 import ./rider { Rider }
+import ./setups { Setup, all_setups }
 import ./shortlist { Fit, frames_that_fit }
+import ./trial { Trial }
 import ./workshop { Workshop }
 
 pub data Search { rider: Rider, fits: List<Fit> }
+
+pub data OpenFrame { frame: Size, rider: Rider, setups: List<Setup> }
 
 pub type App {
   pub readonly shop: Frozen<Workshop>,
@@ -13,6 +17,8 @@ pub type App {
   // This is none until the form is complete.
   pub readonly search: Frozen<Search>?,
   pub selected_frame: Size = 0,
+  pub readonly opened: Frozen<OpenFrame>? = none,
+  pub selected_setup: Size = 0,
 }
   // The list is always for the rider that the form shows.
   claim @search == search_for(@shop.value, @form.rider())
@@ -36,4 +42,16 @@ pub fn App.edit_form(edit self, change: fn(edit Form)) {
 
   @search = search_for(@shop.value, @form.rider())
   @selected_frame = 0
+  @opened = none
 }
+
+// Does nothing unless a frame that fits is selected.
+pub fn App.open_selected(edit self) {
+  search = @search else return
+  fit = search.fits.get(@selected_frame) else return
+  setups = all_setups(Trial.new(@shop.value, @shop.frames[fit.frame], search.rider))
+  @opened = Frozen.of(OpenFrame { frame: fit.frame, rider: search.rider, setups })
+  @selected_setup = 0
+}
+
+pub fn App.close_frame(edit self) { @opened = none }

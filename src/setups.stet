@@ -49,6 +49,7 @@ pub proof fn room_follows_rank(better: Setup, worse: Setup) {
 // Returns the workable setups, with the best first.
 pub fn all_setups(trial: Trial) -> List<Setup> {
   claim every setup in result { is_workable(trial, setup) }
+  claim if can_fit(trial) { not result.is_empty() }
   claim every i in 1..result.size { result[i - 1].room() >= result[i].room() }
 
   fronts = bars.workable_settings(trial)

@@ -3,15 +3,24 @@ import extra/term_ui as ui
 import extra/tui { Style }
 import ./app { App, Search }
 import ./form { Field, Form, hint }
+import ./frame_view
 import ./geometry { Skeleton, nearest_mm }
 import ./tables { bad, good_or_tight, muted, number_column, put_cell }
 import ./toe
 
 pub fn show(edit app: App) {
-  ui.row(height: :fill, () => {
-    ui.panel("Rider (mm)", width: :fixed(28), padding: (1, 0), () => rider_form(edit app))
-    frames_panel(edit app)
-  })
+  if app.opened is none {
+    ui.row(height: :fill, () => {
+      ui.panel("Rider (mm)", width: :fixed(28), padding: (1, 0), () => rider_form(edit app))
+      frames_panel(edit app)
+    })
+  } else {
+    frame_view.show(edit app)
+    if ui.is_pressed(:escape, help: "back") or ui.is_pressed(:backspace) {
+      app.close_frame()
+      ui.focus("frames")
+    }
+  }
 
   if ui.is_pressed(:char('q'), help: "quit") { ui.quit() }
   ui.key_help()
@@ -67,6 +76,8 @@ fn frames_panel(edit app: App) {
       full_list(app)
     }
 
+    can_open = app.search is some(search) and not search.fits.is_empty()
+    if can_open and ui.is_pressed(:enter, help: "open") { app.open_selected() }
     if ui.is_pressed(:tab, help: "rider") { ui.focus("rider") }
   })
 }

@@ -8,6 +8,7 @@ with Fs, Disk = samples.example_disk()
 const up = "\x1b[A"
 const down = "\x1b[B"
 const right = "\x1b[C"
+const escape = "\x1b"
 
 // README.md's rider.
 const rider_keys = "700\r205\r620\r470\r"
@@ -67,4 +68,71 @@ test "Enter in the last field goes to the frames, and a new search starts from t
   expect ui.highlighted_text(frame_after(rider_keys + "\r".repeat(8) + down)).contains("Dev's")
   expect ui.highlighted_text(frame_after(rider_keys + "\t" + down + "\t" + right + "\t"))
     .contains("Cleo's")
+}
+
+// Opens Dev's frame, which is second in the list.
+const open_keys = rider_keys + "\t" + down + "\r"
+
+test "an open frame lists its setups, and describes the best" {
+  screen = screen_after(open_keys)
+  for expected in [
+    "Dev's road 54",
+    "6 workable setups",
+    "Best setup",
+    "Seatpost Inline 330",
+    "158 showing",
+    "172 inside, min 90",
+    "118 down, 82 up",
+    "Rails    10 back",
+    "10 back, 30 forward",
+    "Spacers  2×10 + 1×2.5",
+    "22.5 down, 17.5 up",
+    "Stem     Lugged 105",
+    "35 shorter, 25 longer",
+    "Saddle   0.6 off",
+    "Hands    4.1 off",
+    "Toe overlaps the tire by 13.1 mm",
+  ] {
+    expect screen.contains(expected)
+  }
+}
+
+test "another setup can be selected" {
+  frame = frame_after(open_keys + down + down)
+  expect frame.text().contains("Setup 3") and frame.text().contains("Rails    11 forward")
+  expect ui.highlighted_text(frame).words().list().join(" ")
+    == "Setback 350 164 Lugged 105 22.5 ±9 0.4 4.1"
+}
+
+test "a flipped stem and a clear toe are named" {
+  expect screen_after(rider_keys + "\t" + down.repeat(2) + "\r").contains(", flipped")
+  expect screen_after(rider_keys + "\t" + down.repeat(4) + "\r")
+    .contains("Toe clears the tire by 24.1 mm")
+}
+
+test "a toe with no gap isn't called clear" {
+  expect screen_after(rider_keys + "\r".repeat(6) + "156.9\t" + down + "\r")
+    .contains("Toe touches the tire")
+}
+
+test "Escape goes back to the same frame, and the next one opens at its best setup" {
+  expect ui.highlighted_text(frame_after(open_keys + down + escape)).contains("Dev's")
+  screen = screen_after(open_keys + down + "\x7f" + up + "\r")
+  expect screen.contains("╭ Cleo's road 52") and screen.contains("Best setup")
+}
+
+test "there's nothing to open until a frame fits" {
+  expect not screen_after(each("\t\r", "1000\r205\r620\r470\t\r")).contains("setup")
+}
+
+test "no keys or clicks break the screen" (starts_open: Bool, choices: List<u8>) {
+  var app = App.new(load.read_workshop("shop")), session = ui.Session.new((80, 24))
+  session.send_keys(if starts_open { open_keys } else { rider_keys })
+  _ = render(edit session, edit app)
+  for choice in choices {
+    events = session.active_events()
+    session.send_event(events[choice % events.size])
+    _ = render(edit session, edit app)
+    expect app.search?.rider == app.form.rider()
+  }
 }

@@ -1,0 +1,133 @@
+// The screen for an open frame: its workable setups, and all about the selected one.
+import extra/term_ui as ui
+import extra/tui { Run, Style }
+import ./app { App }
+import ./rating { Room }
+import ./setups { Setup }
+import ./spacers { Stack }
+import ./tables { bad, good_or_tight, muted, number_column, put_cell }
+import ./toe
+import ./trial { Trial }
+import ./units { Mm }
+import ./workshop { Workshop }
+
+pub fn show(edit app: App) {
+  opened = app.opened else return
+  trial = Trial.new(app.shop.value, app.shop.frames[opened.frame], opened.rider)
+  row = app.selected_setup
+  setup = opened.setups[row]
+
+  ui.row(height: :fill, () => {
+    ui.panel(trial.skeleton.frame.name, width: :fill, padding: (1, 0), () => {
+      toe_line(toe.clearance(trial.skeleton, trial.rider))
+    })
+
+    title = if row == 0 { "Best setup (mm)" } else { "Setup {row + 1} (mm)" }
+    ui.panel(title, width: :fixed(36), padding: (1, 0), () => details(trial.shop, setup))
+  })
+
+  var selected = row
+  ui.panel(
+    opened.setups.size.with_noun("workable setup", "workable setups"),
+    height: :percent(30),
+    padding: (1, 0),
+    () => { selected = setup_list(trial.shop, opened.setups, row) },
+  )
+  app.selected_setup = selected
+}
+
+fn toe_line(gap: Mm) {
+  if gap > 0 {
+    ui.label("Toe clears the tire by {gap} mm", style: Style { color: :green })
+  } else if gap == 0 {
+    ui.label("Toe touches the tire", style: bad)
+  } else {
+    ui.label("Toe overlaps the tire by {-gap} mm", style: bad)
+  }
+}
+
+fn details(shop: Workshop, setup: Setup) {
+  post = shop.seatposts[setup.saddle.post]
+  inserted = post.length - Mm(setup.saddle.extension)
+  detail("Seatpost", post.name)
+  detail("", "{setup.saddle.extension} showing")
+  detail("", "{inserted.short_text()} inside, min {post.min_insertion.short_text()}")
+  room_line(setup.saddle_rating.height, "down", "up")
+
+  detail("Rails", slide_text(setup.saddle.slide))
+  room_line(setup.saddle_rating.reach, "back", "forward")
+
+  detail("Spacers", stack_text(shop, shop.stacks[setup.bars.stack]))
+  room_line(setup.bars_rating.height, "down", "up")
+
+  detail("Stem", stem_text(shop, setup))
+  room_line(setup.bars_rating.reach, "shorter", "longer")
+
+  detail("Saddle", "{setup.saddle_rating.miss} off")
+  detail("Hands", "{setup.bars_rating.miss} off")
+}
+
+fn detail(
+  label: Str,
+  text: Str,
+  label_style: Style = Style { bold: true },
+  style: Style = Style {},
+) {
+  ui.row(() => {
+    ui.label(label, style: label_style, width: :fixed(9))
+    ui.text(text, style: style, width: :fill)
+  })
+}
+
+fn room_line(room: Room, less: Str, more: Str) {
+  text = "{room.less.short_text()} {less}, {room.more.short_text()} {more}"
+  detail("  room", text, muted, good_or_tight(room.each_way()))
+}
+
+fn slide_text(slide: Int) -> Text {
+  if slide == 0 { "centered" } else if slide < 0 { "{-slide} back" } else { "{slide} forward" }
+}
+
+fn stem_text(shop: Workshop, setup: Setup) -> Text {
+  name = shop.stems[setup.bars.stem].name
+  if setup.bars.is_flipped { "{name}, flipped" } else { name }
+}
+
+fn stack_text(shop: Workshop, stack: Stack) -> Text {
+  var used = List<Text>()
+  for at, count in stack.counts {
+    if count > 0 {
+      used.push("{count}×{shop.spacers[at].thickness.short_text()}")
+    }
+  }
+
+  if used.is_empty() { "none" } else { used.join(" + ") }
+}
+
+const setup_columns = [
+  ui.TableColumn { title: "Seatpost" },
+  number_column("Showing", 7),
+  ui.TableColumn { title: "Stem" },
+  number_column("Spacers", 7),
+  number_column("Room", 5),
+  number_column("Saddle", 6),
+  number_column("Hands", 5),
+]
+
+// Returns the selected row.
+fn setup_list(shop: Workshop, setups: [Setup], selected: Size) -> Size {
+  ui.table_list("setups", setup_columns, setups.size, selected, (row, column) => {
+    setup = setups[row]
+    (text, style) = match column {
+      0 => (Text(shop.seatposts[setup.saddle.post].name), Style {})
+      1 => ("{setup.saddle.extension}", Style {})
+      2 => (stem_text(shop, setup), Style {})
+      3 => (shop.stacks[setup.bars.stack].height.short_text(), Style {})
+      4 => ("±{setup.room().short_text()}", good_or_tight(setup.room()))
+      5 => (setup.saddle_rating.miss.text(), Style {})
+      else => (setup.bars_rating.miss.text(), Style {})
+    }
+
+    put_cell(setup_columns[column], text, style)
+  })
+}
