@@ -3,11 +3,12 @@
 import ./form { Form }
 import ./rider { Rider }
 import ./setups { Setup, all_setups }
-import ./shortlist { Fit, frames_that_fit }
+import ./shortlist { Fit, Miss, closest_frames, frames_that_fit }
 import ./trial { Trial }
 import ./workshop { Workshop }
 
-pub data Search { rider: Rider, fits: List<Fit> }
+// `misses` is empty unless nothing fits.
+pub data Search { rider: Rider, fits: List<Fit>, misses: List<Miss> }
 
 pub data OpenFrame { frame: Size, rider: Rider, setups: List<Setup> }
 
@@ -25,7 +26,9 @@ pub type App {
 
 fn search_for(shop: Workshop, entered: Rider?) -> Frozen<Search>? {
   rider = try entered
-  Frozen.of(Search { rider, fits: frames_that_fit(shop, rider) })
+  fits = frames_that_fit(shop, rider)
+  misses = if fits.is_empty() { closest_frames(shop, rider) } else { [] }
+  Frozen.of(Search { rider, fits, misses })
 }
 
 pub fn App.new(take shop: Workshop) -> App {

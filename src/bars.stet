@@ -110,3 +110,8 @@ pub fn rate(trial: Trial, setting: Setting) -> Rating {
     miss: miss(trial, setting),
   }
 }
+
+// Returns how close the hands can get, or none if there are no stems.
+pub fn smallest_miss(trial: Trial) -> Mm? {
+  allowed_settings(trial).map(setting => miss(trial, setting)).min()
+}

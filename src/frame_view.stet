@@ -1,9 +1,11 @@
-// The screen for an open frame: its workable setups, and all about the selected one.
+// The screen for an open frame: its workable setups, and a sketch of the selected one.
 import extra/term_ui as ui
 import extra/tui { Run, Style }
 import ./app { App }
+import ./dots
 import ./rating { Room }
 import ./setups { Setup }
+import ./sketch
 import ./spacers { Stack }
 import ./tables { bad, good_or_tight, muted, number_column, put_cell }
 import ./toe
@@ -19,6 +21,7 @@ pub fn show(edit app: App) {
 
   ui.row(height: :fill, () => {
     ui.panel(trial.skeleton.frame.name, width: :fill, padding: (1, 0), () => {
+      ui.canvas((edit canvas) => dots.draw(edit canvas, sketch.strokes(trial, setup)))
       toe_line(toe.clearance(trial.skeleton, trial.rider))
     })
 

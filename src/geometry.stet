@@ -63,8 +63,9 @@ pub type Millionths = Int where -million <= it <= million
 const million = 1_000_000
 
 // The direction that's `angle` counterclockwise from straight ahead.
-pub fn Direction.at(angle: Degrees) -> Direction {
-  radians = F64(angle).to_radians()
+pub fn Direction.at(angle: Degrees) -> Direction { Direction.from_radians(F64(angle).to_radians()) }
+
+pub fn Direction.from_radians(radians: F64) -> Direction {
   Direction { x: millionths(radians.cos()), y: millionths(radians.sin()) }
 }
 

@@ -172,3 +172,13 @@ pub fn rate(trial: Trial, setting: Setting) -> Rating {
 fn room_within(low: Int, value: Int, high: Int) -> Room {
   Room { less: Distance(value - low), more: Distance(high - value) }
 }
+
+// Returns how close the saddle can get, or none if no post goes in this frame.
+pub fn smallest_miss(trial: Trial) -> Mm? {
+  var misses = List<Mm>()
+  for post in 0..trial.shop.seatposts.size {
+    if closest_setting(trial, post) is some(closest) { misses.push(miss(trial, closest)) }
+  }
+
+  misses.min()
+}

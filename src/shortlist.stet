@@ -1,7 +1,10 @@
 // Narrowing the workshop's frames to those that fit a rider.
+import ./bars
 import ./rider { Rider }
+import ./saddle
 import ./setups { Setup, best_setup, can_fit, is_workable, room_follows_rank }
 import ./trial { Trial }
+import ./units { Mm }
 import ./workshop { Workshop }
 
 // `frame` is a position in the workshop's list.
@@ -47,4 +50,29 @@ pub fn frames_that_fit(shop: Workshop, rider: Rider) -> List<Fit> {
   }
 
   fits
+}
+
+// How close a frame can get to each point. It's none if there's no part to try.
+pub data Miss { frame: Size, saddle: Mm?, hands: Mm? }
+
+// Returns every frame, starting with the one that's least outside the tolerances.
+pub fn closest_frames(shop: Workshop, rider: Rider) -> List<Miss> {
+  var misses = List<Miss>()
+  for at, frame in shop.frames {
+    trial = Trial.new(shop, frame, rider)
+    misses.push(Miss {
+      frame: at,
+      saddle: saddle.smallest_miss(trial),
+      hands: bars.smallest_miss(trial),
+    })
+  }
+
+  misses.sort_by(miss => miss.rank(rider))
+  misses
+}
+
+// A frame that lacks a part goes last.
+fn Miss.rank(self, rider: Rider) -> (Bool, Mm) {
+  (some(seat), some(hands)) = (@saddle, @hands) else return (true, 0)
+  (false, max(seat - rider.saddle_tolerance, hands - rider.hand_tolerance))
 }

@@ -23,6 +23,19 @@ test "frames that can't reach are dropped, and those with room come first" {
 
 test "frames that tie stay in order" { expect listed([upright_frame(), upright_frame()]) == [0, 1] }
 
+test "the closest frames are sorted by how far they are outside a tolerance" {
+  shop = small_shop([
+    Frame { ..upright_frame(), post_diameter: 31.6 },
+    Frame { ..upright_frame(), top_tube: 450 },
+    Frame { ..upright_frame(), seat_tube: 440 },
+  ])
+  expect closest_frames(shop, upright_rider()) == [
+    Miss { frame: 2, saddle: 10, hands: 0 },
+    Miss { frame: 1, saddle: 0, hands: 30 },
+    Miss { frame: 0, saddle: none, hands: 0 },
+  ]
+}
+
 test "an empty workshop fits nobody" {
   expect listed([]) == []
   expect frames_that_fit(Workshop.new([upright_frame()], [], [], []), upright_rider()) == []
@@ -41,6 +54,7 @@ test "any workshop and rider can be searched" (
     [post],
   )
   _ = frames_that_fit(shop, rider)
+  _ = closest_frames(shop, rider)
 }
 
 // The model is written from README.md's measurements, in floats, and tries everything.

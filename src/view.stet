@@ -7,6 +7,7 @@ import ./frame_view
 import ./geometry { Skeleton, nearest_mm }
 import ./tables { bad, good_or_tight, muted, number_column, put_cell }
 import ./toe
+import ./units { Mm }
 
 pub fn show(edit app: App) {
   if app.opened is none {
@@ -70,10 +71,10 @@ fn frames_panel(edit app: App) {
   }
 
   ui.panel(title, width: :fill, padding: (1, 0), () => {
-    app.selected_frame = if app.search is some(search) {
-      fit_list(app, search.value)
-    } else {
-      full_list(app)
+    app.selected_frame = match app.search {
+      none => full_list(app)
+      some(search) if search.fits.is_empty() => miss_list(app, search.value)
+      some(search) => fit_list(app, search.value)
     }
 
     can_open = app.search is some(search) and not search.fits.is_empty()
@@ -123,6 +124,9 @@ const fit_columns = [
   number_column("Toe", 6),
 ]
 
+const fit_legend = "Room is the adjustment left in every direction. Saddle and Hands are how far "
+  + "off they are. Toe is the gap to the front tire."
+
 // Returns the selected row.
 fn fit_list(app: App, search: Search) -> Size {
   selected = ui.table_list(
@@ -145,14 +149,32 @@ fn fit_list(app: App, search: Search) -> Size {
       put_cell(fit_columns[column], text, style)
     },
   )
-  if search.fits.is_empty() {
-    ui.text("No frame fits this rider.", style: bad)
-  } else {
-    ui.text(
-      "Room is the adjustment left in every direction. Saddle and Hands are how far off they are. Toe is the gap to the front tire.",
-      style: muted,
-    )
-  }
-
+  ui.text(fit_legend, style: muted)
   selected
+}
+
+const miss_columns = [
+  ui.TableColumn { title: "Frame" },
+  number_column("Saddle off", 10),
+  number_column("Hands off", 9),
+]
+
+// Returns the selected row.
+fn miss_list(app: App, search: Search) -> Size {
+  ui.text("No frame fits. This is how close each gets.", style: bad)
+  ui.table_list("frames", miss_columns, search.misses.size, app.selected_frame, (row, column) => {
+    miss = search.misses[row]
+    (text, style) = match column {
+      0 => (Text(app.shop.frames[miss.frame].name), muted)
+      1 => miss_cell(miss.saddle, search.rider.saddle_tolerance, "no post")
+      else => miss_cell(miss.hands, search.rider.hand_tolerance, "no stem")
+    }
+
+    put_cell(miss_columns[column], text, style)
+  })
+}
+
+fn miss_cell(miss: Mm?, tolerance: Mm, if_no_part: Str) -> (Text, Style) {
+  distance = miss else return (if_no_part, bad)
+  (distance.text(), if distance <= tolerance { muted } else { bad })
 }

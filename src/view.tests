@@ -49,9 +49,10 @@ test "a wider tolerance lets more frames in" {
   expect screen_after(rider_keys + down + right.repeat(5)).contains("Frames that fit: 9 of 12")
 }
 
-test "it says so when nothing fits" {
+test "when nothing fits, it says so and lists the closest frames first" {
   screen = screen_after("1000\r205\r620\r470")
-  expect screen.contains("No frame fits") and listed(screen) == []
+  expect screen.contains("Frames that fit: 0 of 12") and screen.contains("No frame fits")
+  expect listed(screen).size == 12 and listed(screen).last() == "Ada"
 }
 
 test "a bad number is explained, and the last rider's list doesn't stay" {
@@ -61,7 +62,7 @@ test "a bad number is explained, and the last rider's list doesn't stay" {
 
 test "digits go to the form only while it has the focus" {
   expect listed(screen_after(rider_keys + "\t99")).size == 5
-  expect listed(screen_after(rider_keys + "\t\t" + up + "99")) == []
+  expect screen_after(rider_keys + "\t\t" + up + "99").contains("Frames that fit: 0 of 12")
 }
 
 test "Enter in the last field goes to the frames, and a new search starts from the top" {
@@ -135,4 +136,23 @@ test "no keys or clicks break the screen" (starts_open: Bool, choices: List<u8>)
     _ = render(edit session, edit app)
     expect app.search?.rider == app.form.rider()
   }
+}
+
+fn sketch_after(keys: Str, size: (Int, Int)) -> List<Char> {
+  frame_after(keys, size).text().chars.filter(char => char is '⠁'..='⣿')
+}
+
+test "an open frame is sketched, and the sketch follows the selection" {
+  expect sketch_after(open_keys, (80, 24)).size > 100
+
+  // These setups differ by 20 mm of setback, which is less than a dot on a small screen.
+  expect sketch_after(open_keys + down + down, (200, 60)) != sketch_after(open_keys, (200, 60))
+}
+
+test "a screen of any size can be drawn" (columns: u8, rows: u8, is_open: Bool) {
+  var app = App.new(load.read_workshop("shop")), session = ui.Session.new((80, 24))
+  session.send_keys(if is_open { open_keys } else { rider_keys })
+  _ = render(edit session, edit app)
+  session.resize((Int(columns), Int(rows)))
+  _ = render(edit session, edit app)
 }
