@@ -1,6 +1,5 @@
-// Types into the built program, PROGRAM, on a terminal of its own, and checks what it draws.
-//
-// Keep this to starting, a key or two and quitting. Test whole screens with a ui.Session.
+// Types into the built program, PROGRAM, on a terminal of its own, and checks what it draws. It
+// does that for the example workshop, and for one that's far larger than a builder would have.
 import exec
 import io
 import net
@@ -13,12 +12,13 @@ const example_files = embed "../example/"
 // Plays the program's output on `screen`, which is a terminal emulator, until that shows `text`.
 fn wait_for(terminal: net.Conn, edit screen: tui.Pane, text: Str) {
   while not screen.frame(0).text().contains(text) {
-    output = tasks.limit_waits(10s, () => terminal.next()) catch _ { none }
+    output = tasks.limit_waits(30s, () => terminal.next()) catch _ { none }
     _ = screen.push(output else panic("it didn't show {text}, but {screen.frame(0).text()}"))
   }
 }
 
-fn main() {
+// Runs the program on the folder `shop`. Each step is some keys, and what they should bring up.
+fn play(steps: [(Str, Str)]) {
   program = settings.program("PROGRAM") else panic("PROGRAM isn't set")
   options = exec.Start {
     input: :terminal,
@@ -28,15 +28,43 @@ fn main() {
     input_permit: exec.any_input(),
   }
 
-  io.make_folders("shop")
-  for (name, contents) in example_files { io.save("shop/{name}", contents) }
   :started(child) = exec.start("{program} shop", options) else panic("it didn't start")
   terminal = Exec.stream(child, :input) else panic("it has no terminal")
   var screen = tui.Pane.new(80, 24, 0)
-  wait_for(terminal, edit screen, "Hana's randonneur")
-  terminal.add("q".bytes)
+  for (keys, expected) in steps {
+    terminal.add(keys.bytes)
+    wait_for(terminal, edit screen, expected)
+  }
 
   // Read to the end, since it can't end while the terminal's buffer is full.
+  terminal.add("q".bytes)
   while tasks.limit_waits(10s, () => terminal.next()) is not none {}
   if not exec.wait_for_end(child) is :exited(0) { panic("it didn't end cleanly") }
+}
+
+// Repeats a file's rows below its header.
+fn multiply_rows(path: Path, times: Size) {
+  text = io.read_text(path)
+  (header, some(rows)) = text.cut('\n') else panic("there's a header")
+  io.save(path, "{header}\n{rows.repeat(times)}")
+}
+
+fn main() {
+  io.make_folders("shop")
+  for (name, contents) in example_files { io.save("shop/{name}", contents) }
+  play([
+    ("", "All frames: 12"),
+    ("700\r205\r620\r470\r", "Frames that fit: 5 of 12"),
+    ("\t\r", "Toe overlaps the tire by 11.5 mm"),
+    ("\x1b", "Frames that fit: 5 of 12"),
+  ])
+
+  multiply_rows("shop/frames.csv", 100)
+  multiply_rows("shop/stems.csv", 10)
+  multiply_rows("shop/seatposts.csv", 10)
+  play([
+    ("", "All frames: 1200"),
+    ("700\r205\r620\r470\r", "Frames that fit: 500 of 1200"),
+    ("\t\x1b[B\r", "workable setups"),
+  ])
 }
