@@ -21,3 +21,20 @@ The spec is a short brief, so these were decided without the owner.
 5. A frame that can fit is never left off the list.
 6. Frames and setups with adjustment left in both directions come first.
 7. A toe that can touch the front tire is never shown as clear.
+
+## Other rules that a user would notice
+- A tolerance is a straight-line distance, and a point that's exactly that far away meets it.
+- A post and the rails are set in whole millimeters, so a saddle tolerance under 1 mm can drop a
+  frame that finer setting would fit.
+- Each post is offered at its one closest setting. The rails are taken to be level.
+- A post can't go in deeper than the seat tube is long. Bottle bosses aren't known.
+- Each height of spacers is offered once, made from the fewest pieces.
+- Setups are ranked by fewest adjustments at an end of their range, then most room, then most room
+  in the saddle and the bars added together, then closeness. Ties keep the files' order.
+- Toe clearance is the narrowest gap in a turn of the cranks, seen from the side with the foot
+  level. It ignores how far out the foot is, so a small overlap may miss the tire on the road.
+- A miss is rounded up to 0.1 mm, and toe clearance is rounded down.
+- Lengths go up to 3,000 mm, tube angles from 30° to 90°, and stem angles to 90° either way. One bad
+  row stops the program with its file and line.
+- A blank or bad field in the form brings back the whole list. Only a frame that fits can be opened.
+- The rider isn't saved.

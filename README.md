@@ -1,7 +1,83 @@
 # Frames That Fit This Rider
 
 Narrows a builder's past bicycle designs to those that can put the saddle and handlebars where a
-new rider needs them.
+new rider needs them. It's a full-screen terminal program, for 80 by 24 characters or more.
 
     stet build
     tmp/main example
+
+Type `700`, `205`, `620` and `470`, with Enter after each. The example's 12 frames narrow to 5.
+Press Tab and then Enter to open the first, which lists its setups, sketches the best and shows the
+toe clearance. If no frame fits, the list shows how close each one gets.
+
+| Key | In the rider's form | In the list of frames | In an open frame |
+|-|-|-|-|
+| Up, Down | choose a field | choose a frame | choose a setup to sketch |
+| digits, `.`, `-`, Backspace | type a value | | |
+| Left, Right | take off or add 1 mm | | |
+| Enter | go to the next field | open the frame | |
+| Tab | go to the frames | go to the form | |
+| Escape | | | go back |
+| `q` | quit | quit | quit |
+
+The rider's points are measured straight up and straight along from the center of the bottom
+bracket, and the form explains each field. Bar reach and rise start at 0, so the hands are at the
+stem's bar clamp until you change them.
+
+**Room** is how far a setup can still go in every direction: the post down and up, the saddle back
+and forward on its rails, the spacers down and up, and to a shorter and a longer stem. Frames and
+setups with more room come first.
+
+## Your own frames and parts
+Copy the folder `example`, edit its four CSV files, and give its name in place of `example`. They're
+only read. Every column below is needed, and any others are ignored. Lengths are in millimeters, with
+one decimal place at most, and angles are in degrees, with two.
+
+| File | Column | What it is |
+|-|-|-|
+| frames.csv | `name` | |
+| | `seat_tube` | from the bottom bracket's center to the tube's top |
+| | `top_tube` | the effective length: level, from the center of the head tube's top to the seat tube's axis |
+| | `head_tube`, `chainstay` | their lengths, with the chainstay's from center to center |
+| | `seat_angle`, `head_angle` | from the ground |
+| | `bb_drop` | how far the bottom bracket is below the axles |
+| | `fork_length`, `fork_rake` | from the crown to the axle, along the steerer and square to it |
+| | `wheel_radius` | to the outside of the tire, or of a fender |
+| | `lower_headset`, `upper_headset` | the height that each adds outside the head tube |
+| | `post_diameter` | the seatpost that it takes |
+| | `spacer_limit` | the tallest stack of spacers that's allowed |
+| stems.csv | `name`, `length` | from the steerer's center to the bar's |
+| | `angle` | from square to the steerer, so -17 is level on a 73° head tube |
+| | `clamp_height` | how much steerer it covers |
+| | `flips` | `yes` if it may be turned over, or `no` |
+| spacers.csv | `thickness`, `count` | a size, and how many you have |
+| seatposts.csv | `name`, `diameter` | |
+| | `length` | from its bottom to the rails |
+| | `setback` | how far the clamp is behind its axis |
+| | `min_insertion` | the least that has to be inside the frame |
+| | `min_extension` | the least that shows, from the frame's top to the rails |
+
+## What's proved
+These hold for any workshop and rider:
+- Every setup uses a listed stem and a listed seatpost of the frame's diameter.
+- Its spacers are whole ones, no more of a size than you have, and within the frame's limit.
+- Its seatpost is never raised past its minimum insertion.
+- A frame is listed as fitting exactly when some such setup meets both tolerances. That covers every
+  stem, every mix of spacers, and every whole millimeter of the post and the rails.
+- No frame or setup comes before one with more room. A frame's room is that of its chosen setup.
+- The list is always the one for the rider in the form.
+- A toe is called clear only if its circle and the front tire's are apart.
+
+The proofs take for granted the trigonometry that places the saddle, the hands and the axles. That's
+only tested, against hand calculations and a separate model. So are measuring room, choosing a
+frame's best setup, breaking ties, the closest frames when none fits, reading the files and the
+form, and all that's drawn. A number's range is checked as it's read.
+
+## The code
+| In src/ | What it has |
+|-|-|
+| units, workshop, spacers, load | the frames and parts, and reading them |
+| rider, form | the rider, and typing her in |
+| geometry, trial, saddle, bars, toe | where things are, and each half of the search |
+| rating, setups, shortlist | ranking the setups and the frames |
+| app, view, frame_view, tables, sketch, dots, main | the interface |
