@@ -52,18 +52,7 @@ fn allowed_settings(trial: Trial) -> List<Setting> {
 
   var allowed = List<Setting>()
   for stem, part in trial.shop.stems {
-    invariant every setting: Setting {
-      if is_allowed(trial, setting) and setting.stem < stem { allowed.has(setting) }
-    }
-
     for stack, spacers in trial.shop.stacks {
-      invariant every setting: Setting {
-        if is_allowed(trial, setting)
-            and (setting.stem < stem or (setting.stem == stem and setting.stack < stack)) {
-          allowed.has(setting)
-        }
-      }
-
       if spacers.height > trial.skeleton.frame.spacer_limit { continue }
       allowed.push(Setting { stem, is_flipped: false, stack })
       if part.flips and part.angle != 0 { allowed.push(Setting { stem, is_flipped: true, stack }) }

@@ -110,7 +110,6 @@ fn closest_setting(trial: Trial, post: Size) -> Setting? {
 
   var closest = with_best_slide(trial, post, lowest)
   for extension in lowest + 1..highest + 1 {
-    invariant closest.post == post and is_allowed(trial, closest)
     invariant every other: Setting {
       if other.post == post and other.extension < extension and is_allowed(trial, other) {
         exact_squared_miss(trial, closest) <= exact_squared_miss(trial, other)

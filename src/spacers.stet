@@ -51,6 +51,7 @@ pub fn stacks_up_to(limit: Length, stock: [Spacer]) -> List<Stack> {
 
   var stacks: List<Stack> = [Stack { height: 0, counts: [] }]
   for at in 0..stock.size {
+    // The two claims hold for the sizes that have been added so far.
     invariant every stack in stacks { is_built_from(stack, stock[..at]) }
     invariant has_every_height(stacks, stock[..at], limit)
 
@@ -75,14 +76,6 @@ fn topped_with(spacer: Spacer, bases: [Stack], limit: Length) -> List<Stack> {
 
   var by_height = Map<Int, Stack>()
   for at, base in bases {
-    invariant every tenths, stack in by_height {
-      stack.height.units == tenths and is_topped(stack, bases, spacer)
-    }
-
-    invariant every done in bases[..at] {
-      has_toppings(by_height, done, spacer.count + 1, spacer, limit)
-    }
-
     for count in 0..spacer.count + 1 {
       invariant every tenths, stack in by_height {
         stack.height.units == tenths and is_topped(stack, bases, spacer)

@@ -48,10 +48,7 @@ proof fn one_more_size(bases: [Stack], stacks: [Stack], stock: [Spacer], limit: 
       has_height(stacks, total_height(counts, stock))
     }
   } by {
-    prove is_in_stock(counts[..last], stock[..last])
     spec below = total_height(counts[..last], stock[..last])
-    prove total_height(counts, stock) == below + counts[last] * stock[last].thickness.units
-    prove has_height(bases, below)
     if bases.first_where(base => base.height.units == below) is some(base) {
       prove has_height(stacks, height_with(base, counts[last], stock[last]))
     }
