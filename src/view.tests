@@ -127,6 +127,7 @@ test "there's nothing to open until a frame fits" {
 }
 
 test "no keys or clicks break the screen" (starts_open: Bool, choices: List<u8>) {
+  set_time_limit(120s)
   var app = App.new(load.read_workshop("shop")), session = ui.Session.new((80, 24))
   session.send_keys(if starts_open { open_keys } else { rider_keys })
   _ = render(edit session, edit app)
