@@ -78,9 +78,28 @@ fn miss(trial: Trial, setting: Setting) -> Mm {
   position(trial, setting).distance(trial.rider.hands())
 }
 
-// The bars go down and up by changing spacers, and back and forward by changing the stem. The
-// setting has to be one that's allowed.
+// The bars go down and up by changing spacers, and back and forward by changing the stem.
 pub fn rate(trial: Trial, setting: Setting) -> Rating {
+  proved require is_allowed(trial, setting)
+
+  // The room goes down to no spacers at all, and up to the tallest stack that's allowed.
+  spec own_height = trial.shop.stacks[setting.stack].height.units
+  claim result.height.less.units == own_height
+  claim every stack in trial.shop.stacks {
+    (stack.height <= trial.skeleton.frame.spacer_limit)
+      == result.height.allows(stack.height.units - own_height)
+  }
+
+  claim any stack in trial.shop.stacks {
+    stack.height.units == own_height + result.height.more.units
+  }
+
+  // It goes back to the shortest stem, and forward to the longest.
+  spec own_length = trial.shop.stems[setting.stem].length.units
+  claim every stem in trial.shop.stems { result.reach.allows(stem.length.units - own_length) }
+  claim any stem in trial.shop.stems { stem.length.units == own_length - result.reach.less.units }
+  claim any stem in trial.shop.stems { stem.length.units == own_length + result.reach.more.units }
+
   height = trial.shop.stacks[setting.stack].height
   var tallest = height
   for stack in trial.shop.stacks {

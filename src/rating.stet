@@ -4,6 +4,9 @@ import ./units { Distance, Mm }
 // How far one adjustment can still go each way: down and up, or back and forward.
 pub data Room { less: Distance, more: Distance }
 
+// Whether it can move by this many tenths of a millimeter. Down and back are negative.
+pub spec fn Room.allows(self, tenths: Int) -> Bool { -@less.units <= tenths <= @more.units }
+
 pub fn Room.each_way(self) -> Distance { min(@less, @more) }
 
 // `miss` is the distance from the rider's point.

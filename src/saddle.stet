@@ -153,8 +153,23 @@ fn miss(trial: Trial, setting: Setting) -> Mm {
   position(trial, setting).distance(trial.rider.saddle())
 }
 
-// The setting has to be one that's allowed.
 pub fn rate(trial: Trial, setting: Setting) -> Rating {
+  proved require is_allowed(trial, setting)
+
+  // The room covers every other setting of this post that's allowed, and none that isn't.
+  claim every other: Setting {
+    if other.post == setting.post {
+      is_allowed(trial, other)
+        == (result.height.allows(10 * (other.extension - setting.extension))
+          and result.reach.allows(10 * (other.slide - setting.slide)))
+    }
+  }
+
+  // It has no part of a millimeter, which the claim above would overlook.
+  claim every room in [result.height, result.reach] {
+    room.less.units % 10 == 0 and room.more.units % 10 == 0
+  }
+
   post = trial.shop.seatposts[setting.post]
   travel = longest_slide(trial.rider)
   Rating {

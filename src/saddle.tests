@@ -60,3 +60,22 @@ test "a leaning post carries the saddle back" {
 
   expect settings(rider, Seatpost { ..inline_post(), setback: 20 }, road_frame()) == [(150, 0)]
 }
+
+fn rating_for(rider: Rider, post: Seatpost) -> Rating {
+  shop = Workshop.new([upright_frame()], [], [], [post])
+  trial = Trial.new(shop, upright_frame(), rider)
+  rate(trial, workable_settings(trial)[0])
+}
+
+// With 150 mm showing, 470 mm of this post is inside a 500 mm tube.
+test "a long post's room downward ends at the bottom bracket" {
+  expect rating_for(upright_rider(), Seatpost { ..inline_post(), length: 620 }).height
+    == Room { less: 30, more: 370 }
+}
+
+test "part of a millimeter doesn't count as room" {
+  post = Seatpost { ..inline_post(), min_insertion: 100.1, min_extension: 50.1 }
+  rating = rating_for(Rider { ..upright_rider(), rail_travel: 20.9 }, post)
+  expect rating.height == Room { less: 99, more: 49 }
+  expect rating.reach == Room { less: 20, more: 20 }
+}

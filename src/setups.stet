@@ -23,6 +23,8 @@ pub spec fn can_fit(trial: Trial) -> Bool {
 }
 
 fn Setup.new(trial: Trial, seat: saddle.Setting, front: bars.Setting) -> Setup {
+  proved require saddle.is_allowed(trial, seat) and bars.is_allowed(trial, front)
+
   Setup {
     saddle: seat,
     bars: front,
@@ -32,7 +34,18 @@ fn Setup.new(trial: Trial, seat: saddle.Setting, front: bars.Setting) -> Setup {
 }
 
 // How far all four adjustments can still go, in both directions.
-pub fn Setup.room(self) -> Distance { min(@saddle_rating.room(), @bars_rating.room()) }
+pub fn Setup.room(self) -> Distance {
+  spec rooms = [
+    @saddle_rating.height,
+    @saddle_rating.reach,
+    @bars_rating.height,
+    @bars_rating.reach,
+  ]
+  claim every room in rooms { room.allows(-result.units) and room.allows(result.units) }
+  claim any room in rooms { room.less == result or room.more == result }
+
+  min(@saddle_rating.room(), @bars_rating.room())
+}
 
 // Lower is better. Improving either half's own rank always improves this, which `best_setup`
 // relies on.
