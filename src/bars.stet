@@ -1,5 +1,5 @@
 // Putting the hands in place, with a stem and spacers.
-import ./geometry { Direction, Point, is_within, microns }
+import ./geometry { Direction, Point, is_rounded_up, is_within, microns }
 import ./rating { Rating, Room }
 import ./spacers { is_built_from }
 import ./trial { Trial }
@@ -81,6 +81,8 @@ fn miss(trial: Trial, setting: Setting) -> Mm {
 // The bars go down and up by changing spacers, and back and forward by changing the stem.
 pub fn rate(trial: Trial, setting: Setting) -> Rating {
   proved require is_allowed(trial, setting)
+
+  claim is_rounded_up(result.miss, position(trial, setting), trial.rider.hands())
 
   // The room goes down to no spacers at all, and up to the tallest stack that's allowed.
   spec own_height = trial.shop.stacks[setting.stack].height.units

@@ -28,8 +28,18 @@ pub fn Point.squared_distance(self, other: Point) -> Int {
   across * across + up * up
 }
 
+// Whether `distance` is the smallest tolerance that the point meets.
+pub spec fn is_rounded_up(distance: Mm, point: Point, target: Point) -> Bool {
+  shorter = 100 * (distance.units - 1)
+  distance >= 0
+    and is_within(point, target, distance)
+    and (distance == 0 or squared_span(point, target) > shorter * shorter)
+}
+
 // This rounds up, so that a point that's outside a tolerance never seems to be inside it.
 pub fn Point.distance(self, other: Point) -> Mm {
+  claim is_rounded_up(result, self, other)
+
   squared = @squared_distance(other)
   root = squared.isqrt()
   whole_microns = if root * root < squared { root + 1 } else { root }

@@ -1,6 +1,7 @@
 // Putting the saddle in place, with a seatpost.
 import ./geometry {
-  Point, Skeleton, is_within, microns, microns_per_mm, nearer_across, nearest_mm, squared_span,
+  Point, Skeleton, is_rounded_up, is_within, microns, microns_per_mm, nearer_across, nearest_mm,
+  squared_span,
 }
 import ./rating { Rating, Room }
 import ./rider { Rider }
@@ -155,6 +156,8 @@ fn miss(trial: Trial, setting: Setting) -> Mm {
 
 pub fn rate(trial: Trial, setting: Setting) -> Rating {
   proved require is_allowed(trial, setting)
+
+  claim is_rounded_up(result.miss, position(trial, setting), trial.rider.saddle())
 
   // The room covers every other setting of this post that's allowed, and none that isn't.
   claim every other: Setting {

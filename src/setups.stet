@@ -22,8 +22,17 @@ pub spec fn can_fit(trial: Trial) -> Bool {
     and (any setting: bars.Setting { bars.is_workable(trial, setting) })
 }
 
+// Whether the setup's ratings are those of its own settings.
+pub spec fn is_rated(trial: Trial, setup: Setup) -> Bool {
+  saddle.is_allowed(trial, setup.saddle)
+    and bars.is_allowed(trial, setup.bars)
+    and setup.saddle_rating == saddle.rate(trial, setup.saddle)
+    and setup.bars_rating == bars.rate(trial, setup.bars)
+}
+
 fn Setup.new(trial: Trial, seat: saddle.Setting, front: bars.Setting) -> Setup {
   proved require saddle.is_allowed(trial, seat) and bars.is_allowed(trial, front)
+  claim result.saddle == seat and result.bars == front and is_rated(trial, result)
 
   Setup {
     saddle: seat,
@@ -61,7 +70,7 @@ pub proof fn room_follows_rank(better: Setup, worse: Setup) {
 
 // Returns the workable setups, with the best first.
 pub fn all_setups(trial: Trial) -> List<Setup> {
-  claim every setup in result { is_workable(trial, setup) }
+  claim every setup in result { is_workable(trial, setup) and is_rated(trial, setup) }
   claim if can_fit(trial) { not result.is_empty() }
   claim every i in 1..result.size { result[i - 1].room() >= result[i].room() }
 
@@ -82,7 +91,7 @@ pub fn all_setups(trial: Trial) -> List<Setup> {
 // Returns the first of `all_setups`, without trying every pair of a saddle and a bar setting.
 pub fn best_setup(trial: Trial) -> Setup? {
   claim (result is not none) == can_fit(trial)
-  claim if result is some(best) { is_workable(trial, best) }
+  claim if result is some(best) { is_workable(trial, best) and is_rated(trial, best) }
 
   seats = saddle.workable_settings(trial)
   seat = try seats.min_by(setting => saddle.rate(trial, setting).rank())

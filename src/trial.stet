@@ -6,5 +6,7 @@ import ./workshop { Frame, Workshop }
 pub data Trial { shop: read Workshop, skeleton: Skeleton, rider: Rider }
 
 pub fn Trial.new(shop: Workshop, frame: Frame, rider: Rider) -> Trial {
+  claim result.shop == shop and result.skeleton.frame == frame and result.rider == rider
+
   Trial { shop, skeleton: Skeleton.new(frame), rider }
 }
