@@ -29,6 +29,15 @@ pub spec fn is_workable(trial: Trial, setting: Setting) -> Bool {
     and is_within(position(trial, setting), trial.rider.saddle(), trial.rider.saddle_tolerance)
 }
 
+// Whether no allowed setting of the same post puts the saddle closer.
+pub spec fn is_closest(trial: Trial, setting: Setting) -> Bool {
+  every other: Setting {
+    if other.post == setting.post and is_allowed(trial, other) {
+      exact_squared_miss(trial, setting) <= exact_squared_miss(trial, other)
+    }
+  }
+}
+
 // The point on the seat tube's axis that's this many millimeters above the tube's top.
 pub fn post_top(skeleton: Skeleton, extension: Int) -> Point {
   distance = microns(skeleton.frame.seat_tube) + extension * microns_per_mm
@@ -132,6 +141,9 @@ pub fn workable_settings(trial: Trial) -> List<Setting> {
       any setting in result { setting.post == other.post }
     }
   }
+
+  claim every setting in result { is_closest(trial, setting) }
+  claim every i in 1..result.size { result[i - 1].post < result[i].post }
 
   var workable = List<Setting>()
   for post in 0..trial.shop.seatposts.size {

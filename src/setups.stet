@@ -72,13 +72,59 @@ pub proof fn room_follows_rank(better: Setup, worse: Setup) {
 pub fn all_setups(trial: Trial) -> List<Setup> {
   claim every setup in result { is_workable(trial, setup) and is_rated(trial, setup) }
   claim if can_fit(trial) { not result.is_empty() }
-  claim every i in 1..result.size { result[i - 1].room() >= result[i].room() }
 
-  fronts = bars.workable_settings(trial)
-  var setups = List<Setup>()
-  for seat in saddle.workable_settings(trial) {
-    for front in fronts { setups.push(Setup.new(trial, seat, front)) }
+  // Every post that can work is there with every bar setting that can, at its closest setting.
+  claim every seat: saddle.Setting {
+    every front: bars.Setting {
+      if saddle.is_workable(trial, seat) and bars.is_workable(trial, front) {
+        any setup in result { setup.saddle.post == seat.post and setup.bars == front }
+      }
+    }
   }
+
+  claim every setup in result { saddle.is_closest(trial, setup.saddle) }
+  claim every i in 1..result.size { result[i - 1].room() >= result[i].room() }
+  claim every i in 1..result.size { result[i - 1].rank() <= result[i].rank() }
+
+  ranked(pairings(trial, saddle.workable_settings(trial), bars.workable_settings(trial)))
+}
+
+spec fn has_pairing(setups: [Setup], seat: saddle.Setting, front: bars.Setting) -> Bool {
+  any setup in setups { setup.saddle == seat and setup.bars == front }
+}
+
+fn pairings(trial: Trial, seats: [saddle.Setting], fronts: [bars.Setting]) -> List<Setup> {
+  proved require every seat in seats { saddle.is_allowed(trial, seat) }
+  proved require every front in fronts { bars.is_allowed(trial, front) }
+
+  claim every setup in result {
+    seats.has(setup.saddle) and fronts.has(setup.bars) and is_rated(trial, setup)
+  }
+
+  claim every seat in seats {
+    every front in fronts { has_pairing(result, seat, front) }
+  }
+
+  var setups = List<Setup>()
+  for at, seat in seats {
+    for next, front in fronts {
+      invariant every done in seats[..at] {
+        every other in fronts { has_pairing(setups, done, other) }
+      }
+
+      invariant every done in fronts[..next] { has_pairing(setups, seat, done) }
+
+      setups.push(Setup.new(trial, seat, front))
+    }
+  }
+
+  setups
+}
+
+fn ranked(take setups: List<Setup>) -> List<Setup> {
+  claim is_permutation(result, old setups)
+  claim every i in 1..result.size { result[i - 1].room() >= result[i].room() }
+  claim every i in 1..result.size { result[i - 1].rank() <= result[i].rank() }
 
   setups.sort_by(setup => setup.rank())
   prove every i in 1..setups.size { setups[i - 1].room() >= setups[i].room() } by {
