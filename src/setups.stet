@@ -1,6 +1,6 @@
 // The ways to set up one frame for a rider.
 import ./bars
-import ./rating { Rating }
+import ./rating { Rating, Room }
 import ./saddle
 import ./trial { Trial }
 import ./units { Distance, Mm }
@@ -30,6 +30,13 @@ pub spec fn is_rated(trial: Trial, setup: Setup) -> Bool {
     and setup.bars_rating == bars.rate(trial, setup.bars)
 }
 
+// Whether the builder is offered this setup. Of a post's workable settings, only one is offered.
+pub spec fn is_offered(trial: Trial, setup: Setup) -> Bool {
+  saddle.workable_settings(trial).has(setup.saddle)
+    and bars.is_workable(trial, setup.bars)
+    and is_rated(trial, setup)
+}
+
 fn Setup.new(trial: Trial, seat: saddle.Setting, front: bars.Setting) -> Setup {
   proved require saddle.is_allowed(trial, seat) and bars.is_allowed(trial, front)
   claim result.saddle == seat and result.bars == front and is_rated(trial, result)
@@ -56,9 +63,36 @@ pub fn Setup.room(self) -> Distance {
   min(@saddle_rating.room(), @bars_rating.room())
 }
 
+spec fn least_room(rating: Rating) -> Int {
+  min(
+    min(rating.height.less.units, rating.height.more.units),
+    min(rating.reach.less.units, rating.reach.more.units),
+  )
+}
+
+spec fn at_an_end(room: Room) -> Int {
+  if room.less == 0 or room.more == 0 { 1 } else { 0 }
+}
+
+// The order that NOTES.md gives, stated apart from the code that ranks. Lower comes first.
+pub spec fn standing(setup: Setup) -> (Int, Int, Int, Int) {
+  (seat, front) = (setup.saddle_rating, setup.bars_rating)
+  (
+    at_an_end(seat.height)
+      + at_an_end(seat.reach)
+      + at_an_end(front.height)
+      + at_an_end(front.reach),
+    -min(least_room(seat), least_room(front)),
+    -(least_room(seat) + least_room(front)),
+    seat.miss.units + front.miss.units,
+  )
+}
+
 // Lower is better. Improving either half's own rank always improves this, which `best_setup`
 // relies on.
 pub fn Setup.rank(self) -> (Int, Mm, Mm, Mm) {
+  claim (result.0, result.1.units, result.2.units, result.3.units) == standing(self)
+
   (seat, front) = (@saddle_rating, @bars_rating)
   (seat.ends() + front.ends(), -@room(), -(seat.room() + front.room()), seat.miss + front.miss)
 }
@@ -68,10 +102,19 @@ pub proof fn room_follows_rank(better: Setup, worse: Setup) {
   claim better.room() >= worse.room()
 }
 
+proof fn halves_decide_rank(better: Setup, worse: Setup) {
+  require better.saddle_rating.rank() <= worse.saddle_rating.rank()
+  require better.bars_rating.rank() <= worse.bars_rating.rank()
+  claim standing(better) <= standing(worse) and better.room() >= worse.room()
+}
+
 // Returns the workable setups, with the best first.
 pub fn all_setups(trial: Trial) -> List<Setup> {
-  claim every setup in result { is_workable(trial, setup) and is_rated(trial, setup) }
+  claim every setup in result { is_workable(trial, setup) and is_offered(trial, setup) }
   claim if can_fit(trial) { not result.is_empty() }
+  claim every setup: Setup {
+    if is_offered(trial, setup) { result.has(setup) }
+  }
 
   // Every post that can work is there with every bar setting that can, at its closest setting.
   claim every seat: saddle.Setting {
@@ -84,9 +127,16 @@ pub fn all_setups(trial: Trial) -> List<Setup> {
 
   claim every setup in result { saddle.is_closest(trial, setup.saddle) }
   claim every i in 1..result.size { result[i - 1].room() >= result[i].room() }
-  claim every i in 1..result.size { result[i - 1].rank() <= result[i].rank() }
+  claim every i in 1..result.size { standing(result[i - 1]) <= standing(result[i]) }
 
-  ranked(pairings(trial, saddle.workable_settings(trial), bars.workable_settings(trial)))
+  setups = pairings(trial, saddle.workable_settings(trial), bars.workable_settings(trial))
+  prove every setup: Setup {
+    if is_offered(trial, setup) { setups.has(setup) }
+  } by {
+    prove has_pairing(setups, setup.saddle, setup.bars)
+  }
+
+  ranked(setups)
 }
 
 spec fn has_pairing(setups: [Setup], seat: saddle.Setting, front: bars.Setting) -> Bool {
@@ -124,7 +174,7 @@ fn pairings(trial: Trial, seats: [saddle.Setting], fronts: [bars.Setting]) -> Li
 fn ranked(take setups: List<Setup>) -> List<Setup> {
   claim is_permutation(result, old setups)
   claim every i in 1..result.size { result[i - 1].room() >= result[i].room() }
-  claim every i in 1..result.size { result[i - 1].rank() <= result[i].rank() }
+  claim every i in 1..result.size { standing(result[i - 1]) <= standing(result[i]) }
 
   setups.sort_by(setup => setup.rank())
   prove every i in 1..setups.size { setups[i - 1].room() >= setups[i].room() } by {
@@ -134,14 +184,35 @@ fn ranked(take setups: List<Setup>) -> List<Setup> {
   setups
 }
 
+// Whether no other setup of this frame has more room, or stands higher.
+pub spec fn is_best(trial: Trial, best: Setup) -> Bool {
+  is_offered(trial, best) and every other: Setup {
+    if is_offered(trial, other) {
+      best.room() >= other.room() and standing(best) <= standing(other)
+    }
+  }
+}
+
 // Returns the first of `all_setups`, without trying every pair of a saddle and a bar setting.
 pub fn best_setup(trial: Trial) -> Setup? {
   claim (result is not none) == can_fit(trial)
-  claim if result is some(best) { is_workable(trial, best) and is_rated(trial, best) }
+  claim if result is some(best) { is_workable(trial, best) and is_best(trial, best) }
 
   seats = saddle.workable_settings(trial)
   seat = try seats.min_by(setting => saddle.rate(trial, setting).rank())
   fronts = bars.workable_settings(trial)
   front = try fronts.min_by(setting => bars.rate(trial, setting).rank())
-  Setup.new(trial, seat, front)
+  best = Setup.new(trial, seat, front)
+  prove every other: Setup {
+    if is_offered(trial, other) {
+      best.room() >= other.room() and standing(best) <= standing(other)
+    }
+  } by {
+    prove seats.has(other.saddle) and fronts.has(other.bars)
+    prove best.saddle_rating.rank() <= other.saddle_rating.rank()
+    prove best.bars_rating.rank() <= other.bars_rating.rank()
+    halves_decide_rank(best, other)
+  }
+
+  best
 }
