@@ -2,7 +2,7 @@
 import ./bars
 import ./rider { Rider }
 import ./saddle
-import ./setups { Setup, best_setup, can_fit, is_workable, room_follows_rank }
+import ./setups { Setup, best_setup, can_fit, is_workable, room_follows_rank, standing }
 import ./trial { Trial }
 import ./units { Mm }
 import ./workshop { Workshop }
@@ -20,6 +20,12 @@ pub fn frames_that_fit(shop: Workshop, rider: Rider) -> List<Fit> {
   // Each frame that's listed comes with one setup that meets both tolerances.
   claim every fit in result { is_real(shop, rider, fit) }
 
+  // That setup is the frame's best.
+  claim every fit in result {
+    fit.frame < shop.frames.size
+      and best_setup(Trial.new(shop, shop.frames[fit.frame], rider)) == fit.best
+  }
+
   // No frame that could fit is left out.
   claim every at, frame in shop.frames {
     if can_fit(Trial.new(shop, frame, rider)) {
@@ -27,12 +33,21 @@ pub fn frames_that_fit(shop: Workshop, rider: Rider) -> List<Fit> {
     }
   }
 
+  // No frame is listed twice.
+  claim result.all_distinct(fit => fit.frame)
+
   // No frame comes before one that has more room to adjust.
   claim every i in 1..result.size { result[i - 1].best.room() >= result[i].best.room() }
+  claim every i in 1..result.size { standing(result[i - 1].best) <= standing(result[i].best) }
 
   var fits = List<Fit>()
   for at, frame in shop.frames {
     invariant every fit in fits { is_real(shop, rider, fit) }
+    invariant every fit in fits {
+      fit.frame < at and best_setup(Trial.new(shop, shop.frames[fit.frame], rider)) == fit.best
+    }
+
+    invariant fits.all_distinct(fit => fit.frame)
     invariant every done in 0..at {
       if can_fit(Trial.new(shop, shop.frames[done], rider)) {
         any fit in fits { fit.frame == done }
@@ -43,6 +58,17 @@ pub fn frames_that_fit(shop: Workshop, rider: Rider) -> List<Fit> {
       fits.push(Fit { frame: at, best })
     }
   }
+
+  spec unsorted = fits
+  sorted = ranked(fits)
+  prove every fit in sorted { unsorted.has(fit) }
+  sorted
+}
+
+fn ranked(take fits: List<Fit>) -> List<Fit> {
+  claim is_permutation(result, old fits)
+  claim every i in 1..result.size { result[i - 1].best.room() >= result[i].best.room() }
+  claim every i in 1..result.size { standing(result[i - 1].best) <= standing(result[i].best) }
 
   fits.sort_by(fit => fit.best.rank())
   prove every i in 1..fits.size { fits[i - 1].best.room() >= fits[i].best.room() } by {
