@@ -24,7 +24,18 @@ pub type App {
   // The list is always for the rider that the form shows.
   claim @search == search_for(@shop.value, @form.rider())
 
+  // An open frame's setups are always for that frame, and for the same rider.
+  claim if @opened is some(opened) {
+    opened.rider == @form.rider()
+      and opened.frame < @shop.frames.size
+      and opened.setups
+        == all_setups(Trial.new(@shop.value, @shop.frames[opened.frame], opened.rider))
+  }
+
 fn search_for(shop: Workshop, entered: Rider?) -> Frozen<Search>? {
+  claim result?.rider == entered
+  claim if result is some(search) { search.fits == frames_that_fit(shop, search.rider) }
+
   rider = try entered
   fits = frames_that_fit(shop, rider)
   misses = if fits.is_empty() { closest_frames(shop, rider) } else { [] }
@@ -32,6 +43,8 @@ fn search_for(shop: Workshop, entered: Rider?) -> Frozen<Search>? {
 }
 
 pub fn App.new(take shop: Workshop) -> App {
+  claim result.shop.value == old shop
+
   form = Form.new()
   search = search_for(shop, form.rider())
   App { shop: Frozen.of(shop), form, search }
@@ -50,6 +63,13 @@ pub fn App.edit_form(edit self, change: fn(edit Form)) {
 
 // Does nothing unless a frame that fits is selected.
 pub fn App.open_selected(edit self) {
+  claim @selected_frame == old @selected_frame and @form == old @form
+  claim if @search is some(search) and search.fits.get(@selected_frame) is some(fit) {
+    @opened is some(opened) and opened.frame == fit.frame and @selected_setup == 0
+  } else {
+    @opened == old @opened
+  }
+
   search = @search else return
   fit = search.fits.get(@selected_frame) else return
   setups = all_setups(Trial.new(@shop.value, @shop.frames[fit.frame], search.rider))
