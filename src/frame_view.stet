@@ -7,7 +7,7 @@ import ./rating { Room }
 import ./setups { Setup }
 import ./sketch
 import ./spacers { Stack }
-import ./tables { bad, good_or_tight, muted, number_column, put_cell }
+import ./tables { bad, good_or_tight, muted, number_column, put_cell, room_text }
 import ./toe
 import ./trial { Trial }
 import ./units { Mm }
@@ -22,7 +22,8 @@ pub fn show(edit app: App) {
   ui.row(height: :fill, () => {
     ui.panel(trial.skeleton.frame.name, width: :fill, padding: (1, 0), () => {
       ui.canvas((edit canvas) => dots.draw(edit canvas, sketch.strokes(trial, setup)))
-      toe_line(toe.clearance(trial.skeleton, trial.rider))
+      (text, style) = toe_line(trial)
+      ui.label(text, style: style)
     })
 
     title = if row == 0 { "Best setup (mm)" } else { "Setup {row + 1} (mm)" }
@@ -39,13 +40,19 @@ pub fn show(edit app: App) {
   app.selected_setup = selected
 }
 
-fn toe_line(gap: Mm) {
+fn toe_line(trial: Trial) -> (Text, Style) {
+  // A toe that can touch the tire is red, and the words say so too.
+  claim toe.is_clear(trial.skeleton, trial.rider)
+    or (result.1.color == :red
+      and (result.0.starts_with("Toe touches") or result.0.starts_with("Toe overlaps")))
+
+  gap = toe.clearance(trial.skeleton, trial.rider)
   if gap > 0 {
-    ui.label("Toe clears the tire by {gap} mm", style: Style { color: :green })
+    ("Toe clears the tire by {gap} mm", Style { color: :green })
   } else if gap == 0 {
-    ui.label("Toe touches the tire", style: bad)
+    ("Toe touches the tire", bad)
   } else {
-    ui.label("Toe overlaps the tire by {-gap} mm", style: bad)
+    ("Toe overlaps the tire by {-gap} mm", bad)
   }
 }
 
@@ -126,7 +133,7 @@ fn setup_list(shop: Workshop, setups: [Setup], selected: Size) -> Size {
       1 => ("{setup.saddle.extension}", Style {})
       2 => (stem_text(shop, setup), Style {})
       3 => (shop.stacks[setup.bars.stack].height.short_text(), Style {})
-      4 => ("±{setup.room().short_text()}", good_or_tight(setup.room()))
+      4 => (room_text(setup.room()), good_or_tight(setup.room()))
       5 => (setup.saddle_rating.miss.text(), Style {})
       else => (setup.bars_rating.miss.text(), Style {})
     }

@@ -21,6 +21,9 @@ const heel_length: Mm = 110
 
 // The later strokes are on top.
 pub fn strokes(trial: Trial, setup: Setup) -> List<Stroke> {
+  // The foot is on top, and it's red if the toe can touch the tire.
+  claim result.last()?.style.color == :red or toe.is_clear(trial.skeleton, trial.rider)
+
   skeleton = trial.skeleton
   radius = microns(skeleton.frame.wheel_radius)
   wheels = [skeleton.rear_axle, skeleton.front_axle].map(axle => Stroke {

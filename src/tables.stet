@@ -10,6 +10,8 @@ pub fn good_or_tight(room: Mm) -> Style {
   Style { color: if room > 0 { :green } else { :yellow } }
 }
 
+pub fn room_text(room: Mm) -> Text { "±{room.short_text()}" }
+
 pub fn number_column(title: Str, width: Size) -> ui.TableColumn {
   ui.TableColumn { title, width: :fixed(width), align: :right }
 }

@@ -5,9 +5,12 @@ import ./app { App, Search }
 import ./form { Field, Form, hint }
 import ./frame_view
 import ./geometry { Skeleton, nearest_mm }
-import ./tables { bad, good_or_tight, muted, number_column, put_cell }
+import ./rider { Rider }
+import ./shortlist { Fit }
+import ./tables { bad, good_or_tight, muted, number_column, put_cell, room_text }
 import ./toe
 import ./units { Mm }
+import ./workshop { Frame }
 
 pub fn show(edit app: App) {
   if app.opened is none {
@@ -135,22 +138,40 @@ fn fit_list(app: App, search: Search) -> Size {
     search.fits.size,
     app.selected_frame,
     (row, column) => {
-      fit = search.fits[row]
-      (frame, best) = (app.shop.frames[fit.frame], fit.best)
-      toe_gap = toe.clearance(Skeleton.new(frame), search.rider)
-      (text, style) = match column {
-        0 => (frame.name, Style {})
-        1 => ("±{best.room().short_text()}", good_or_tight(best.room()))
-        2 => (best.saddle_rating.miss.text(), Style {})
-        3 => (best.bars_rating.miss.text(), Style {})
-        else => (toe_gap.text(), if toe_gap > 0 { Style {} } else { bad })
-      }
-
+      (text, style) = fit_cell(app.shop.frames, search.rider, search.fits[row], column)
       put_cell(fit_columns[column], text, style)
     },
   )
   ui.text(fit_legend, style: muted)
   selected
+}
+
+fn fit_cell(frames: [Frame], rider: Rider, fit: Fit, column: Size) -> (Text, Style) {
+  require column < fit_columns.size and fit.frame < frames.size
+
+  // Each heading is over what it names, for the row's own frame.
+  spec title = fit_columns[column].title
+  spec own = frames[fit.frame]
+  claim if title == "Frame" { result.0 == own.name }
+  claim if title == "Room" { result.0 == room_text(fit.best.room()) }
+  claim if title == "Saddle" { result.0 == fit.best.saddle_rating.miss.text() }
+  claim if title == "Hands" { result.0 == fit.best.bars_rating.miss.text() }
+  claim if title == "Toe" { result.0 == toe.clearance(Skeleton.new(own), rider).text() }
+
+  // A toe that can touch the tire is red.
+  claim if title == "Toe" {
+    result.1.color == :red or toe.is_clear(Skeleton.new(own), rider)
+  }
+
+  (frame, best) = (frames[fit.frame], fit.best)
+  toe_gap = toe.clearance(Skeleton.new(frame), rider)
+  match column {
+    0 => (frame.name, Style {})
+    1 => (room_text(best.room()), good_or_tight(best.room()))
+    2 => (best.saddle_rating.miss.text(), Style {})
+    3 => (best.bars_rating.miss.text(), Style {})
+    else => (toe_gap.text(), if toe_gap > 0 { Style {} } else { bad })
+  }
 }
 
 const miss_columns = [
