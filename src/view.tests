@@ -8,6 +8,7 @@ with Fs, Disk = samples.example_disk()
 const up = "\x1b[A"
 const down = "\x1b[B"
 const right = "\x1b[C"
+const left = "\x1b[D"
 const escape = "\x1b"
 
 // README.md's rider.
@@ -156,4 +157,86 @@ test "a screen of any size can be drawn" (columns: u8, rows: u8, is_open: Bool) 
   _ = render(edit session, edit app)
   session.resize((Int(columns), Int(rows)))
   _ = render(edit session, edit app)
+}
+
+// The rows of the panel on the right, without their padding.
+fn right_panel(frame: tui.Frame) -> List<Text> {
+  frame.text().lines().filter_map(line => {
+    (_, panel) = line.cut_text("││ ")
+    squeezed((try panel).trim_suffix("│"))
+  })
+}
+
+fn squeezed(line: Str) -> Text { line.words().list().join(" ") }
+
+// Each piece of text that has this color, from the top.
+fn colored(frame: tui.Frame, color: tui.Color) -> List<Text> {
+  frame.runs()
+    .flat_map(runs => runs.filter(run => run.style.color == color))
+    .map(run => squeezed(run.text))
+}
+
+test "each row of the list has its own frame's numbers, and every overlap is red" {
+  frame = frame_after(rider_keys + each("", "\t", "\t" + down))
+  expect right_panel(frame)[..7] == [
+    "Frame Room Saddle Hands Toe",
+    "Cleo's road 52 ±15 0.4 3.1 -11.5",
+    "Dev's road 54 ±10 0.6 4.1 -13.1",
+    "Bo's crit bike ±2.5 0.6 2.9 -17.4",
+    "Eli's audax ±2.5 0.4 4.6 -3.0",
+    "Hana's randonneur ±0 0.4 2.7 24.1",
+    "",
+  ]
+  expect colored(frame, :red) == ["-11.5", "-13.1", "-17.4", "-3.0"]
+  expect colored(frame, :green) == ["±15", "±10", "±2.5", "±2.5"]
+  expect colored(frame, :yellow) == ["±0"]
+}
+
+fn is_drawing(text: Str) -> Bool { text.chars.any(char => char is '⠁'..='⣿') }
+
+// Dev's frame overlaps by 13.1 mm with 170 mm cranks.
+test "the list, the words and the sketch all warn until there's a gap" {
+  (crank, gap, words) = each(
+    ("157", "-0.1", "Toe overlaps the tire by 0.1 mm"),
+    ("156.9", "0.0", "Toe touches the tire"),
+    ("156.8", "0.1", "Toe clears the tire by 0.1 mm"),
+  )
+  is_clear = gap == "0.1"
+  keys = rider_keys + "\r".repeat(6) + crank + "\t" + down
+  list = frame_after(keys)
+  expect right_panel(list)[2] == "Dev's road 54 ±10 0.6 4.1 {gap}"
+  expect colored(list, :red).has(gap) == not is_clear
+
+  open = frame_after(keys + "\r")
+  expect colored(open, if is_clear { :green } else { :red }).has(words)
+  expect colored(open, :green).any(text => is_drawing(text)) == is_clear
+  expect colored(open, :red).any(text => is_drawing(text)) == not is_clear
+}
+
+test "the whole list has each frame's tubes, stack and reach" {
+  rows = right_panel(frame_after(""))
+  expect rows[0] == "Frame Seat Top Stack Reach" and rows[4] == "Dev's road 54 530 545 561 379"
+}
+
+test "when nothing fits, a miss is red only if it's outside its own tolerance" {
+  frame = frame_after("1000\r205\r620\r470\r161.3\r2.7")
+  expect right_panel(frame)[1..5] == [
+    "Frame Saddle off Hands off",
+    "Hana's randonneur 193.8 2.7",
+    "Gus's track 55 194.7 5.2",
+    "Kit's road 61 161.3 37.9",
+  ]
+  expect colored(frame, :red)[1..5] == ["193.8", "194.7", "5.2", "37.9"]
+}
+
+test "a frame with no post or no stem says which it lacks" {
+  Fs.files["shop/stems.csv"] = copy "name,length,angle,clamp_height,flips\n".bytes
+  Fs.files["shop/seatposts.csv"] = Fs.files["shop/seatposts.csv"].replace("30.9", "25.4")
+  rows = right_panel(frame_after(rider_keys))
+  expect rows.has("Lev's hardtail no post no stem") and rows.has("Dev's road 54 0.4 no stem")
+}
+
+test "Left, Right and Backspace change the selected field" {
+  (key, value) = each((left, "4"), (right, "6"), ("\x7f", "?"))
+  expect squeezed(screen_after(rider_keys + key)).contains("Saddle tolerance {value} │")
 }
