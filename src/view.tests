@@ -240,3 +240,71 @@ test "Left, Right and Backspace change the selected field" {
   (key, value) = each((left, "4"), (right, "6"), ("\x7f", "?"))
   expect squeezed(screen_after(rider_keys + key)).contains("Saddle tolerance {value} │")
 }
+
+// The rows of an open frame's table of setups, from its headings down.
+fn setup_rows(frame: tui.Frame) -> List<Text> {
+  (_, some(below)) = frame.text().cut_text("workable setup") else panic("a frame is open")
+  below.lines()
+    .filter_map(line => squeezed((try line.strip_prefix("│")).trim_suffix("│")))
+    .filter(row => not row.is_empty())
+}
+
+test "a frame opens with the room, the misses and the toe that the list gave it" {
+  keys = each(rider_keys, "760\r225\r660\r480\r5\r15\r") + "\t"
+  row = each(0..4)
+  listed_row = right_panel(frame_after(keys))[row + 1]
+  words = listed_row.words().list()
+  [room, saddle, hands, gap] = words.last_items(4) else panic("a row has four numbers")
+
+  frame = frame_after(keys + down.repeat(row) + "\r", (80, 40))
+  expect frame.text().starts_with("╭ {words[..words.size - 4].join(" ")} ─")
+  expect setup_rows(frame)[1].contains(" {room} {saddle} {hands}")
+  expect frame.text().contains(
+    if gap.strip_prefix("-") is some(overlap) {
+      "Toe overlaps the tire by {overlap} mm"
+    } else {
+      "Toe clears the tire by {gap} mm"
+    }
+  )
+}
+
+test "each row of the setups has its own parts and numbers" {
+  expect setup_rows(frame_after(open_keys, (80, 40))) == [
+    "Seatpost Showing Stem Spacers Room Saddle Hands",
+    "Inline 330 158 Lugged 105 22.5 ±10 0.6 4.1",
+    "Inline 330 158 Lugged 105 25 ±10 0.6 4.5",
+    "Setback 350 164 Lugged 105 22.5 ±9 0.4 4.1",
+    "Setback 350 164 Lugged 105 25 ±9 0.4 4.5",
+    "Classic 250 166 Lugged 105 22.5 ±3 0.5 4.1",
+    "Classic 250 166 Lugged 105 25 ±3 0.5 4.5",
+  ]
+}
+
+test "the details are those of the selected setup" {
+  expect right_panel(frame_after(open_keys + down.repeat(5)))[..12] == [
+    "Seatpost Classic 250",
+    "166 showing",
+    "84 inside, min 65",
+    "room 111 down, 19 up",
+    "Rails 17 forward",
+    "room 37 back, 3 forward",
+    "Spacers 2×10 + 1×5",
+    "room 25 down, 15 up",
+    "Stem Lugged 105",
+    "room 35 shorter, 25 longer",
+    "Saddle 0.5 off",
+    "Hands 4.5 off",
+  ]
+}
+
+test "an adjustment that's at an end of its range is yellow" {
+  frame = frame_after(rider_keys + "\t" + down.repeat(4) + "\r")
+  expect colored(frame, :yellow).filter(text => not is_drawing(text))
+    == ["0 down, 50 up", "±0", "±0", "±0"]
+}
+
+// The saddle is now 10 mm lower. Before, this post had 164 mm showing.
+test "a frame that's opened again is for the new rider" {
+  frame = frame_after(open_keys + "\x7f\t" + up.repeat(4) + "690\t" + down + "\r")
+  expect right_panel(frame)[..2] == ["Seatpost Setback 350", "154 showing"]
+}
