@@ -52,3 +52,15 @@ test "the room on the rails can be longer than any length that's entered" {
   rider = Rider { ..upright_rider(), saddle_setback: 2000, rail_travel: 2000 }
   expect setups_for(rider)[0].saddle_rating.reach == Room { less: 0, more: 4000 }
 }
+
+test "setups that tie stay in the files' order" {
+  full = small_shop([upright_frame()])
+  shop = Workshop.new(
+    full.frames,
+    full.stems + full.stems,
+    full.spacers,
+    full.seatposts + full.seatposts,
+  )
+  expect setups_for(upright_rider(), shop).map(setup => (setup.saddle.post, setup.bars.stem))
+    == [(0, 1), (0, 4), (1, 1), (1, 4)]
+}

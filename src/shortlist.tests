@@ -2,6 +2,7 @@ import random
 import ./load
 import ./samples { small_shop, upright_frame, upright_rider }
 import ./setups { all_setups }
+import ./toe
 import ./units { Length, Mm }
 import ./workshop { Frame }
 
@@ -140,6 +141,7 @@ fn check_against_model(shop: Workshop, rider: Rider) -> Int {
 
     setups = all_setups(Trial.new(shop, frame, rider))
     expect setups.first() == fit?.best
+    expect Set.of(setups.map(setup => (setup.saddle.post, setup.bars))).size == setups.size
     for setup in setups {
       (seat, front) = (setup.saddle, setup.bars)
       saddle = model_saddle(frame, shop.seatposts[seat.post], rider, seat.extension, seat.slide)
@@ -181,4 +183,76 @@ test "the list agrees with a model, for riders from short to tall" {
 
   // Both answers have to be common, or the comparison would show little.
   expect 150 < fit_count < 1200
+}
+
+fn model_toe_gap(frame: Frame, rider: Rider) -> F64 {
+  (seat, head) = (F64(frame.seat_angle).to_radians(), F64(frame.head_angle).to_radians())
+  front_end = F64(frame.fork_length + frame.lower_headset + frame.head_tube)
+  stack = F64(frame.bb_drop) + front_end * head.sin() - F64(frame.fork_rake) * head.cos()
+  reach = F64(frame.top_tube) - stack / seat.tan()
+  axle = reach + front_end * head.cos() + F64(frame.fork_rake) * head.sin()
+  (axle - F64(rider.toe_length)).hypot(F64(frame.bb_drop))
+    - F64(rider.crank_length + frame.wheel_radius)
+}
+
+// Rounding grows with size, and here a tube can be 3 m long and lean at 30°.
+const widest_rounding = 0.05
+
+fn is_close(microns: Int, mm: F64) -> Bool { (F64(microns) / 1000.0 - mm).abs() < widest_rounding }
+
+// The proofs take these positions for granted, so this tries them on every kind of number.
+test "the saddle, the hands and the toe are where the model has them" (
+  frame: Frame,
+  stem: workshop.Stem,
+  post: workshop.Seatpost,
+  rider: Rider,
+  seat: (u8, i8),
+  is_flipped: Bool,
+) {
+  shop = Workshop.new([frame], [stem], [samples.spacers_of_10(3)], [post])
+  trial = Trial.new(shop, frame, rider)
+  (extension, slide) = (Int(seat.0), Int(seat.1))
+  saddle_top = saddle.position(trial, saddle.Setting { post: 0, extension, slide })
+  expect is_close(
+    saddle_top.squared_distance(rider.saddle()).isqrt(),
+    model_saddle(frame, post, rider, extension, slide),
+  )
+
+  for stack, spacers in shop.stacks {
+    hands = bars.position(trial, bars.Setting { stem: 0, is_flipped, stack })
+    expect is_close(
+      hands.squared_distance(rider.hands()).isqrt(),
+      model_hands(frame, stem, rider, is_flipped, spacers.height),
+    )
+  }
+
+  // The gap is rounded down to 0.1 mm, which is more than rounding can add. So one that's above 0
+  // is real.
+  understated = model_toe_gap(frame, rider) - F64(toe.clearance(trial.skeleton, rider))
+  expect -widest_rounding < understated < 0.1 + widest_rounding
+}
+
+test "how close each frame gets agrees with the model" {
+  shop = load.read_workshop("shop")
+  rider = Rider {
+    ..upright_rider(),
+    saddle_height: each(500, 700, 1000),
+    saddle_setback: 205,
+    saddle_tolerance: each(0, 60),
+    hand_height: 620,
+    hand_reach: each(300, 470),
+    rail_travel: 10,
+  }
+
+  misses = closest_frames(shop, rider)
+  expect misses.map(miss => miss.frame).sorted() == List.filled_by(shop.frames.size, at => at)
+
+  var previous = -F64.infinity()
+  for miss in misses {
+    (some(seat), some(hands)) = (miss.saddle, miss.hands) else panic("each frame has parts")
+    excess = F64(max(seat - rider.saddle_tolerance, hands - rider.hand_tolerance))
+    expect -rounding < excess - model_excess(shop, shop.frames[miss.frame], rider) < 0.1 + rounding
+    expect excess >= previous
+    previous = excess
+  }
 }
