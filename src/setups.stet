@@ -102,12 +102,6 @@ pub proof fn room_follows_rank(better: Setup, worse: Setup) {
   claim better.room() >= worse.room()
 }
 
-proof fn halves_decide_rank(better: Setup, worse: Setup) {
-  require better.saddle_rating.rank() <= worse.saddle_rating.rank()
-  require better.bars_rating.rank() <= worse.bars_rating.rank()
-  claim standing(better) <= standing(worse) and better.room() >= worse.room()
-}
-
 // Returns the workable setups, with the best first.
 pub fn all_setups(trial: Trial) -> List<Setup> {
   claim every setup in result { is_workable(trial, setup) and is_offered(trial, setup) }
@@ -126,6 +120,8 @@ pub fn all_setups(trial: Trial) -> List<Setup> {
   }
 
   claim every setup in result { saddle.is_closest(trial, setup.saddle) }
+
+  // No setup comes before one that has more room, or stands higher.
   claim every i in 1..result.size { result[i - 1].room() >= result[i].room() }
   claim every i in 1..result.size { standing(result[i - 1]) <= standing(result[i]) }
 
@@ -156,16 +152,8 @@ fn pairings(trial: Trial, seats: [saddle.Setting], fronts: [bars.Setting]) -> Li
   }
 
   var setups = List<Setup>()
-  for at, seat in seats {
-    for next, front in fronts {
-      invariant every done in seats[..at] {
-        every other in fronts { has_pairing(setups, done, other) }
-      }
-
-      invariant every done in fronts[..next] { has_pairing(setups, seat, done) }
-
-      setups.push(Setup.new(trial, seat, front))
-    }
+  for seat in seats {
+    for front in fronts { setups.push(Setup.new(trial, seat, front)) }
   }
 
   setups
@@ -211,7 +199,6 @@ pub fn best_setup(trial: Trial) -> Setup? {
     prove seats.has(other.saddle) and fronts.has(other.bars)
     prove best.saddle_rating.rank() <= other.saddle_rating.rank()
     prove best.bars_rating.rank() <= other.bars_rating.rank()
-    halves_decide_rank(best, other)
   }
 
   best

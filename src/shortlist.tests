@@ -226,8 +226,7 @@ test "the saddle, the hands and the toe are where the model has them" (
     )
   }
 
-  // The gap is rounded down to 0.1 mm, which is more than rounding can add. So one that's above 0
-  // is real.
+  // A gap that's called clear is at least 0.1 mm, which is more than rounding can add.
   understated = model_toe_gap(frame, rider) - F64(toe.clearance(trial.skeleton, rider))
   expect -widest_rounding < understated < 0.1 + widest_rounding
 }

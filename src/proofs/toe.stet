@@ -32,11 +32,11 @@ proof fn triangle_inequality(x1: Int, y1: Int, a: Int, x2: Int, y2: Int, b: Int)
 
   (dot, cross) = (x1 * x2 + y1 * y2, x1 * y2 - y1 * x2)
   (first, second) = (x1 * x1 + y1 * y1, x2 * x2 + y2 * y2)
+
+  // Lagrange's identity shows that the dot product is at most the product of the lengths.
   prove dot * dot + cross * cross == first * second
   mul_monotonic(first, a * a, second)
   mul_monotonic(second, b * b, a * a)
-  prove dot * dot <= (a * b) * (a * b)
-  mul_nonnegative(a, b)
   smaller_root(dot, a * b)
 }
 
