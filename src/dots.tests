@@ -21,3 +21,14 @@ test "a point, or nothing at all, can be drawn at any size" {
   _ = drawn(each(0, 1, 5), each(0, 1, 5), [line(7, 7, 7, 7)])
   expect drawn(5, 5, []) == ""
 }
+
+// The sketch relies on this to show a red foot over the tire.
+test "where strokes cross, the cell has the last one's style" {
+  var frame = Frame.new((1, 1))
+  (under, over) = (Style { dim: true }, Style { color: :red })
+  draw(edit frame, [
+    Stroke { shape: line(0, 0, 9, 9), style: under },
+    Stroke { shape: line(0, 9, 9, 0), style: over },
+  ])
+  expect frame.runs()[0].map(run => run.style) == [over]
+}

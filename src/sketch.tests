@@ -25,3 +25,20 @@ test "the foot is red if it overlaps the tire, and green if it's clear" {
   expect sketch_of(Frame { ..upright_frame(), fork_rake: 200 }, upright_rider()).last()?.style.color
     == :green
 }
+
+test "the frame's tubes and the rear wheel are drawn" {
+  shapes = sketch_of(upright_frame(), upright_rider()).map(stroke => stroke.shape)
+  expect shapes.has(line(0, 500, 400, 600)) and shapes.has(line(400, 600, 400, 452))
+  expect shapes.has(line(400, 452, 0, 0)) and shapes.has(line(400, 452, 445, 70))
+  expect shapes.has(:circle(Point { x: -403_980, y: 70_000 }, 339_000))
+}
+
+test "the toe is drawn as far from the tire as the clearance says" (rake: u8, toe_length: u8) {
+  frame = Frame { ..upright_frame(), fork_rake: Mm(rake) + 100 }
+  rider = Rider { ..upright_rider(), toe_length: Mm(toe_length) }
+  some(:line(_, tip)) = sketch_of(frame, rider).last()?.shape else panic("the foot is drawn last")
+
+  skeleton = geometry.Skeleton.new(frame)
+  drawn_gap = tip.distance(skeleton.front_axle) - frame.wheel_radius
+  expect -0.1 <= drawn_gap - toe.clearance(skeleton, rider) <= 0.2
+}

@@ -112,6 +112,10 @@ test "a flipped stem and a clear toe are named" {
     .contains("Toe clears the tire by 24.1 mm")
 }
 
+test "the table of setups says when a stem is flipped" {
+  expect setup_rows(frame_after(rider_keys + "\t" + down.repeat(2) + "\r"))[1].contains(", flipped")
+}
+
 test "a toe with no gap isn't called clear" {
   expect screen_after(rider_keys + "\r".repeat(6) + "156.9\t" + down + "\r")
     .contains("Toe touches the tire")
@@ -307,4 +311,9 @@ test "an adjustment that's at an end of its range is yellow" {
 test "a frame that's opened again is for the new rider" {
   frame = frame_after(open_keys + "\x7f\t" + up.repeat(4) + "690\t" + down + "\r")
   expect right_panel(frame)[..2] == ["Seatpost Setback 350", "154 showing"]
+}
+
+test "a bad field is red, and its message gives that field's range" {
+  frame = frame_after("700\r205\r620\r4700")
+  expect colored(frame, :red).has("4700") and frame.text().contains("Needs -3000 to 3000 mm")
 }
