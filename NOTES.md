@@ -10,6 +10,9 @@ The spec is a short brief, so these were decided without the owner.
   saddle and hands alone. It's shown as a warning.
 - **Should room to adjust outrank closeness?** Here it does. Anything within the tolerances is
   taken to be close enough, so closeness only breaks ties.
+- **Should a post be set off its closest point to gain room?** Here it isn't. If the rider needs a
+  post at its minimum insertion, it's shown there with no room, though 3 mm lower might meet the
+  tolerance and count as 3 mm of room. So rule 6 compares each post at its closest setting.
 - **Do stems and spacers need a steerer diameter?** Here they all suit every fork. A seatpost does
   have to match the frame's diameter.
 

@@ -58,20 +58,43 @@ one decimal place at most, and angles are in degrees, with two.
 | | `min_extension` | the least that shows, from the frame's top to the rails |
 
 ## What's proved
-These hold for any workshop and rider:
+These hold for any workshop and rider.
+
+**Setups**
 - Every setup uses a listed stem and a listed seatpost of the frame's diameter.
 - Its spacers are whole ones, no more of a size than you have, and within the frame's limit.
 - Its seatpost is never raised past its minimum insertion.
+- Its room is exactly what its parts allow, and its misses are its own, rounded up to 0.1 mm.
+- A frame's setups pair every post that can work with every stem and height of spacers that can.
+  Each post is at its closest setting.
+
+**The list**
 - A frame is listed as fitting exactly when some such setup meets both tolerances. That covers every
   stem, every mix of spacers, and every whole millimeter of the post and the rails.
-- No frame or setup comes before one with more room. A frame's room is that of its chosen setup.
+- It's listed once, with the best of its setups. A post's other settings aren't among those, even
+  if they'd leave more room.
+- No frame or setup comes before one with more room, and both follow the order in NOTES.md. A
+  frame's room is that of its best setup.
 - The list is always the one for the rider in the form.
-- A toe is called clear only if its circle and the front tire's are apart.
+- Opening a frame opens the selected one, and its setups are for that frame and that rider.
 
-The proofs take for granted the trigonometry that places the saddle, the hands and the axles. That's
-only tested, against hand calculations and a separate model. So are measuring room, choosing a
-frame's best setup, breaking ties, the closest frames when none fits, reading the files and the
-form, and all that's drawn. A number's range is checked as it's read.
+**The toe**
+- Toe clearance is the gap between the toe's circle and the front tire's, rounded down to 0.1 mm.
+- If the toe can touch the tire at any angle of the cranks, seen from the side, its cell in the list
+  is red. So is the foot in the sketch, and the line below it says "touches" or "overlaps" in red.
+
+### Where the proofs stop
+- They take for granted the trigonometry that places the saddle, the hands and the axles. That's
+  only tested, against hand calculations and a separate model, on frames and parts of every size.
+- They start from the numbers that were read. Reading the files and the form is only tested, and a
+  number's range is checked as it's read.
+- They end at the text and color of a cell in the list of fitting frames, the line about the toe and
+  the foot's color. Handing those the right row or frame is only tested, as are the keys and all
+  else that's drawn.
+- Also only tested: that ties keep the files' order, that no setup is listed twice, that a stack has
+  the fewest spacers, and the closest frames when none fits.
+- They're about calls that return. Indexes and overflow are checked at run time, and that none of
+  those checks fails is only tested.
 
 ## The code
 | In src/ | What it has |
@@ -81,3 +104,4 @@ form, and all that's drawn. A number's range is checked as it's read.
 | geometry, trial, saddle, bars, toe | where things are, and each half of the search |
 | rating, setups, shortlist | ranking the setups and the frames |
 | app, view, frame_view, tables, sketch, dots, main | the interface |
+| proofs/ | the lemmas for spacers and toe |
