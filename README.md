@@ -84,8 +84,9 @@ These hold for any workshop and rider.
   is red. So is the foot in the sketch, and the line below it says "touches" or "overlaps" in red.
 
 ### Where the proofs stop
-- They take for granted the trigonometry that places the saddle, the hands and the axles. That's
-  only tested, against hand calculations and a separate model, on frames and parts of every size.
+- They take for granted the geometry that places the saddle, the hands, the axles and the rider's
+  two points. That's only tested, against hand calculations, and against a separate model on
+  generated frames, parts and riders.
 - They start from the numbers that were read. Reading the files and the form is only tested, and a
   number's range is checked as it's read.
 - They end at the text and color of a cell in the list of fitting frames, the line about the toe and
