@@ -317,3 +317,9 @@ test "a bad field is red, and its message gives that field's range" {
   frame = frame_after("700\r205\r620\r4700")
   expect colored(frame, :red).has("4700") and frame.text().contains("Needs -3000 to 3000 mm")
 }
+
+test "a digit starts a new number after a visit to the frames" {
+  away_and_back = each("\t\t", "\t\r\x7f\t")
+  expect squeezed(screen_after(rider_keys + "3" + away_and_back + "8"))
+    .contains("Saddle tolerance 8 │")
+}
