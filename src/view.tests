@@ -323,3 +323,55 @@ test "a digit starts a new number after a visit to the frames" {
   expect squeezed(screen_after(rider_keys + "3" + away_and_back + "8"))
     .contains("Saddle tolerance 8 │")
 }
+
+table Step    | keys: Str {
+  digit       | "1"
+  backspace   | "\x7f"
+  enter       | "\r"
+  tab         | "\t"
+  shift_tab   | "\x1b[Z"
+  field_above | "\x1b[A"
+  field_below | "\x1b[B"
+  click_form  | "\x1b[<0;5;6M\x1b[<0;5;6m"
+  click_list  | "\x1b[<0;40;4M\x1b[<0;40;4m"
+}
+
+// A digit adds to a number only if she hasn't left it since she last typed there. Otherwise it
+// replaces it. No other field changes.
+fn check_typing(steps: [Step]) {
+  var app = App.new(load.read_workshop("shop")), session = ui.Session.new((80, 24))
+  session.send_keys(rider_keys)
+  _ = render(edit session, edit app)
+
+  var typing_in: Field? = none
+  for step in steps {
+    (before, was_in_form) = (copy app.form, session.focused_name() == "rider")
+    session.send_keys(step.keys)
+    _ = render(edit session, edit app)
+
+    for field in Field.all {
+      is_here = was_in_form and field == before.selected
+      if is_here and step is :digit {
+        kept = if typing_in == field { before.text(field) } else { "" }
+        expect app.form.text(field) == "{kept}1"
+      } else if not (is_here and step is :backspace) {
+        expect app.form.text(field) == before.text(field)
+      }
+    }
+
+    if session.focused_name() != "rider" or app.form.selected != before.selected {
+      typing_in = none
+    } else if was_in_form and step is :digit | :backspace {
+      typing_in = before.selected
+    }
+  }
+}
+
+test "typing goes on or starts again, whatever two steps come between the digits" {
+  check_typing([:digit, each(Step.all), each(Step.all), :digit])
+}
+
+test "typing goes on or starts again, after any steps" (steps: List<Step>) {
+  set_time_limit(120s)
+  check_typing(steps)
+}
