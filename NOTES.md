@@ -39,5 +39,7 @@ The spec is a short brief, so these were decided without the owner.
 - A miss is rounded up to 0.1 mm, and toe clearance is rounded down.
 - Lengths go up to 3,000 mm, tube angles from 30° to 90°, and stem angles to 90° either way. One bad
   row stops the program with its file and line.
+- The first character typed in a field replaces its number, each time you come to it. Backspace
+  edits the number instead.
 - A blank or bad field in the form brings back the whole list. Only a frame that fits can be opened.
 - The rider isn't saved.

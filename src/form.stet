@@ -83,6 +83,8 @@ pub fn Form.select(edit self, field: Field) {
   @is_typing = false
 }
 
+pub fn Form.stop_typing(edit self) { @is_typing = false }
+
 pub fn Form.type_char(edit self, char: Char) {
   edit text = @texts[Int(@selected)]
   if not @is_typing { text.clear() }

@@ -40,6 +40,7 @@ fn rider_form(edit app: App) {
   }
 
   if row != Int(form.selected) { app.edit_form(draft => draft.select(Field.all[row])) }
+  if not ui.has_focus("rider") { app.edit_form(draft => draft.stop_typing()) }
   for char in "0123456789.,-".chars {
     if ui.is_pressed(:char(char)) { app.edit_form(draft => draft.type_char(char)) }
   }

@@ -319,7 +319,7 @@ test "a bad field is red, and its message gives that field's range" {
 }
 
 test "a digit starts a new number after a visit to the frames" {
-  away_and_back = each("\t\t", "\t\r\x7f\t")
+  away_and_back = each("\t\t", "\t\r\x7f\t", Step.click_list.keys + Step.click_form.keys)
   expect squeezed(screen_after(rider_keys + "3" + away_and_back + "8"))
     .contains("Saddle tolerance 8 │")
 }
