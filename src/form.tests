@@ -68,3 +68,7 @@ test "a nudge stays in range, and leaves a blank alone" {
   form.nudge(1)
   expect form.text(:hand_reach) == ""
 }
+
+test "a thousands separator isn't taken for a decimal point" {
+  expect filled([each("1,000", "1,100", "1.000")]).is_invalid(:saddle_height)
+}
