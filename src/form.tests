@@ -72,3 +72,35 @@ test "a nudge stays in range, and leaves a blank alone" {
 test "a thousands separator isn't taken for a decimal point" {
   expect filled([each("1,000", "1,100", "1.000")]).is_invalid(:saddle_height)
 }
+
+// Reads a number in tenths, a key at a time: a minus sign if any, digits, and then perhaps a point
+// or a comma and one more digit.
+fn model_tenths(keys: Str) -> Int? {
+  var tenths = 0, has_digit = false, has_point = false, is_finished = false
+  for key in keys.trim_prefix("-").chars {
+    if is_finished { return none }
+    if key is '.' | ',' and not has_point {
+      has_point = true
+    } else {
+      digit = Int(try key.to_digit(10))
+      tenths = if has_point { tenths + digit } else { 10 * tenths + 10 * digit }
+      (has_digit, is_finished) = (true, has_point)
+    }
+  }
+
+  if not has_digit { none } else if keys.starts_with("-") { -tenths } else { tenths }
+}
+
+test "any five keys give the number that they spell, or none" {
+  var entries: List<Text> = [""]
+  for _ in 0..5 {
+    entries = entries.flat_map(entry => "013.,-".chars.map(key => "{entry}{key}"))
+    for entry in entries {
+      form = filled([entry, entry])
+      for (field, lowest) in [(Field.saddle_height, 0), (Field.saddle_setback, -30_000)] {
+        expected = if model_tenths(entry) is some(n) and lowest <= n <= 30_000 { n } else { none }
+        expect (entry, form.value(field)?.units) == (entry, expected)
+      }
+    }
+  }
+}
