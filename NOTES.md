@@ -41,5 +41,6 @@ The spec is a short brief, so these were decided without the owner.
   row stops the program with its file and line.
 - The first character typed in a field replaces its number, each time you come to it. Backspace
   edits the number instead.
+- In the form a comma is a decimal point, and only one digit can follow it, so 1,000 is refused.
 - A blank or bad field in the form brings back the whole list. Only a frame that fits can be opened.
 - The rider isn't saved.

@@ -39,7 +39,10 @@ pub fn Field.range_text(self) -> Text {
 
 // Returns none unless the text is a number in this field's range.
 fn Field.read(self, text: Str) -> Offset? {
-  number = try Offset.of(try Mm.read(text.trim_suffix(".")))
+  // Mm.read drops extra places if they're zeros, and so would take 1,000 for 1.
+  if text.cut('.') is (_, some(places)) and places.size > 1 { return none }
+
+  number = try Offset.of(try Mm.read(text))
   if @is_signed or number >= 0 { number } else { none }
 }
 
