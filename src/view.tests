@@ -2,6 +2,9 @@
 import extra/tui
 import ./load
 import ./samples
+import ./spacers { Spacer }
+import ./units { PositiveLength }
+import ./workshop { Seatpost, Stem, Workshop }
 
 with Fs, Disk = samples.example_disk()
 
@@ -374,4 +377,36 @@ test "typing goes on or starts again, whatever two steps come between the digits
 test "typing goes on or starts again, after any steps" (steps: List<Step>) {
   set_time_limit(120s)
   check_typing(steps)
+}
+
+// Opens a frame that has one setup: a 100 mm stem of -30°, flipped, on all the spacers in stock.
+fn open_only_setup(post_name: Str, stem_name: Str, stock: List<Spacer>) -> tui.Frame {
+  stack = stock.sum(spacer => spacer.thickness * spacer.count)
+  shop = Workshop.new(
+    [Frame { ..samples.upright_frame(), head_tube: 168 - stack, spacer_limit: stack }],
+    [Stem { ..samples.square_stem(), name: stem_name, angle: -30 }],
+    stock,
+    [Seatpost { ..samples.inline_post(), name: post_name }],
+  )
+  var app = App.new(shop), session = ui.Session.new((80, 24))
+  session.send_keys("690\r0\r705\r486.6\r0\r0.1\t\r")
+  render(edit session, edit app)
+}
+
+const odd_sizes: List<PositiveLength> = [10, 5, 3, 2.5, 2, 1.5, 1]
+
+fn one_of_each(sizes: Size) -> List<Spacer> {
+  odd_sizes[..sizes].map(thickness => Spacer { thickness, count: 1 })
+}
+
+test "parts with names from a catalog still show how to build the setup" {
+  frame = open_only_setup(
+    "Nitto S83 Frog two-bolt polished silver 27.2 x 300",
+    "Ritchey WCS C220 84D Blatte 100 mm",
+    one_of_each(4),
+  )
+  details = right_panel(frame).join(" ")
+  expect details.contains("1×10 + 1×5 + 1×3 + 1×2.5")
+  expect details.contains("100 ") and details.contains("flipped")
+  expect setup_rows(frame)[1].contains("flipped")
 }
