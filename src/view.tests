@@ -410,3 +410,26 @@ test "parts with names from a catalog still show how to build the setup" {
   expect details.contains("100 ") and details.contains("flipped")
   expect setup_rows(frame)[1].contains("flipped")
 }
+
+test "whatever the parts are called, only their names are ever cut short" {
+  word = each("x", "Ritchey ", "日本", "a\n")
+  (post_name, stem_name) = (word.repeat(each(1, 5, 60)), word.repeat(each(1, 5, 60)))
+  stock = one_of_each(each(1, 4, odd_sizes.size))
+  frame = open_only_setup(post_name, stem_name, stock)
+
+  details = right_panel(frame).join(" ")
+  height = stock.sum(spacer => spacer.thickness).short_text()
+  for fact in [
+    "150 showing 150 inside, min 100 room 100 down, 50 up",
+    "Rails centered room 20 back, 20 forward",
+    "Spacers {stock.map(spacer => "1×{spacer.thickness.short_text()}").join(" + ")} room",
+    "room {height} down, 0 up",
+    "100 at -30°, flipped",
+    "room 0 shorter, 0 longer",
+  ] {
+    expect details.contains(fact)
+  }
+
+  row = setup_rows(frame)[1]
+  expect row.contains(" 150 ") and row.ends_with(", flipped {height} ±0 0.0 0.1")
+}
