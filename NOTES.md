@@ -43,4 +43,6 @@ The spec is a short brief, so these were decided without the owner.
   edits the number instead.
 - In the form a comma is a decimal point, and only one digit can follow it, so 1,000 is refused.
 - A blank or bad field in the form brings back the whole list. Only a frame that fits can be opened.
+- A part's name is cut short if the screen has no room for it, so that the numbers and "flipped"
+  stay in sight. A stem's angle is shown as it's listed, before any flip.
 - The rider isn't saved.

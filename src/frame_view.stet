@@ -13,6 +13,12 @@ import ./trial { Trial }
 import ./units { Mm }
 import ./workshop { Workshop }
 
+const details_width = 36
+const label_width = 9
+
+// What's left beside a label, inside the border and the padding.
+const value_width = details_width - 4 - label_width
+
 pub fn show(edit app: App) {
   opened = app.opened else return
   trial = Trial.new(app.shop.value, app.shop.frames[opened.frame], opened.rider)
@@ -27,7 +33,7 @@ pub fn show(edit app: App) {
     })
 
     title = if row == 0 { "Best setup (mm)" } else { "Setup {row + 1} (mm)" }
-    ui.panel(title, width: :fixed(36), padding: (1, 0), () => details(trial.shop, setup))
+    ui.panel(title, width: :fixed(details_width), padding: (1, 0), () => details(trial.shop, setup))
   })
 
   var selected = row
@@ -59,7 +65,7 @@ fn toe_line(trial: Trial) -> (Text, Style) {
 fn details(shop: Workshop, setup: Setup) {
   post = shop.seatposts[setup.saddle.post]
   inserted = post.length - Mm(setup.saddle.extension)
-  detail("Seatpost", post.name)
+  part_name("Seatpost", post.name)
   detail("", "{setup.saddle.extension} showing")
   detail("", "{inserted.short_text()} inside, min {post.min_insertion.short_text()}")
   room_line(setup.saddle_rating.height, "down", "up")
@@ -70,21 +76,33 @@ fn details(shop: Workshop, setup: Setup) {
   detail("Spacers", stack_text(shop, shop.stacks[setup.bars.stack]))
   room_line(setup.bars_rating.height, "down", "up")
 
-  detail("Stem", stem_text(shop, setup))
+  stem = shop.stems[setup.bars.stem]
+  angle = stem.angle.text().without_trailing_zeros()
+  part_name("Stem", stem.name)
+  detail("", "{stem.length.short_text()} at {angle}°{flip_text(setup)}")
   room_line(setup.bars_rating.reach, "shorter", "longer")
 
-  detail("Saddle", "{setup.saddle_rating.miss} off")
-  detail("Hands", "{setup.bars_rating.miss} off")
+  detail("Off by", "saddle {setup.saddle_rating.miss}, hands {setup.bars_rating.miss}")
 }
 
+// A name wraps, and is cut short if the panel runs out of rows.
+fn part_name(label: Str, name: Str) {
+  ui.row(() => {
+    ui.label(label, style: Style { bold: true }, width: :fixed(label_width))
+    ui.text(name, width: :fill)
+  })
+}
+
+// Its height is fixed, so that a long name can't take any of its rows.
 fn detail(
   label: Str,
   text: Str,
   label_style: Style = Style { bold: true },
   style: Style = Style {},
 ) {
-  ui.row(() => {
-    ui.label(label, style: label_style, width: :fixed(9))
+  rows = tui.wrap([Run { text }], value_width).size
+  ui.row(height: :fixed(rows), () => {
+    ui.label(label, style: label_style, width: :fixed(label_width))
     ui.text(text, style: style, width: :fill)
   })
 }
@@ -98,9 +116,16 @@ fn slide_text(slide: Int) -> Text {
   if slide == 0 { "centered" } else if slide < 0 { "{-slide} back" } else { "{slide} forward" }
 }
 
-fn stem_text(shop: Workshop, setup: Setup) -> Text {
-  name = shop.stems[setup.bars.stem].name
-  if setup.bars.is_flipped { "{name}, flipped" } else { name }
+fn flip_text(setup: Setup) -> Str {
+  if setup.bars.is_flipped { ", flipped" } else { "" }
+}
+
+// If the cell is too narrow, it's the name that's cut short.
+fn stem_cell(shop: Workshop, setup: Setup) {
+  ui.row(() => {
+    ui.label(shop.stems[setup.bars.stem].name)
+    ui.label(flip_text(setup), width: :fixed(flip_text(setup).size))
+  })
 }
 
 fn stack_text(shop: Workshop, stack: Stack) -> Text {
@@ -131,7 +156,7 @@ fn setup_list(shop: Workshop, setups: [Setup], selected: Size) -> Size {
     (text, style) = match column {
       0 => (Text(shop.seatposts[setup.saddle.post].name), Style {})
       1 => ("{setup.saddle.extension}", Style {})
-      2 => (stem_text(shop, setup), Style {})
+      2 => return stem_cell(shop, setup)
       3 => (shop.stacks[setup.bars.stack].height.short_text(), Style {})
       4 => (room_text(setup.room()), good_or_tight(setup.room()))
       5 => (setup.saddle_rating.miss.text(), Style {})

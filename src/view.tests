@@ -93,9 +93,9 @@ test "an open frame lists its setups, and describes the best" {
     "Spacers  2×10 + 1×2.5",
     "22.5 down, 17.5 up",
     "Stem     Lugged 105",
+    "105 at -17°",
     "35 shorter, 25 longer",
-    "Saddle   0.6 off",
-    "Hands    4.1 off",
+    "Off by   saddle 0.6, hands 4.1",
     "Toe overlaps the tire by 13.1 mm",
   ] {
     expect screen.contains(expected)
@@ -298,9 +298,9 @@ test "the details are those of the selected setup" {
     "Spacers 2×10 + 1×5",
     "room 25 down, 15 up",
     "Stem Lugged 105",
+    "105 at -17°",
     "room 35 shorter, 25 longer",
-    "Saddle 0.5 off",
-    "Hands 4.5 off",
+    "Off by saddle 0.5, hands 4.5",
   ]
 }
 
