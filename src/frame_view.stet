@@ -20,7 +20,7 @@ const label_width = 9
 const value_width = details_width - 4 - label_width
 
 pub fn show(edit app: App) {
-  opened = app.opened else return
+  opened = app.opened else panic("a frame is open")
   trial = Trial.new(app.shop.value, app.shop.frames[opened.frame], opened.rider)
   row = app.selected_setup
   setup = opened.setups[row]

@@ -433,3 +433,25 @@ test "whatever the parts are called, only their names are ever cut short" {
   row = setup_rows(frame)[1]
   expect row.contains(" 150 ") and row.ends_with(", flipped {height} ±0 0.0 0.1")
 }
+
+// The post goes in any seat tube, and the tolerances are the widest there are, so most frames fit.
+test "any frame that fits can be opened and sketched" (frame: Frame, stem: Stem, foot: (u8, u8)) {
+  set_time_limit(120s)
+  post = Seatpost {
+    ..samples.inline_post(),
+    diameter: frame.post_diameter,
+    length: 299.1,
+    min_insertion: 0.1,
+  }
+
+  shop = Workshop.new([frame], [stem], [samples.spacers_of_10(3)], [post])
+  var app = App.new(shop), session = ui.Session.new((80, 24))
+  session.send_keys(rider_keys + "3000\r3000\r\r\r\r\r{foot.0}\r{foot.1}\r\r")
+  screen = render(edit session, edit app).text()
+  search = app.search else panic("the form is complete")
+  if search.fits.is_empty() {
+    expect screen.contains("No frame fits")
+  } else {
+    expect screen.contains("Best setup") and is_drawing(screen)
+  }
+}
