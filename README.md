@@ -17,7 +17,7 @@ toe clearance. If no frame fits, the list shows how close each one gets.
 | Left, Right | take off or add 1 mm | | |
 | Enter | go to the next field | open the frame | |
 | Tab | go to the frames | go to the form | |
-| Escape | | | go back |
+| Escape | | | go back, as Backspace does too |
 | `q` | quit | quit | quit |
 
 The rider's points are measured straight up and straight along from the center of the bottom
@@ -64,7 +64,8 @@ These hold for any workshop and rider.
 - Every setup uses a listed stem and a listed seatpost of the frame's diameter.
 - Its spacers are whole ones, no more of a size than you have, and within the frame's limit.
 - Its seatpost is never raised past its minimum insertion.
-- Its room is exactly what its parts allow, and its misses are its own, rounded up to 0.1 mm.
+- Its room is exactly what its parts allow, in whole millimeters for the post and the rails, and by
+  length alone for the stems. Its misses are its own, rounded up to 0.1 mm.
 - A frame's setups pair every post that can work with every stem and height of spacers that can.
   Each post is at its closest setting.
 
@@ -91,7 +92,8 @@ These hold for any workshop and rider.
   number's range is checked as it's read.
 - They end at the text and color of a cell in the list of fitting frames, the line about the toe and
   the foot's color. Handing those the right row or frame is only tested, as are the keys and all
-  else that's drawn.
+  else that's drawn. That includes a setup's details, the number in the line about the toe, and
+  that a toe that's clear isn't red.
 - Also only tested: that ties keep the files' order, that no setup is listed twice, that a stack has
   the fewest spacers, and the closest frames when none fits.
 - They're about calls that return. Indexes and overflow are checked at run time, and that none of
