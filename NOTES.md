@@ -1,30 +1,7 @@
 # Notes
 
 ## Open questions
-The spec is a short brief, so these were decided without the owner.
-
-- **What is the "stated limit" on spacers?** It could be a count or a height, so both apply: a setup
-  uses no more spacers of a size than are listed, and its stack is no taller than the frame's
-  `spacer_limit`.
-- **Does toe overlap rule a frame out?** Here it doesn't, since the spec defines fitting by the
-  saddle and hands alone. It's shown as a warning.
-- **Should room to adjust outrank closeness?** Here it does. Anything within the tolerances is
-  taken to be close enough, so closeness only breaks ties.
-- **Should a post be set off its closest point to gain room?** Here it isn't. If the rider needs a
-  post at its minimum insertion, it's shown there with no room, though 3 mm lower might meet the
-  tolerance and count as 3 mm of room. So rule 6 compares each post at its closest setting.
-- **Should room count from the setup, or from the rider's point?** Here it's from the setup, and
-  unlike a post, spacers are offered off their closest point. If her hands are met exactly at a
-  40 mm spacer limit, the best setup has 35 mm, is 5 mm off and shows ±5, though she can't go above
-  her own height. Counting from her point would show ±0, and rank that frame lower.
-- **Are whole millimeters fine enough for the post and the rails?** Here they are, so at any
-  tolerance a frame that only just fits can be dropped. With 12.5 mm of rail travel only 12 is
-  used, and a saddle that could get within 4.8 mm is 5.3 mm off and fails a tolerance of 5. Tenths
-  would keep that frame, with settings that are harder to measure.
-- **Should room in the stem count only stems of the same angle?** Here it goes by length alone, to
-  the shortest and the longest that are listed, whatever their angles and the steps between them.
-- **Do stems and spacers need a steerer diameter?** Here they all suit every fork. A seatpost does
-  have to match the frame's diameter.
+None.
 
 ## Rules that must always hold
 1. Every setup uses only parts that I listed, and a seatpost of the right diameter.
@@ -34,14 +11,31 @@ The spec is a short brief, so these were decided without the owner.
 5. A frame that can fit, with its post and rails at whole millimeters, is never left off the list.
 6. Frames and setups with adjustment left in both directions come first.
 7. A toe that can touch the front tire is never shown as clear.
+8. Room to a shorter or longer stem never counts a stem that can't be fitted within 2° of the one in
+   the setup.
+9. No setup is offered when another allowed stack under the same stem, the same way up, would put
+   the hands closer.
 
 ## Other rules that a user would notice
 - A tolerance is a straight-line distance, and a point that's exactly that far away meets it.
-- Each post is offered at its one closest setting. The rails are taken to be level.
+- The spacer limit is both my stock and a height: a setup uses no more spacers of a size than are
+  listed, and its stack is no taller than the frame's `spacer_limit`.
+- Steerer diameter isn't checked, so every stem and spacer suits every fork.
+- The post and the rails are set in whole millimeters, even if a frame that only just fits is lost
+  by it. The rails are taken to be level.
+- Each post is offered at its one closest setting, even if another would leave more room.
 - A post can't go in deeper than the seat tube is long. Bottle bosses aren't known.
-- Each height of spacers is offered once, made from the fewest pieces.
-- Setups are ranked by fewest adjustments at an end of their range, then most room, then most room
-  in the saddle and the bars added together, then closeness. Ties keep the files' order.
+- Each stem, each way up that it may go, is offered on one stack: the allowed height that puts the
+  hands closest, or the lower of two that are equally close. That's judged to the micron, and not
+  by the rounded miss. The stack is made from the fewest pieces.
+- The spacers' room is down to no spacers, and up to the tallest allowed stack.
+- A stem's fitted angle is its listed angle, or the opposite if it's flipped. Its room is to the
+  shortest and the longest listed stem that can be fitted within 2° of that, whatever the steps
+  between them. Exactly 2° counts, and a stem that may be flipped counts if either way up does.
+- Room outranks closeness. Setups are ranked by fewest adjustments at an end of their range, then
+  most room, then most room in the saddle and the bars added together, then closeness. Ties keep
+  the files' order.
+- Toe overlap is a warning, and doesn't stop a frame from fitting.
 - Toe clearance is the narrowest gap in a turn of the cranks, seen from the side with the foot
   level. It ignores how far out the foot is, so a small overlap may miss the tire on the road.
 - A miss is rounded up to 0.1 mm, and toe clearance is rounded down.
