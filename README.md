@@ -25,8 +25,8 @@ bracket, and the form explains each field. Bar reach and rise start at 0, so the
 stem's bar clamp until you change them.
 
 **Room** is how far a setup can still go in every direction: the post down and up, the saddle back
-and forward on its rails, the spacers down and up, and to a shorter and a longer stem. Frames and
-setups with more room come first.
+and forward on its rails, the spacers down and up, and to a shorter and a longer stem that can be
+fitted within 2° of the same angle. Frames and setups with more room come first.
 
 ## Your own frames and parts
 Copy the folder `example`, edit its four CSV files, and give its name in place of `example`. They're
@@ -64,8 +64,9 @@ These hold for any workshop and rider.
 - Every setup uses a listed stem and a listed seatpost of the frame's diameter.
 - Its spacers are whole ones, no more of a size than you have, and within the frame's limit.
 - Its seatpost is never raised past its minimum insertion.
-- Its room is exactly what its parts allow, in whole millimeters for the post and the rails, and by
-  length alone for the stems. Its misses are its own, rounded up to 0.1 mm.
+- Its room is exactly what its parts allow, in whole millimeters for the post and the rails, and to the
+  shortest and the longest stem that can be fitted within 2° of its own. No other stem counts.
+- Its misses are its own, rounded up to 0.1 mm.
 - A frame's setups pair every post that can work with every stem and height of spacers that can.
   Each post is at its closest setting.
 

@@ -3,7 +3,11 @@ import ./geometry { Direction, Point, is_rounded_up, is_within, microns }
 import ./rating { Rating, Room }
 import ./spacers { is_built_from }
 import ./trial { Trial }
-import ./units { Length, Mm }
+import ./units { Degrees, Length, Mm }
+import ./workshop { Stem }
+
+// A shorter or longer stem only counts as room if it can be fitted this close to the same angle.
+const angle_tolerance: Degrees = 2
 
 // `stem` and `stack` are positions in the workshop's lists.
 pub data Setting { stem: Size, is_flipped: Bool, stack: Size }
@@ -30,9 +34,13 @@ pub fn stem_root(trial: Trial, setting: Setting) -> Point {
   skeleton.head_top.moved(skeleton.head_axis, microns(below_stem) + half_clamp)
 }
 
+fn fitted_angle(stem: Stem, is_flipped: Bool) -> Degrees {
+  if is_flipped { -stem.angle } else { stem.angle }
+}
+
 pub fn bar_clamp(trial: Trial, setting: Setting) -> Point {
   stem = trial.shop.stems[setting.stem]
-  angle = if setting.is_flipped { -stem.angle } else { stem.angle }
+  angle = fitted_angle(stem, setting.is_flipped)
   direction = Direction.at(90 - trial.skeleton.frame.head_angle + angle)
   stem_root(trial, setting).moved(direction, microns(stem.length))
 }
@@ -78,6 +86,19 @@ fn miss(trial: Trial, setting: Setting) -> Mm {
   position(trial, setting).distance(trial.rider.hands())
 }
 
+// Whether `other` can be fitted within 2° of the setting's stem. An angle's units are hundredths.
+spec fn can_swap_to(trial: Trial, setting: Setting, other: Stem) -> Bool {
+  own = trial.shop.stems.get(setting.stem) else return false
+  fitted = if setting.is_flipped { -own.angle.units } else { own.angle.units }
+  fitted - 200 <= other.angle.units <= fitted + 200
+    or (other.flips and fitted - 200 <= -other.angle.units <= fitted + 200)
+}
+
+fn can_be_fitted_near(stem: Stem, angle: Degrees) -> Bool {
+  (fitted_angle(stem, false) - angle).abs() <= angle_tolerance
+    or (stem.flips and (fitted_angle(stem, true) - angle).abs() <= angle_tolerance)
+}
+
 // The bars go down and up by changing spacers, and back and forward by changing the stem.
 pub fn rate(trial: Trial, setting: Setting) -> Rating {
   proved require is_allowed(trial, setting)
@@ -96,11 +117,20 @@ pub fn rate(trial: Trial, setting: Setting) -> Rating {
     stack.height.units == own_height + result.height.more.units
   }
 
-  // It goes back to the shortest stem, and forward to the longest.
+  // It goes back to the shortest stem at about the same angle, and forward to the longest.
   spec own_length = trial.shop.stems[setting.stem].length.units
-  claim every stem in trial.shop.stems { result.reach.allows(stem.length.units - own_length) }
-  claim any stem in trial.shop.stems { stem.length.units == own_length - result.reach.less.units }
-  claim any stem in trial.shop.stems { stem.length.units == own_length + result.reach.more.units }
+  claim every stem in trial.shop.stems {
+    if can_swap_to(trial, setting, stem) { result.reach.allows(stem.length.units - own_length) }
+  }
+
+  // Neither end comes from a stem at another angle, which would raise or drop the hands.
+  claim any stem in trial.shop.stems {
+    can_swap_to(trial, setting, stem) and stem.length.units == own_length - result.reach.less.units
+  }
+
+  claim any stem in trial.shop.stems {
+    can_swap_to(trial, setting, stem) and stem.length.units == own_length + result.reach.more.units
+  }
 
   height = trial.shop.stacks[setting.stack].height
   var tallest = height
@@ -109,8 +139,10 @@ pub fn rate(trial: Trial, setting: Setting) -> Rating {
   }
 
   length = trial.shop.stems[setting.stem].length
+  angle = fitted_angle(trial.shop.stems[setting.stem], setting.is_flipped)
   var shortest = length, longest = length
   for stem in trial.shop.stems {
+    if not can_be_fitted_near(stem, angle) { continue }
     (shortest, longest) = (min(shortest, stem.length), max(longest, stem.length))
   }
 

@@ -1,7 +1,7 @@
 import ./rider { Rider }
 import ./samples { road_frame, spacers_of_10, square_stem, upright_frame, upright_rider }
 import ./spacers { Count }
-import ./units { Length }
+import ./units { Length, StemAngle }
 import ./workshop { Frame, Stem, Workshop }
 
 // Returns the height of the spacers in each workable setting, and whether its stem is flipped.
@@ -52,4 +52,42 @@ test "the bar's own reach and rise move the hands" {
 test "a -17° stem is level on a 73° head tube" {
   rider = Rider { ..upright_rider(), hand_reach: 462.8, hand_height: 613.4, hand_tolerance: 0.1 }
   expect settings(rider, Stem { ..square_stem(), angle: -17 }, road_frame()) == [(20, false)]
+}
+
+// Returns the room of a 100 mm stem, if the only others are of 80 and 130 mm at `other_angle`.
+fn stem_room(
+  angle: StemAngle,
+  is_flipped: Bool,
+  other_angle: StemAngle,
+  other_flips: Bool,
+) -> Room {
+  other = Stem { ..square_stem(), angle: other_angle, flips: other_flips }
+  stems: List<Stem> = [
+    Stem { ..other, length: 130 },
+    Stem { ..square_stem(), angle },
+    Stem { ..other, length: 80 },
+  ]
+  shop = Workshop.new([upright_frame()], stems, [], [])
+  trial = Trial.new(shop, shop.frames[0], upright_rider())
+  rate(trial, Setting { stem: 1, is_flipped, stack: 0 }).reach
+}
+
+const both_stems = Room { less: 20, more: 30 }
+const neither_stem = Room { less: 0, more: 0 }
+
+test "another stem counts as room up to exactly 2° away, on either side" {
+  expect stem_room(-6, false, each(-8, -6, -4), each(false, true)) == both_stems
+  expect stem_room(-6, false, each(-8.01, -3.99, -90, 90), each(false, true)) == neither_stem
+}
+
+test "another stem counts the other way up only if it may be flipped" {
+  expect stem_room(-6, false, each(4, 8), true) == both_stems
+  expect stem_room(-6, false, each(4, 8), false) == neither_stem
+  expect stem_room(-6, false, each(3.99, 8.01), true) == neither_stem
+}
+
+test "a flipped stem's room goes by the opposite of its listed angle" {
+  expect stem_room(-6, true, 6, false) == both_stems
+  expect stem_room(-6, true, -6, true) == both_stems
+  expect stem_room(-6, true, -6, false) == neither_stem
 }

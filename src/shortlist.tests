@@ -127,6 +127,18 @@ fn model_excess(shop: Workshop, frame: Frame, rider: Rider) -> F64 {
   max(saddle - F64(rider.saddle_tolerance), hands - F64(rider.hand_tolerance))
 }
 
+// Returns how much shorter and how much longer a stem can be, at about this one's fitted angle.
+fn model_stem_room(shop: Workshop, own: workshop.Stem, is_flipped: Bool) -> (Mm, Mm) {
+  fitted = if is_flipped { -own.angle } else { own.angle }
+  mountings = shop.stems.map(stem => (stem.length, stem.angle))
+    + shop.stems.filter(stem => stem.flips).map(stem => (stem.length, -stem.angle))
+  lengths = mountings
+    .filter(((_, angle)) => fitted - 2 <= angle <= fitted + 2)
+    .map(((length, _)) => length)
+    .sorted()
+  (own.length - lengths[0], lengths[lengths.size - 1] - own.length)
+}
+
 // The model doesn't round to microns, so it can't judge a frame that's this close to a tolerance.
 const rounding = 0.02
 
@@ -154,6 +166,8 @@ fn check_against_model(shop: Workshop, rider: Rider) -> Int {
       )
       expect -rounding < F64(setup.saddle_rating.miss) - saddle < 0.1 + rounding
       expect -rounding < F64(setup.bars_rating.miss) - hands < 0.1 + rounding
+      expect (setup.bars_rating.reach.less, setup.bars_rating.reach.more)
+        == model_stem_room(shop, shop.stems[front.stem], front.is_flipped)
     }
   }
 

@@ -94,7 +94,7 @@ test "an open frame lists its setups, and describes the best" {
     "22.5 down, 17.5 up",
     "Stem     Lugged 105",
     "105 at -17°",
-    "35 shorter, 25 longer",
+    "5 shorter, 25 longer",
     "Off by   saddle 0.6, hands 4.1",
     "Toe overlaps the tire by 13.1 mm",
   ] {
@@ -106,7 +106,7 @@ test "another setup can be selected" {
   frame = frame_after(open_keys + down + down)
   expect frame.text().contains("Setup 3") and frame.text().contains("Rails    11 forward")
   expect ui.highlighted_text(frame).words().list().join(" ")
-    == "Setback 350 164 Lugged 105 22.5 ±9 0.4 4.1"
+    == "Setback 350 164 Lugged 105 22.5 ±5 0.4 4.1"
 }
 
 test "a flipped stem and a clear toe are named" {
@@ -187,15 +187,15 @@ test "each row of the list has its own frame's numbers, and every overlap is red
   frame = frame_after(rider_keys + each("", "\t", "\t" + down))
   expect right_panel(frame)[..7] == [
     "Frame Room Saddle Hands Toe",
-    "Cleo's road 52 ±15 0.4 3.1 -11.5",
-    "Dev's road 54 ±10 0.6 4.1 -13.1",
+    "Cleo's road 52 ±10 0.4 0.6 -11.5",
+    "Dev's road 54 ±5 0.6 4.1 -13.1",
     "Bo's crit bike ±2.5 0.6 2.9 -17.4",
     "Eli's audax ±2.5 0.4 4.6 -3.0",
     "Hana's randonneur ±0 0.4 2.7 24.1",
     "",
   ]
   expect colored(frame, :red) == ["-11.5", "-13.1", "-17.4", "-3.0"]
-  expect colored(frame, :green) == ["±15", "±10", "±2.5", "±2.5"]
+  expect colored(frame, :green) == ["±10", "±5", "±2.5", "±2.5"]
   expect colored(frame, :yellow) == ["±0"]
 }
 
@@ -211,7 +211,7 @@ test "the list, the words and the sketch all warn until there's a gap" {
   is_clear = gap == "0.1"
   keys = rider_keys + "\r".repeat(6) + crank + "\t" + down
   list = frame_after(keys)
-  expect right_panel(list)[2] == "Dev's road 54 ±10 0.6 4.1 {gap}"
+  expect right_panel(list)[2] == "Dev's road 54 ±5 0.6 4.1 {gap}"
   expect colored(list, :red).has(gap) == not is_clear
 
   open = frame_after(keys + "\r")
@@ -278,10 +278,10 @@ test "a frame opens with the room, the misses and the toe that the list gave it"
 test "each row of the setups has its own parts and numbers" {
   expect setup_rows(frame_after(open_keys, (80, 40))) == [
     "Seatpost Showing Stem Spacers Room Saddle Hands",
-    "Inline 330 158 Lugged 105 22.5 ±10 0.6 4.1",
-    "Inline 330 158 Lugged 105 25 ±10 0.6 4.5",
-    "Setback 350 164 Lugged 105 22.5 ±9 0.4 4.1",
-    "Setback 350 164 Lugged 105 25 ±9 0.4 4.5",
+    "Inline 330 158 Lugged 105 22.5 ±5 0.6 4.1",
+    "Inline 330 158 Lugged 105 25 ±5 0.6 4.5",
+    "Setback 350 164 Lugged 105 22.5 ±5 0.4 4.1",
+    "Setback 350 164 Lugged 105 25 ±5 0.4 4.5",
     "Classic 250 166 Lugged 105 22.5 ±3 0.5 4.1",
     "Classic 250 166 Lugged 105 25 ±3 0.5 4.5",
   ]
@@ -299,7 +299,7 @@ test "the details are those of the selected setup" {
     "room 25 down, 15 up",
     "Stem Lugged 105",
     "105 at -17°",
-    "room 35 shorter, 25 longer",
+    "room 5 shorter, 25 longer",
     "Off by saddle 0.5, hands 4.5",
   ]
 }
@@ -307,7 +307,7 @@ test "the details are those of the selected setup" {
 test "an adjustment that's at an end of its range is yellow" {
   frame = frame_after(rider_keys + "\t" + down.repeat(4) + "\r")
   expect colored(frame, :yellow).filter(text => not is_drawing(text))
-    == ["0 down, 50 up", "±0", "±0", "±0"]
+    == ["0 down, 50 up", "0 shorter, 30 longer", "±0", "±0", "±0"]
 }
 
 // The saddle is now 10 mm lower. Before, this post had 164 mm showing.
@@ -454,4 +454,29 @@ test "any frame that fits can be opened and sketched" (frame: Frame, stem: Stem,
   } else {
     expect screen.contains("Best setup") and is_drawing(screen)
   }
+}
+
+// The details of the best setup of this owner's frame, on one line.
+fn best_of(owner: Str, keys: Str = rider_keys) -> Text {
+  row = listed(screen_after(keys)).find(owner) else panic("the frame is listed")
+  right_panel(frame_after(keys + "\t" + down.repeat(row) + "\r")).join(" ")
+}
+
+test "a flipped stem has no room to one that can't be flipped" {
+  details = best_of("Ada", "700\r198\r601\r435\r")
+  expect details.contains("Spacers 3×10 room 30 down")
+  expect details.contains("100 x 17° 100 at -17°, flipped room 0 shorter, 30 longer")
+}
+
+test "a new stem adds room only where it can be fitted within 2°" {
+  (angle, flips, cleo_room, cleo_longer, bo_longer) = each(
+    ("-8", "no", "±15", 30, 10),
+    ("-8", "yes", "±15", 30, 30),
+    ("-8.01", "no", "±10", 10, 10),
+    ("-8.01", "yes", "±10", 10, 10),
+  )
+  Fs.files["shop/stems.csv"].extend("Long,140,{angle},40,{flips}\n")
+  expect right_panel(frame_after(rider_keys))[1].starts_with("Cleo's road 52 {cleo_room} ")
+  expect best_of("Cleo").contains("110 at -6° room 40 shorter, {cleo_longer} longer")
+  expect best_of("Bo").contains("110 at -6°, flipped room 40 shorter, {bo_longer} longer")
 }
