@@ -26,7 +26,8 @@ stem's bar clamp until you change them.
 
 **Room** is how far a setup can still go in every direction: the post down and up, the saddle back
 and forward on its rails, the spacers down and up, and to a shorter and a longer stem that can be
-fitted within 2° of the same angle. Frames and setups with more room come first.
+fitted within 2° of the same angle. Frames and setups with more room come first. It counts from
+the closest that each post and each stem's spacers can get to the rider's points.
 
 ## Your own frames and parts
 Copy the folder `example`, edit its four CSV files, and give its name in place of `example`. They're
@@ -67,14 +68,16 @@ These hold for any workshop and rider.
 - Its room is exactly what its parts allow, in whole millimeters for the post and the rails, and to the
   shortest and the longest stem that can be fitted within 2° of its own. No other stem counts.
 - Its misses are its own, rounded up to 0.1 mm.
-- A frame's setups pair every post that can work with every stem and height of spacers that can.
-  Each post is at its closest setting.
+- A frame's setups pair every post that can work with every stem that can, each way up that it
+  can. Each post is at its closest setting.
+- A stem that's one way up is offered on one stack only. No allowed stack would put the hands closer,
+  and none that's lower is as close.
 
 **The list**
 - A frame is listed as fitting exactly when some such setup meets both tolerances. That covers every
   stem, every mix of spacers, and every whole millimeter of the post and the rails.
-- It's listed once, with the best of its setups. A post's other settings aren't among those, even
-  if they'd leave more room.
+- It's listed once, with the best of its setups. A post's other settings and a stem's other stacks
+  aren't among those, even if they'd leave more room.
 - No frame or setup comes before one with more room, and both follow the order in NOTES.md. A
   frame's room is that of its best setup.
 - The list is always the one for the rider in the form.

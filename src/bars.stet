@@ -1,5 +1,5 @@
 // Putting the hands in place, with a stem and spacers.
-import ./geometry { Direction, Point, is_rounded_up, is_within, microns }
+import ./geometry { Direction, Point, is_rounded_up, is_within, microns, squared_span }
 import ./rating { Rating, Room }
 import ./spacers { is_built_from }
 import ./trial { Trial }
@@ -24,6 +24,27 @@ pub spec fn is_allowed(trial: Trial, setting: Setting) -> Bool {
 pub spec fn is_workable(trial: Trial, setting: Setting) -> Bool {
   is_allowed(trial, setting)
     and is_within(position(trial, setting), trial.rider.hands(), trial.rider.hand_tolerance)
+}
+
+// Whether both use the same stem, the same way up.
+pub spec fn is_same_stem(a: Setting, b: Setting) -> Bool {
+  a.stem == b.stem and a.is_flipped == b.is_flipped
+}
+
+// Whether no allowed stack under the same stem puts the hands closer, or is as close and lower.
+pub spec fn is_closest(trial: Trial, setting: Setting) -> Bool {
+  is_allowed(trial, setting) and every other: Setting {
+    if is_same_stem(other, setting) and is_allowed(trial, other) {
+      exact_rank(trial, setting) <= exact_rank(trial, other)
+    }
+  }
+}
+
+spec fn exact_rank(trial: Trial, setting: Setting) -> (Int, Int) {
+  (
+    squared_span(position(trial, setting), trial.rider.hands()),
+    trial.shop.stacks[setting.stack].height.units,
+  )
 }
 
 // Where the stem's center line crosses the steerer's.
@@ -51,35 +72,81 @@ pub fn position(trial: Trial, setting: Setting) -> Point {
   Point { x: clamp.x + microns(trial.rider.bar_reach), y: clamp.y + microns(trial.rider.bar_rise) }
 }
 
-// Returns each stem, each way up, on each stack that the frame can take.
-fn allowed_settings(trial: Trial) -> List<Setting> {
-  claim every setting in result { is_allowed(trial, setting) }
-  claim every setting: Setting {
-    if is_allowed(trial, setting) { result.has(setting) }
+// Lower is better: the closer stack, and then the lower one.
+fn stack_rank(trial: Trial, setting: Setting) -> (Int, Int) {
+  claim result == exact_rank(trial, setting)
+
+  (
+    position(trial, setting).squared_distance(trial.rider.hands()),
+    trial.shop.stacks[setting.stack].height.units,
+  )
+}
+
+// Returns none if the stem can't go that way up.
+fn closest_setting(trial: Trial, stem: Size, is_flipped: Bool) -> Setting? {
+  require stem < trial.shop.stems.size
+
+  claim if result is some(closest) {
+    closest.stem == stem and closest.is_flipped == is_flipped and is_closest(trial, closest)
   }
 
-  var allowed = List<Setting>()
-  for stem, part in trial.shop.stems {
-    for stack, spacers in trial.shop.stacks {
-      if spacers.height > trial.skeleton.frame.spacer_limit { continue }
-      allowed.push(Setting { stem, is_flipped: false, stack })
-      if part.flips and part.angle != 0 { allowed.push(Setting { stem, is_flipped: true, stack }) }
+  claim every other: Setting {
+    if other.stem == stem and other.is_flipped == is_flipped and is_allowed(trial, other) {
+      result is not none
     }
   }
 
-  allowed
-}
+  part = trial.shop.stems[stem]
+  if is_flipped and not (part.flips and part.angle != 0) { return none }
 
-// Returns every setting that puts the hands within their tolerance.
-pub fn workable_settings(trial: Trial) -> List<Setting> {
-  claim every setting in result { is_workable(trial, setting) }
-  claim every setting: Setting {
-    if is_workable(trial, setting) { result.has(setting) }
+  var allowed = List<Setting>()
+  for stack, spacers in trial.shop.stacks {
+    if spacers.height <= trial.skeleton.frame.spacer_limit {
+      allowed.push(Setting { stem, is_flipped, stack })
+    }
   }
 
-  allowed_settings(trial).filter(
+  allowed.min_by(setting => stack_rank(trial, setting))
+}
+
+// Returns each stem, each way up that it may go, on its closest stack.
+fn closest_settings(trial: Trial) -> List<Setting> {
+  claim every setting in result { is_closest(trial, setting) }
+  claim every other: Setting {
+    if is_allowed(trial, other) {
+      any setting in result { is_same_stem(setting, other) }
+    }
+  }
+
+  claim result.all_distinct(setting => (setting.stem, setting.is_flipped))
+
+  var settings = List<Setting>()
+  for stem in 0..trial.shop.stems.size {
+    if closest_setting(trial, stem, false) is some(closest) { settings.push(closest) }
+    if closest_setting(trial, stem, true) is some(closest) { settings.push(closest) }
+  }
+
+  settings
+}
+
+// Returns the closest setting of each stem, each way up, that can put the hands within their
+// tolerance. They're in the order of the workshop's stems and then its stacks, which settles ties.
+pub fn workable_settings(trial: Trial) -> List<Setting> {
+  claim every setting in result { is_workable(trial, setting) }
+  claim every other: Setting {
+    if is_workable(trial, other) {
+      any setting in result { is_same_stem(setting, other) }
+    }
+  }
+
+  claim every setting in result { is_closest(trial, setting) }
+  claim result.all_distinct(setting => (setting.stem, setting.is_flipped))
+
+  var workable = closest_settings(trial).filter(
     setting => position(trial, setting).is_near(trial.rider.hands(), trial.rider.hand_tolerance)
   )
+  workable.sort_by(setting => (setting.stem, setting.stack))
+  workable
 }
 
 fn miss(trial: Trial, setting: Setting) -> Mm {
@@ -155,5 +222,5 @@ pub fn rate(trial: Trial, setting: Setting) -> Rating {
 
 // Returns how close the hands can get, or none if there are no stems.
 pub fn smallest_miss(trial: Trial) -> Mm? {
-  allowed_settings(trial).map(setting => miss(trial, setting)).min()
+  closest_settings(trial).map(setting => miss(trial, setting)).min()
 }

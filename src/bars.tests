@@ -1,7 +1,7 @@
 import ./rider { Rider }
 import ./samples { road_frame, spacers_of_10, square_stem, upright_frame, upright_rider }
-import ./spacers { Count }
-import ./units { Length, StemAngle }
+import ./spacers { Count, Spacer }
+import ./units { Length, PositiveLength, StemAngle }
 import ./workshop { Frame, Stem, Workshop }
 
 // Returns the height of the spacers in each workable setting, and whether its stem is flipped.
@@ -16,10 +16,40 @@ fn settings(
     .map(setting => (shop.stacks[setting.stack].height, setting.is_flipped))
 }
 
-test "every stack within the tolerance is found, and a square stem isn't flipped" {
-  expect settings(upright_rider()) == [(20, false)]
-  expect settings(Rider { ..upright_rider(), hand_tolerance: 10 })
-    == [(10, false), (20, false), (30, false)]
+test "only the closest stack is offered, and a square stem isn't flipped" {
+  expect settings(Rider { ..upright_rider(), hand_tolerance: each(3, 10, 3000) }) == [(20, false)]
+}
+
+test "each way up has its own closest stack" {
+  stem = Stem { ..square_stem(), angle: 6 }
+  expect settings(Rider { ..upright_rider(), hand_tolerance: 30 }, stem)
+    == [(10, false), (30, true)]
+}
+
+// Both misses are shown as 30.5, but 30 mm is closer by 0.03.
+test "the closest stack is chosen before the misses are rounded" {
+  rider = Rider { ..upright_rider(), hand_height: 660.1, hand_reach: 530, hand_tolerance: 40 }
+  expect settings(rider) == [(30, false)]
+}
+
+type Thin = Int where 1 <= it <= 12
+
+// With no spacers, the hands are 635 mm up. The stacks aren't listed in order of height.
+test "whatever the spacers, the stack is the closest, or the lower of two" (a: Thin, b: Thin) {
+  frame = Frame { ..upright_frame(), spacer_limit: 20 }
+  stock = [a, b].map(mm => Spacer { thickness: PositiveLength(2 * mm), count: 2 })
+  shop = Workshop.new([frame, upright_frame()], [square_stem()], stock, [])
+  heights = [0, a, b, 2 * a, a + b, 2 * b, 2 * a + b, a + 2 * b, 2 * a + 2 * b]
+    .map(half => 2 * half)
+    .filter(height => height <= 20)
+    .sorted()
+
+  for wanted in -2..=24 {
+    rider = Rider { ..upright_rider(), hand_height: Length(635 + wanted), hand_tolerance: 30 }
+    [offered] = workable_settings(Trial.new(shop, frame, rider)) else panic("there's one setting")
+    expect shop.stacks[offered.stack].height.units / 10
+      == heights.min_by(height => (height - wanted).abs())
+  }
 }
 
 test "a height between two whole numbers of spacers can't be reached" {

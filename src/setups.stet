@@ -30,10 +30,11 @@ pub spec fn is_rated(trial: Trial, setup: Setup) -> Bool {
     and setup.bars_rating == bars.rate(trial, setup.bars)
 }
 
-// Whether the builder is offered this setup. Of a post's workable settings, only one is offered.
+// Whether the builder is offered this setup. Of a post's workable settings, only one is offered,
+// and the same goes for a stem that's one way up.
 pub spec fn is_offered(trial: Trial, setup: Setup) -> Bool {
   saddle.workable_settings(trial).has(setup.saddle)
-    and bars.is_workable(trial, setup.bars)
+    and bars.workable_settings(trial).has(setup.bars)
     and is_rated(trial, setup)
 }
 
@@ -110,16 +111,25 @@ pub fn all_setups(trial: Trial) -> List<Setup> {
     if is_offered(trial, setup) { result.has(setup) }
   }
 
-  // Every post that can work is there with every bar setting that can, at its closest setting.
+  // Every post that can work is there with every stem that can, each way up that it can.
   claim every seat: saddle.Setting {
     every front: bars.Setting {
       if saddle.is_workable(trial, seat) and bars.is_workable(trial, front) {
-        any setup in result { setup.saddle.post == seat.post and setup.bars == front }
+        any setup in result {
+          setup.saddle.post == seat.post and bars.is_same_stem(setup.bars, front)
+        }
       }
     }
   }
 
+  // Each post is at its closest setting, and each stem is on its closest stack and no other.
   claim every setup in result { saddle.is_closest(trial, setup.saddle) }
+  claim every setup in result { bars.is_closest(trial, setup.bars) }
+  claim every a in result {
+    every b in result {
+      if bars.is_same_stem(a.bars, b.bars) { a.bars == b.bars }
+    }
+  }
 
   // No setup comes before one that has more room, or stands higher.
   claim every i in 1..result.size { result[i - 1].room() >= result[i].room() }

@@ -1,7 +1,8 @@
 import ./rating { Room }
 import ./rider { Rider }
-import ./samples { inline_post, small_shop, upright_frame, upright_rider }
-import ./workshop { Seatpost, Workshop }
+import ./samples { inline_post, small_shop, square_stem, upright_frame, upright_rider }
+import ./units { Length }
+import ./workshop { Seatpost, Stem, Workshop }
 
 fn setups_for(rider: Rider, shop: Workshop = small_shop([upright_frame()])) -> List<Setup> {
   trial = Trial.new(shop, shop.frames[0], rider)
@@ -31,14 +32,28 @@ test "meeting one tolerance isn't enough" {
   expect setups_for(Rider { ..upright_rider(), hand_reach: 600 }) == []
 }
 
-test "room in both directions beats an exact hit at the end of the range" {
+test "spacers aren't set too low to gain room" {
   setups = setups_for(Rider { ..upright_rider(), hand_height: 675, hand_tolerance: 10 })
-  expect setups.map(setup => (setup.room(), setup.bars_rating.miss)) == [(10, 10), (0, 0)]
+  expect setups.map(setup => (setup.room(), setup.bars_rating.miss)) == [(0, 0)]
+}
+
+// Adds 100 mm stems to the small shop. A clamp that's 2 mm taller raises the hands by 1 mm.
+fn shop_with_clamps(heights: List<Length>) -> Workshop {
+  full = small_shop([upright_frame()])
+  added = heights.map(clamp_height => Stem { ..square_stem(), clamp_height })
+  Workshop.new(full.frames, full.stems + added, full.spacers, full.seatposts)
+}
+
+test "room in both directions beats an exact hit at the end of the range" {
+  rider = Rider { ..upright_rider(), hand_height: 675, hand_tolerance: 10 }
+  setups = setups_for(rider, shop_with_clamps([66]))
+  expect setups.map(setup => (setup.room(), setup.bars_rating.miss)) == [(10, 3), (0, 0)]
 }
 
 test "with equal room, the closer setup is first" {
-  setups = setups_for(Rider { ..upright_rider(), hand_height: 656, hand_tolerance: 11 })
-  expect setups.map(setup => (setup.room(), setup.bars_rating.miss)) == [(20, 1), (10, 9), (10, 11)]
+  rider = Rider { ..upright_rider(), hand_height: 656, hand_tolerance: 11 }
+  setups = setups_for(rider, shop_with_clamps([66, 22]))
+  expect setups.map(setup => (setup.room(), setup.bars_rating.miss)) == [(20, 1), (10, 0), (10, 2)]
 }
 
 test "a post with room to spare beats one at its minimum insertion" {
@@ -63,4 +78,13 @@ test "setups that tie stay in the files' order" {
   )
   expect setups_for(upright_rider(), shop).map(setup => (setup.saddle.post, setup.bars.stem))
     == [(0, 1), (0, 4), (1, 1), (1, 4)]
+}
+
+test "a stem that ties with itself flipped stays in the order of the stacks" {
+  (angle, flips) = each((6, [false, true]), (-6, [true, false]))
+  full = small_shop([upright_frame()])
+  stem = Stem { ..square_stem(), angle: units.StemAngle(angle) }
+  shop = Workshop.new(full.frames, [stem], full.spacers, full.seatposts)
+  [first, second] = setups_for(upright_rider(), shop) else panic("it works both ways up")
+  expect first.rank() == second.rank() and [first.bars.is_flipped, second.bars.is_flipped] == flips
 }

@@ -92,6 +92,29 @@ fn model_hands(
   (ahead - F64(rider.hand_reach)).hypot(above - F64(rider.hand_height))
 }
 
+// Returns the miss on the stem's closest stack, which is infinite if it can't go that way up.
+fn model_closest_hands(
+  shop: Workshop,
+  frame: Frame,
+  stem: workshop.Stem,
+  rider: Rider,
+  is_flipped: Bool,
+) -> F64 {
+  var hands = F64.infinity()
+  if is_flipped and not stem.flips { return hands }
+
+  var piles: List<Mm> = [0]
+  for spacer in shop.spacers {
+    for _ in 0..spacer.count { piles = piles + piles.map(pile => pile + spacer.thickness) }
+  }
+
+  for pile in piles.filter(pile => pile <= frame.spacer_limit) {
+    hands = min(hands, model_hands(frame, stem, rider, is_flipped, pile))
+  }
+
+  hands
+}
+
 // Returns by how much the frame's closest setup is outside a tolerance. It's negative if it fits.
 fn model_excess(shop: Workshop, frame: Frame, rider: Rider) -> F64 {
   var saddle = F64.infinity(), hands = F64.infinity()
@@ -110,17 +133,9 @@ fn model_excess(shop: Workshop, frame: Frame, rider: Rider) -> F64 {
     }
   }
 
-  var piles: List<Mm> = [0]
-  for spacer in shop.spacers {
-    for _ in 0..spacer.count { piles = piles + piles.map(pile => pile + spacer.thickness) }
-  }
-
   for stem in shop.stems {
-    for pile in piles.filter(pile => pile <= frame.spacer_limit) {
-      hands = min(hands, model_hands(frame, stem, rider, false, pile))
-      if stem.flips {
-        hands = min(hands, model_hands(frame, stem, rider, true, pile))
-      }
+    for is_flipped in [false, true] {
+      hands = min(hands, model_closest_hands(shop, frame, stem, rider, is_flipped))
     }
   }
 
@@ -142,6 +157,23 @@ fn model_stem_room(shop: Workshop, own: workshop.Stem, is_flipped: Bool) -> (Mm,
 // The model doesn't round to microns, so it can't judge a frame that's this close to a tolerance.
 const rounding = 0.02
 
+// Each stem that can work, each way up, is offered once with each post, on its closest stack.
+fn check_stacks(shop: Workshop, frame: Frame, rider: Rider, offered: [Setup]) {
+  post_count = Set.of(offered.map(setup => setup.saddle.post)).size
+  for at, stem in shop.stems {
+    for is_flipped in [false, true] {
+      closest = model_closest_hands(shop, frame, stem, rider, is_flipped)
+      excess = closest - F64(rider.hand_tolerance)
+      own = offered.filter(setup => setup.bars.stem == at and setup.bars.is_flipped == is_flipped)
+      expect excess.abs() < rounding or own.size == (if excess < 0.0 { post_count } else { 0 })
+      for setup in own {
+        height = shop.stacks[setup.bars.stack].height
+        expect model_hands(frame, stem, rider, is_flipped, height) < closest + rounding
+      }
+    }
+  }
+}
+
 // Returns how many frames fit.
 fn check_against_model(shop: Workshop, rider: Rider) -> Int {
   fits = frames_that_fit(shop, rider)
@@ -154,6 +186,7 @@ fn check_against_model(shop: Workshop, rider: Rider) -> Int {
     setups = all_setups(Trial.new(shop, frame, rider))
     expect setups.first() == fit?.best
     expect Set.of(setups.map(setup => (setup.saddle.post, setup.bars))).size == setups.size
+    check_stacks(shop, frame, rider, setups)
     for setup in setups {
       (seat, front) = (setup.saddle, setup.bars)
       saddle = model_saddle(frame, shop.seatposts[seat.post], rider, seat.extension, seat.slide)

@@ -82,7 +82,7 @@ test "an open frame lists its setups, and describes the best" {
   screen = screen_after(open_keys)
   for expected in [
     "Dev's road 54",
-    "6 workable setups",
+    "3 workable setups",
     "Best setup",
     "Seatpost Inline 330",
     "158 showing",
@@ -103,8 +103,8 @@ test "an open frame lists its setups, and describes the best" {
 }
 
 test "another setup can be selected" {
-  frame = frame_after(open_keys + down + down)
-  expect frame.text().contains("Setup 3") and frame.text().contains("Rails    11 forward")
+  frame = frame_after(open_keys + down)
+  expect frame.text().contains("Setup 2") and frame.text().contains("Rails    11 forward")
   expect ui.highlighted_text(frame).words().list().join(" ")
     == "Setback 350 164 Lugged 105 22.5 ±5 0.4 4.1"
 }
@@ -155,7 +155,7 @@ test "an open frame is sketched, and the sketch follows the selection" {
   expect sketch_after(open_keys, (80, 24)).size > 100
 
   // These setups differ by 20 mm of setback, which is less than a dot on a small screen.
-  expect sketch_after(open_keys + down + down, (200, 60)) != sketch_after(open_keys, (200, 60))
+  expect sketch_after(open_keys + down, (200, 60)) != sketch_after(open_keys, (200, 60))
 }
 
 test "a screen of any size can be drawn" (columns: u8, rows: u8, is_open: Bool) {
@@ -189,14 +189,14 @@ test "each row of the list has its own frame's numbers, and every overlap is red
     "Frame Room Saddle Hands Toe",
     "Cleo's road 52 ±10 0.4 0.6 -11.5",
     "Dev's road 54 ±5 0.6 4.1 -13.1",
-    "Bo's crit bike ±2.5 0.6 2.9 -17.4",
-    "Eli's audax ±2.5 0.4 4.6 -3.0",
+    "Bo's crit bike ±0 0.6 0.5 -17.4",
+    "Eli's audax ±0 0.4 2.2 -3.0",
     "Hana's randonneur ±0 0.4 2.7 24.1",
     "",
   ]
   expect colored(frame, :red) == ["-11.5", "-13.1", "-17.4", "-3.0"]
-  expect colored(frame, :green) == ["±10", "±5", "±2.5", "±2.5"]
-  expect colored(frame, :yellow) == ["±0"]
+  expect colored(frame, :green) == ["±10", "±5"]
+  expect colored(frame, :yellow) == ["±0", "±0", "±0"]
 }
 
 fn is_drawing(text: Str) -> Bool { text.chars.any(char => char is '⠁'..='⣿') }
@@ -275,32 +275,43 @@ test "a frame opens with the room, the misses and the toe that the list gave it"
   )
 }
 
+// Opens Dev's frame with a hand tolerance of 7, which lets in two more stems.
+const wider_open_keys = rider_keys + "\r7\t" + down + "\r"
+
 test "each row of the setups has its own parts and numbers" {
   expect setup_rows(frame_after(open_keys, (80, 40))) == [
     "Seatpost Showing Stem Spacers Room Saddle Hands",
     "Inline 330 158 Lugged 105 22.5 ±5 0.6 4.1",
-    "Inline 330 158 Lugged 105 25 ±5 0.6 4.5",
     "Setback 350 164 Lugged 105 22.5 ±5 0.4 4.1",
-    "Setback 350 164 Lugged 105 25 ±5 0.4 4.5",
     "Classic 250 166 Lugged 105 22.5 ±3 0.5 4.1",
-    "Classic 250 166 Lugged 105 25 ±3 0.5 4.5",
+  ]
+  expect setup_rows(frame_after(wider_open_keys, (80, 40)))[1..] == [
+    "Inline 330 158 110 x 6° 7.5 ±7.5 0.6 5.1",
+    "Setback 350 164 110 x 6° 7.5 ±7.5 0.4 5.1",
+    "Inline 330 158 Lugged 105 22.5 ±5 0.6 4.1",
+    "Inline 330 158 100 x 6° 5 ±5 0.6 5.1",
+    "Setback 350 164 Lugged 105 22.5 ±5 0.4 4.1",
+    "Setback 350 164 100 x 6° 5 ±5 0.4 5.1",
+    "Classic 250 166 110 x 6° 7.5 ±3 0.5 5.1",
+    "Classic 250 166 Lugged 105 22.5 ±3 0.5 4.1",
+    "Classic 250 166 100 x 6° 5 ±3 0.5 5.1",
   ]
 }
 
 test "the details are those of the selected setup" {
-  expect right_panel(frame_after(open_keys + down.repeat(5)))[..12] == [
+  expect right_panel(frame_after(wider_open_keys + down.repeat(7)))[..12] == [
     "Seatpost Classic 250",
     "166 showing",
     "84 inside, min 65",
     "room 111 down, 19 up",
     "Rails 17 forward",
     "room 37 back, 3 forward",
-    "Spacers 2×10 + 1×5",
-    "room 25 down, 15 up",
+    "Spacers 2×10 + 1×2.5",
+    "room 22.5 down, 17.5 up",
     "Stem Lugged 105",
     "105 at -17°",
     "room 5 shorter, 25 longer",
-    "Off by saddle 0.5, hands 4.5",
+    "Off by saddle 0.5, hands 4.1",
   ]
 }
 
@@ -479,4 +490,54 @@ test "a new stem adds room only where it can be fitted within 2°" {
   expect right_panel(frame_after(rider_keys))[1].starts_with("Cleo's road 52 {cleo_room} ")
   expect best_of("Cleo").contains("110 at -6° room 40 shorter, {cleo_longer} longer")
   expect best_of("Bo").contains("110 at -6°, flipped room 40 shorter, {bo_longer} longer")
+}
+
+test "a rider who needs all the spacers has no room to go up" {
+  expect best_of("Bo").contains("Spacers 3×10 room 30 down, 0 up Stem 110 x 6° 110 at -6°, flipped")
+}
+
+test "a stem is offered once with each post" {
+  keys = rider_keys + "\t\r"
+  expect screen_after(keys).contains("╭ 3 workable setups")
+  for row, post in ["Setback 350", "Inline 330", "Classic 250"] {
+    details = right_panel(frame_after(keys + down.repeat(row))).join(" ")
+    expect details.starts_with("Seatpost {post} ") and details.contains(", hands 0.6")
+    expect details.contains("Spacers 1×10 + 1×5 room 15 down, 25 up")
+    expect details.contains("Stem 110 x 6° 110 at -6° room 40 shorter, 10 longer")
+  }
+}
+
+test "a frame whose only longer stem would drop the hands has no room" {
+  keys = "729\r213\r640\r481\r"
+  frame = frame_after(keys)
+  expect frame.text().contains("Frames that fit: 6 of 12")
+  for row, start in [
+    "Ivo's cross 56 ±5 ",
+    "Fay's gravel ±2.5 ",
+    "Bo's crit bike ±0 ",
+    "Hana's randonneur ±0 ",
+    "Dev's road 54 ±0 ",
+    "Eli's audax ±0 ",
+  ] {
+    expect right_panel(frame)[row + 1].starts_with(start)
+  }
+
+  details = best_of("Dev", keys)
+  expect details.contains("Spacers 2×10 + 1×2.5 room 22.5 down")
+  expect details.contains("Stem 120 x 6° 120 at -6° room 50 shorter, 0 longer")
+}
+
+test "of two stacks that are equally close, every setup has the lower" {
+  (hand_height, spacers) = each(("629", "0"), ("629.1", "10"))
+  example = load.read_workshop("shop")
+  shop = Workshop.new(
+    [Frame { ..example.frames[2], head_angle: 90 }],
+    [Stem { ..samples.square_stem(), flips: each(false, true) }],
+    [samples.spacers_of_10(2)],
+    example.seatposts,
+  )
+  var app = App.new(shop), session = ui.Session.new((80, 24))
+  session.send_keys("700\r205\r{hand_height}\r466\r\r6\t\r")
+  rows = setup_rows(render(edit session, edit app))[1..]
+  expect rows.size == 3 and rows.all(row => row.contains(" Square {spacers} ±"))
 }
