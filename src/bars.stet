@@ -72,6 +72,32 @@ pub fn position(trial: Trial, setting: Setting) -> Point {
   Point { x: clamp.x + microns(trial.rider.bar_reach), y: clamp.y + microns(trial.rider.bar_rise) }
 }
 
+// Returns the stem on each stack that the frame can take, if it can go that way up.
+fn allowed_settings(trial: Trial, stem: Size, is_flipped: Bool) -> List<Setting> {
+  require stem < trial.shop.stems.size
+
+  claim every setting in result {
+    setting.stem == stem and setting.is_flipped == is_flipped and is_allowed(trial, setting)
+  }
+
+  claim every setting: Setting {
+    if setting.stem == stem and setting.is_flipped == is_flipped and is_allowed(trial, setting) {
+      result.has(setting)
+    }
+  }
+
+  part = trial.shop.stems[stem]
+  if is_flipped and not (part.flips and part.angle != 0) { return [] }
+
+  var allowed = List<Setting>()
+  for stack, spacers in trial.shop.stacks {
+    if spacers.height > trial.skeleton.frame.spacer_limit { continue }
+    allowed.push(Setting { stem, is_flipped, stack })
+  }
+
+  allowed
+}
+
 // Lower is better: the closer stack, and then the lower one.
 fn stack_rank(trial: Trial, setting: Setting) -> (Int, Int) {
   claim result == exact_rank(trial, setting)
@@ -96,17 +122,18 @@ fn closest_setting(trial: Trial, stem: Size, is_flipped: Bool) -> Setting? {
     }
   }
 
-  part = trial.shop.stems[stem]
-  if is_flipped and not (part.flips and part.angle != 0) { return none }
-
-  var allowed = List<Setting>()
-  for stack, spacers in trial.shop.stacks {
-    if spacers.height <= trial.skeleton.frame.spacer_limit {
-      allowed.push(Setting { stem, is_flipped, stack })
+  allowed = allowed_settings(trial, stem, is_flipped)
+  closest = try allowed.min_by(setting => stack_rank(trial, setting))
+  prove every other: Setting {
+    if is_same_stem(other, closest) and is_allowed(trial, other) {
+      exact_rank(trial, closest) <= exact_rank(trial, other)
     }
+  } by {
+    prove allowed.has(other)
+    prove stack_rank(trial, closest) <= stack_rank(trial, other)
   }
 
-  allowed.min_by(setting => stack_rank(trial, setting))
+  closest
 }
 
 // Returns each stem, each way up that it may go, on its closest stack.
