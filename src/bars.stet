@@ -128,9 +128,6 @@ fn closest_setting(trial: Trial, stem: Size, is_flipped: Bool) -> Setting? {
     if is_same_stem(other, closest) and is_allowed(trial, other) {
       exact_rank(trial, closest) <= exact_rank(trial, other)
     }
-  } by {
-    prove allowed.has(other)
-    prove stack_rank(trial, closest) <= stack_rank(trial, other)
   }
 
   closest
@@ -149,6 +146,10 @@ fn closest_settings(trial: Trial) -> List<Setting> {
 
   var settings = List<Setting>()
   for stem in 0..trial.shop.stems.size {
+    // Only earlier stems are there so far, so this one can't repeat any.
+    invariant every setting in settings { setting.stem < stem }
+    invariant settings.all_distinct(setting => (setting.stem, setting.is_flipped))
+
     if closest_setting(trial, stem, false) is some(closest) { settings.push(closest) }
     if closest_setting(trial, stem, true) is some(closest) { settings.push(closest) }
   }
