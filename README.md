@@ -26,8 +26,8 @@ stem's bar clamp until you change them.
 
 **Room** is how far a setup can still go in every direction: the post down and up, the saddle back
 and forward on its rails, the spacers down and up, and to a shorter and a longer stem that can be
-fitted within 2° of the same angle. Frames and setups with more room come first. It counts from
-the closest that each post and each stem's spacers can get to the rider's points.
+fitted within 2° of the same angle. It counts from the post's closest setting and the closest stack
+of spacers. Frames and setups with more room come first.
 
 ## Your own frames and parts
 Copy the folder `example`, edit its four CSV files, and give its name in place of `example`. They're
@@ -65,12 +65,12 @@ These hold for any workshop and rider.
 - Every setup uses a listed stem and a listed seatpost of the frame's diameter.
 - Its spacers are whole ones, no more of a size than you have, and within the frame's limit.
 - Its seatpost is never raised past its minimum insertion.
-- Its room is exactly what its parts allow, in whole millimeters for the post and the rails, and to the
-  shortest and the longest stem that can be fitted within 2° of its own. No other stem counts.
+- Its room is exactly what its parts allow, in whole millimeters for the post and the rails, and to
+  the shortest and the longest stem that can be fitted within 2° of its own. No other stem counts.
 - Its misses are its own, rounded up to 0.1 mm.
 - A frame's setups pair every post that can work with every stem that can, each way up that it
   can. Each post is at its closest setting.
-- A stem that's one way up is offered on one stack only. No allowed stack would put the hands closer,
+- Each stem, each way up, is offered on one stack only. No allowed stack would put the hands closer,
   and none that's lower is as close.
 
 **The list**
