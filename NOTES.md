@@ -15,6 +15,12 @@ None.
    the setup.
 9. No setup is offered when another allowed stack under the same stem, the same way up, would put
    the hands closer.
+10. A draft gets exactly the answers that a past frame with the same numbers would, before and after
+    it's saved.
+11. Tailoring never reports room or toe clearance that the draft doesn't have, and never misses a
+    smaller change that would do.
+12. Drafting and saving never lose or alter a past frame or an earlier draft, even when a save
+    fails. My four own files are never written.
 
 ## Other rules that a user would notice
 - A tolerance is a straight-line distance, and a point that's exactly that far away meets it.
@@ -50,3 +56,25 @@ None.
 - A part's name is cut short if the screen has no room for it, so that the numbers and "flipped"
   stay in sight. A stem's angle is shown as it's listed, before any flip.
 - The rider isn't saved.
+
+### Drafts
+- `d` needs a complete rider. It also works from her form, on the frame that's selected in the list.
+  It does nothing while the unsaved draft itself is open.
+- Escape drops a draft and goes back to where it was started, which may be an open frame. Neither
+  that nor `q` asks first.
+- A draft is typed as the rider is, within the limits of a frame's row. Its angles take two decimal
+  places, and move by 0.1°. While a field is blank or bad it has no results, and can't be opened,
+  tailored or saved.
+- Tailoring moves only the seat, top and head tubes, each by up to 40 whole millimeters from its
+  present value. It takes the least total change that gives room of ±10 and clears the toe by 5 mm,
+  or else the least that gives the room, or else none. Ties go to the longer top tube, then head
+  tube, then seat tube.
+- A name loses the spaces at its ends, and is refused if it's blank or taken. It's taken if a past
+  frame, or a row that's in drafts.csv at that moment, has exactly that name, so case counts.
+- A save adds a last row to drafts.csv, and keeps all that was there. The name is written as it was
+  typed, even if a spreadsheet would take it for a formula.
+- A save is refused if drafts.csv has a bad row, or is a link to one of my own four files. An empty
+  drafts.csv counts as a missing one.
+- My own edits to drafts.csv reach the lists at the next save or start. After a save, the new draft
+  is selected if it's in the list.
+- Saved drafts come after past frames in a tie. A name is cut short to keep "draft" in sight.
