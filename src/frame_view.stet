@@ -25,8 +25,10 @@ pub fn show(edit app: App) {
   row = app.selected_setup
   setup = opened.setups[row]
 
+  // The mark comes first, since a long title loses its end.
+  mark = if app.shop.is_draft(opened.frame) { "draft: " } else { "" }
   ui.row(height: :fill, () => {
-    ui.panel(trial.skeleton.frame.name, width: :fill, padding: (1, 0), () => {
+    ui.panel("{mark}{trial.skeleton.frame.name}", width: :fill, padding: (1, 0), () => {
       ui.canvas((edit canvas) => dots.draw(edit canvas, sketch.strokes(trial, setup)))
       (text, style) = toe_line(trial)
       ui.label(text, style: style)

@@ -7,16 +7,30 @@ import ./workshop { Frame, Seatpost, Stem, Workshop }
 pub data LoadError { message: Text }
 
 pub fn read_workshop(folder: Path) -> Workshop {
-  Workshop.new(
+  shop = Workshop.new(
     read_rows<Frame>("{folder}/frames.csv"),
     read_rows<Stem>("{folder}/stems.csv"),
     read_rows<Spacer>("{folder}/spacers.csv"),
     read_rows<Seatpost>("{folder}/seatposts.csv"),
   )
+  shop.with_frames(shop.past_frames(), read_drafts("{folder}/drafts.csv"))
+}
+
+fn read_drafts(path: Path) -> List<Frame> {
+  text = io.read_text(path) catch e {
+    if e.reason is :missing { return [] }
+    fail LoadError { message: "{e.unquoted()}" }
+  }
+
+  if text.is_empty() { [] } else { decode_rows<Frame>(path, text) }
 }
 
 fn read_rows<T: Csv + Owned>(path: Path) -> List<T> {
   text = io.read_text(path) catch e { fail LoadError { message: "{e.unquoted()}" } }
+  decode_rows<T>(path, text)
+}
+
+fn decode_rows<T: Csv + Owned>(path: Path, text: Str) -> List<T> {
   csv.decode<T>(text, ',', csv.RecordOptions { trim_cells: true }) catch e {
     fail LoadError { message: "{path.display()}: {e}" }
   }

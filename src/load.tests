@@ -63,3 +63,32 @@ test "a spreadsheet's extras are accepted" {
   Fs.files["shop/spacers.csv"] = copy "\u{feff}count,note,thickness\r\n3,carbon, 5.00\r\n".bytes
   expect read_workshop("shop").spacers == [Spacer { thickness: 5, count: 3 }]
 }
+
+test "drafts come after the past frames" {
+  Fs.files["shop/drafts.csv"] = samples.drafts_file(["Road", "Again"])
+  shop = read_workshop("shop")
+  expect shop.frames.size == 14 and shop.frames[12] == samples.road_frame()
+  expect not shop.is_draft(11) and shop.is_draft(12) and shop.is_draft(13)
+}
+
+test "the stacks reach a draft's limit too" {
+  edit_file("spacers.csv", "10,4", "10,9")
+  Fs.files["shop/drafts.csv"] = samples.drafts_file(["Road"]).replace("27.2,40", "27.2,90")
+  expect read_workshop("shop").stacks.map(stack => stack.height).max() == 90
+}
+
+test "an empty drafts.csv has no drafts" {
+  Fs.files["shop/drafts.csv"] = each([], samples.drafts_file([]))
+  expect read_workshop("shop").frames.size == 12
+}
+
+test "a bad draft is refused, with its place" {
+  Fs.files["shop/drafts.csv"] = samples.drafts_file(["Road", " "])
+  expect refusal() == "shop/drafts.csv: name: can't be blank, on line 3"
+}
+
+test "a drafts.csv that can't be read isn't taken for a missing one" {
+  Fs.files["shop/drafts.csv"] = samples.drafts_file(["Road"])
+  Fs.denied = ["shop/drafts.csv"]
+  expect refusal() == "shop/drafts.csv: access is denied"
+}

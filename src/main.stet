@@ -12,7 +12,7 @@ import ./load
 import ./view
 
 // Finds the past frames that can fit a new rider. FOLDER holds frames.csv, stems.csv,
-// spacers.csv and seatposts.csv.
+// spacers.csv and seatposts.csv, and any drafts are kept there in drafts.csv.
 data Options { folder: cli.File }
 
 Options is cli.Cli { folder as "FOLDER" }

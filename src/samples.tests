@@ -90,3 +90,13 @@ pub fn small_shop(frames: List<Frame>) -> Workshop {
     lengths.map(length => Stem { ..square_stem(), name: "Square {length.short_text()}", length })
   Workshop.new(frames, stems, [spacers_of_10(5)], [inline_post()])
 }
+
+pub const frame_columns = "name,seat_tube,seat_angle,top_tube,head_tube,head_angle,chainstay,"
+  + "bb_drop,fork_length,fork_rake,wheel_radius,lower_headset,upper_headset,post_diameter,"
+  + "spacer_limit"
+
+// A drafts.csv that has the road frame under each of these names.
+pub fn drafts_file(names: [Str]) -> List<u8> {
+  rows = names.map(name => "{name},530,73.5,545,145,73,410,70,370,45,339,12,15,27.2,40\n")
+  concat(["{frame_columns}\n", rows.join("")])
+}

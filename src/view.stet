@@ -87,6 +87,17 @@ fn frames_panel(edit app: App) {
   })
 }
 
+// If the cell is too narrow, it's the name that's cut short.
+fn put_name(name: Str, is_draft: Bool, style: Style = Style {}) {
+  if not is_draft { return ui.label(name, style: style) }
+
+  mark = " draft"
+  ui.row(() => {
+    ui.label(name, style: style)
+    ui.label(mark, style: Style { color: :cyan }, width: :fixed(mark.size))
+  })
+}
+
 const full_columns = [
   ui.TableColumn { title: "Frame" },
   number_column("Seat", 5),
@@ -106,7 +117,7 @@ fn full_list(app: App) -> Size {
     (row, column) => {
       frame = frames[row]
       text = match column {
-        0 => frame.name
+        0 => return put_name(frame.name, app.shop.is_draft(row))
         1 => frame.seat_tube.short_text()
         2 => frame.top_tube.short_text()
         3 => "{nearest_mm(Skeleton.new(frame).head_top.y)}"
@@ -140,6 +151,10 @@ fn fit_list(app: App, search: Search) -> Size {
     app.selected_frame,
     (row, column) => {
       (text, style) = fit_cell(app.shop.frames, search.rider, search.fits[row], column)
+      if column == 0 {
+        return put_name(text, app.shop.is_draft(search.fits[row].frame))
+      }
+
       put_cell(fit_columns[column], text, style)
     },
   )
@@ -187,7 +202,7 @@ fn miss_list(app: App, search: Search) -> Size {
   ui.table_list("frames", miss_columns, search.misses.size, app.selected_frame, (row, column) => {
     miss = search.misses[row]
     (text, style) = match column {
-      0 => (Text(app.shop.frames[miss.frame].name), muted)
+      0 => return put_name(app.shop.frames[miss.frame].name, app.shop.is_draft(miss.frame), muted)
       1 => miss_cell(miss.saddle, search.rider.saddle_tolerance, "no post")
       else => miss_cell(miss.hands, search.rider.hand_tolerance, "no stem")
     }

@@ -541,3 +541,26 @@ test "of two stacks that are equally close, every setup has the lower" {
   rows = setup_rows(render(edit session, edit app))[1..]
   expect rows.size == 3 and rows.all(row => row.contains(" Square {spacers} ±"))
 }
+
+test "a saved draft is marked in each list, and follows the past frame that it ties with" {
+  Fs.files["shop/drafts.csv"] = samples.drafts_file(["Twin"])
+  expect screen_after("").contains("All frames: 13")
+  expect right_panel(frame_after(""))[12..14]
+    == ["Lev's hardtail 440 625 620 447", "Twin draft 530 545 561 379"]
+
+  expect screen_after(rider_keys).contains("Frames that fit: 6 of 13")
+  expect right_panel(frame_after(rider_keys))[2..4]
+    == ["Dev's road 54 ±5 0.6 4.1 -13.1", "Twin draft ±5 0.6 4.1 -13.1"]
+
+  misses = right_panel(frame_after("1000\r205\r620\r470"))
+  dev = misses.find_where(row => row.starts_with("Dev's")) else panic("every frame is listed")
+  expect misses[dev + 1] == misses[dev].replace("Dev's road 54", "Twin draft")
+}
+
+test "a draft is marked once on every screen, however long its name" {
+  Fs.files["shop/drafts.csv"] =
+    samples.drafts_file([each("x", "Road ", "日本").repeat(each(1, 60))])
+  keys = each("", rider_keys, "1000\r205\r620\r470", rider_keys + "\t" + down.repeat(2) + "\r")
+  (above_the_keys, _) = screen_after(keys).cut_last('\n')
+  expect above_the_keys.count("draft") == 1
+}

@@ -1,4 +1,4 @@
-// What the builder has: her past frames and her parts. README.md says how each is measured.
+// What the builder has: her frames and her parts. README.md says how each is measured.
 import csv { Csv }
 import ./spacers { Spacer, Stack, has_every_height, is_built_from, stacks_up_to }
 import ./units { Length, Offset, PositiveLength, StemAngle, TubeAngle }
@@ -49,13 +49,17 @@ pub data Seatpost {
 pub Seatpost is Csv
 
 pub type Workshop {
+  // The past frames come first, and the rest are drafts.
   pub readonly frames: List<Frame>,
+  pub readonly past_count: Size,
   pub readonly stems: List<Stem>,
   pub readonly spacers: List<Spacer>,
   pub readonly seatposts: List<Seatpost>,
   // The stacks are worked out once, for all the frames.
   pub readonly stacks: List<Stack>,
 }
+  claim @past_count <= @frames.size
+
   // Each stack is a whole number of each listed spacer, and no more than there are.
   claim every stack in @stacks { is_built_from(stack, @spacers) }
 
@@ -68,10 +72,34 @@ pub fn Workshop.new(
   take spacers: List<Spacer>,
   take seatposts: List<Seatpost>,
 ) -> Workshop {
-  claim result.frames == frames and result.stems == stems
+  claim result.frames == frames and result.past_count == frames.size and result.stems == stems
   claim result.spacers == spacers and result.seatposts == seatposts
 
-  highest_limit = frames.map(frame => frame.spacer_limit).max() else 0
-  stacks = stacks_up_to(highest_limit, spacers)
-  Workshop { frames, stems, spacers, seatposts, stacks }
+  stacks = stacks_up_to(highest_limit(frames), spacers)
+  Workshop { past_count: frames.size, frames, stems, spacers, seatposts, stacks }
 }
+
+fn highest_limit(frames: [Frame]) -> Length { frames.map(frame => frame.spacer_limit).max() else 0 }
+
+// The same parts, with other frames.
+pub fn Workshop.with_frames(self, past: [Frame], drafts: [Frame]) -> Workshop {
+  claim result.frames == past + drafts and result.past_count == past.size
+  claim result.stems == @stems and result.spacers == @spacers and result.seatposts == @seatposts
+
+  frames = past + drafts
+  limit = highest_limit(frames)
+  has_the_stacks = @frames.any(frame => frame.spacer_limit >= limit)
+  Workshop {
+    frames,
+    past_count: past.size,
+    stems: @stems,
+    spacers: @spacers,
+    seatposts: @seatposts,
+    stacks: if has_the_stacks { @stacks } else { stacks_up_to(limit, @spacers) },
+  }
+}
+
+pub fn Workshop.past_frames(self) -> [Frame] { @frames[..@past_count] }
+
+// `frame` is a position in `frames`.
+pub fn Workshop.is_draft(self, frame: Size) -> Bool { frame >= @past_count }
