@@ -1,4 +1,5 @@
 // The rider's measurements, as they're being typed.
+import ./entries { Entries, read_number }
 import ./rider { Rider }
 import ./units { Length, Mm, Offset }
 
@@ -39,23 +40,18 @@ pub fn Field.range_text(self) -> Text {
 
 // Returns none unless the text is a number in this field's range.
 fn Field.read(self, text: Str) -> Offset? {
-  // Mm.read drops extra places if they're zeros, and so would take 1,000 for 1.
-  if text.cut('.') is (_, some(places)) and places.size > 1 { return none }
-
-  number = try Offset.of(try Mm.read(text))
+  number = try Offset.of(try read_number<Mm>(text))
   if @is_signed or number >= 0 { number } else { none }
 }
 
 pub type Form {
-  texts: List<Text> = Field.all.map(field => Text(field.initial)),
+  entries: Entries = Entries.new(Field.all.map(field => Text(field.initial))),
   pub readonly selected: Field = :saddle_height,
-  // The first key in a field replaces what was there, and later ones add to it.
-  is_typing: Bool = false,
 }
 
 pub fn Form.new() -> Form { Form {} }
 
-pub fn Form.text(self, field: Field) -> Str { @texts[Int(field)] }
+pub fn Form.text(self, field: Field) -> Str { @entries.text(Int(field)) }
 
 pub fn Form.value(self, field: Field) -> Offset? { field.read(@text(field)) }
 
@@ -83,29 +79,19 @@ pub fn Form.rider(self) -> Rider? {
 
 pub fn Form.select(edit self, field: Field) {
   @selected = field
-  @is_typing = false
+  @stop_typing()
 }
 
-pub fn Form.stop_typing(edit self) { @is_typing = false }
+pub fn Form.stop_typing(edit self) { @entries.stop_typing() }
 
-pub fn Form.type_char(edit self, char: Char) {
-  edit text = @texts[Int(@selected)]
-  if not @is_typing { text.clear() }
+pub fn Form.type_char(edit self, char: Char) { @entries.type_char(Int(@selected), char) }
 
-  // If a decimal comma were ignored, 72,5 would be read as 725.
-  text.push_char(if char == ',' { '.' } else { char })
-  @is_typing = true
-}
-
-pub fn Form.backspace(edit self) {
-  _ = @texts[Int(@selected)].pop()
-  @is_typing = true
-}
+pub fn Form.backspace(edit self) { @entries.backspace(Int(@selected)) }
 
 // Does nothing unless the field holds a number, and the new one is in its range too.
 pub fn Form.nudge(edit self, step: Mm) {
   value = @value(@selected) else return
   text = (value + step).short_text()
-  if @selected.read(text) is not none { @texts[Int(@selected)] = text }
-  @is_typing = false
+  if @selected.read(text) is not none { @entries.set(Int(@selected), text) }
+  @stop_typing()
 }

@@ -2,6 +2,7 @@
 import extra/term_ui as ui
 import extra/tui { Style }
 import ./app { App, Search }
+import ./entries { number_keys }
 import ./form { Field, Form, hint }
 import ./frame_view
 import ./geometry { Skeleton, nearest_mm }
@@ -41,7 +42,7 @@ fn rider_form(edit app: App) {
 
   if row != Int(form.selected) { app.edit_form(draft => draft.select(Field.all[row])) }
   if not ui.has_focus("rider") { app.edit_form(draft => draft.stop_typing()) }
-  for char in "0123456789.,-".chars {
+  for char in number_keys.chars {
     if ui.is_pressed(:char(char)) { app.edit_form(draft => draft.type_char(char)) }
   }
 
