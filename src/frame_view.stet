@@ -79,7 +79,7 @@ fn details(shop: Workshop, setup: Setup) {
   room_line(setup.bars_rating.height, "down", "up")
 
   stem = shop.stems[setup.bars.stem]
-  angle = stem.angle.text().without_trailing_zeros()
+  angle = stem.angle.short_text()
   part_name("Stem", stem.name)
   detail("", "{stem.length.short_text()} at {angle}°{flip_text(setup)}")
   room_line(setup.bars_rating.reach, "shorter", "longer")

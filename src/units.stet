@@ -22,3 +22,5 @@ pub type TubeAngle = Degrees where 30 <= it <= 90
 pub type StemAngle = Degrees where -90 <= it <= 90
 
 pub fn Mm.short_text(self) -> Text { @text().without_trailing_zeros() }
+
+pub fn Degrees.short_text(self) -> Text { @text().without_trailing_zeros() }

@@ -21,9 +21,13 @@ pub data Frame {
   upper_headset: Length,
   post_diameter: PositiveLength,
   spacer_limit: Length,
-} where -chainstay < bb_drop < chainstay, "the chainstay has to be longer than bb_drop"
+} where can_reach_axle(chainstay, bb_drop), "the chainstay has to be longer than bb_drop"
 
 pub Frame is Csv
+
+pub fn can_reach_axle(chainstay: PositiveLength, bb_drop: Offset) -> Bool {
+  -chainstay < bb_drop < chainstay
+}
 
 pub data Stem {
   name: Name,
