@@ -1,5 +1,6 @@
 // The state of the interface, and what the builder can do to it. It's copied at each key, so
 // whatever can be large is frozen.
+import ./draft { Draft }
 import ./form { Form }
 import ./rider { Rider }
 import ./setups { Setup, all_setups }
@@ -20,6 +21,9 @@ pub type App {
   pub selected_frame: Size = 0,
   pub readonly opened: Frozen<OpenFrame>? = none,
   pub selected_setup: Size = 0,
+  // A draft covers the other screens, which are as they were once it's dropped.
+  pub draft: Draft? = none,
+  pub is_drafting_from_form: Bool = false,
 }
   // The list is always for the rider that the form shows.
   claim @search == search_for(@shop.value, @form.rider())
@@ -78,3 +82,21 @@ pub fn App.open_selected(edit self) {
 }
 
 pub fn App.close_frame(edit self) { @opened = none }
+
+// The position of the frame that's open or selected. It's none until the rider is complete.
+pub fn App.current_frame(self) -> Size? {
+  if @opened is some(opened) { return opened.frame }
+
+  search = try @search
+  if search.fits.is_empty() {
+    search.misses.get(@selected_frame)?.frame
+  } else {
+    search.fits.get(@selected_frame)?.frame
+  }
+}
+
+// Does nothing unless there's a current frame.
+pub fn App.start_draft(edit self) {
+  (some(frame), some(rider)) = (@current_frame(), @form.rider()) else return
+  @draft = Draft.new(@shop, @shop.frames[frame], rider)
+}

@@ -78,10 +78,8 @@ fn details(shop: Workshop, setup: Setup) {
   detail("Spacers", stack_text(shop, shop.stacks[setup.bars.stack]))
   room_line(setup.bars_rating.height, "down", "up")
 
-  stem = shop.stems[setup.bars.stem]
-  angle = stem.angle.short_text()
-  part_name("Stem", stem.name)
-  detail("", "{stem.length.short_text()} at {angle}°{flip_text(setup)}")
+  part_name("Stem", shop.stems[setup.bars.stem].name)
+  detail("", stem_text(shop, setup))
   room_line(setup.bars_rating.reach, "shorter", "longer")
 
   detail("Off by", "saddle {setup.saddle_rating.miss}, hands {setup.bars_rating.miss}")
@@ -116,6 +114,11 @@ fn room_line(room: Room, less: Str, more: Str) {
 
 fn slide_text(slide: Int) -> Text {
   if slide == 0 { "centered" } else if slide < 0 { "{-slide} back" } else { "{slide} forward" }
+}
+
+pub fn stem_text(shop: Workshop, setup: Setup) -> Text {
+  stem = shop.stems[setup.bars.stem]
+  "{stem.length.short_text()} at {stem.angle.short_text()}°{flip_text(setup)}"
 }
 
 fn flip_text(setup: Setup) -> Str {

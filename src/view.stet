@@ -2,18 +2,26 @@
 import extra/term_ui as ui
 import extra/tui { Style }
 import ./app { App, Search }
+import ./draft_view
 import ./entries { number_keys }
 import ./form { Field, Form, hint }
 import ./frame_view
 import ./geometry { Skeleton, nearest_mm }
 import ./rider { Rider }
 import ./shortlist { Fit }
-import ./tables { bad, good_or_tight, muted, number_column, put_cell, room_text }
+import ./tables {
+  bad, good_or_tight, miss_cell, muted, number_column, put_cell, room_text, toe_cell,
+}
 import ./toe
-import ./units { Mm }
 import ./workshop { Frame }
 
 pub fn show(edit app: App) {
+  if app.draft is none { frames_screen(edit app) } else { draft_view.show(edit app) }
+  if ui.is_pressed(:char('q'), help: "quit") { ui.quit() }
+  ui.key_help()
+}
+
+fn frames_screen(edit app: App) {
   if app.opened is none {
     ui.row(height: :fill, () => {
       ui.panel("Rider (mm)", width: :fixed(28), padding: (1, 0), () => rider_form(edit app))
@@ -27,8 +35,11 @@ pub fn show(edit app: App) {
     }
   }
 
-  if ui.is_pressed(:char('q'), help: "quit") { ui.quit() }
-  ui.key_help()
+  if app.current_frame() is not none and ui.is_pressed(:char('d'), help: "draft") {
+    app.edit_form(typed => typed.stop_typing())
+    app.is_drafting_from_form = ui.has_focus("rider")
+    app.start_draft()
+  }
 }
 
 fn rider_form(edit app: App) {
@@ -40,21 +51,21 @@ fn rider_form(edit app: App) {
     ui.text(hint(form.selected), style: muted)
   }
 
-  if row != Int(form.selected) { app.edit_form(draft => draft.select(Field.all[row])) }
-  if not ui.has_focus("rider") { app.edit_form(draft => draft.stop_typing()) }
+  if row != Int(form.selected) { app.edit_form(typed => typed.select(Field.all[row])) }
+  if not ui.has_focus("rider") { app.edit_form(typed => typed.stop_typing()) }
   for char in number_keys.chars {
-    if ui.is_pressed(:char(char)) { app.edit_form(draft => draft.type_char(char)) }
+    if ui.is_pressed(:char(char)) { app.edit_form(typed => typed.type_char(char)) }
   }
 
-  if ui.is_pressed(:backspace) { app.edit_form(draft => draft.backspace()) }
+  if ui.is_pressed(:backspace) { app.edit_form(typed => typed.backspace()) }
   if ui.is_pressed(:enter, help: "next") {
     next = Field.all.get(row + 1)
-    app.edit_form(draft => draft.select(next else Field.all[row]))
+    app.edit_form(typed => typed.select(next else Field.all[row]))
     if next is none { ui.focus("frames") }
   }
 
-  if ui.is_pressed(:left, help: "-1") { app.edit_form(draft => draft.nudge(-1)) }
-  if ui.is_pressed(:right, help: "+1") { app.edit_form(draft => draft.nudge(1)) }
+  if ui.is_pressed(:left, help: "-1") { app.edit_form(typed => typed.nudge(-1)) }
+  if ui.is_pressed(:right, help: "+1") { app.edit_form(typed => typed.nudge(1)) }
   if ui.is_pressed(:tab, help: "frames") { ui.focus("frames") }
 }
 
@@ -181,13 +192,12 @@ fn fit_cell(frames: [Frame], rider: Rider, fit: Fit, column: Size) -> (Text, Sty
   }
 
   (frame, best) = (frames[fit.frame], fit.best)
-  toe_gap = toe.clearance(Skeleton.new(frame), rider)
   match column {
     0 => (frame.name, Style {})
     1 => (room_text(best.room()), good_or_tight(best.room()))
     2 => (best.saddle_rating.miss.text(), Style {})
     3 => (best.bars_rating.miss.text(), Style {})
-    else => (toe_gap.text(), if toe_gap > 0 { Style {} } else { bad })
+    else => toe_cell(Skeleton.new(frame), rider)
   }
 }
 
@@ -210,9 +220,4 @@ fn miss_list(app: App, search: Search) -> Size {
 
     put_cell(miss_columns[column], text, style)
   })
-}
-
-fn miss_cell(miss: Mm?, tolerance: Mm, if_no_part: Str) -> (Text, Style) {
-  distance = miss else return (if_no_part, bad)
-  (distance.text(), if distance <= tolerance { muted } else { bad })
 }

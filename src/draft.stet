@@ -1,0 +1,66 @@
+// A frame that's being drafted for one rider, and how it suits her.
+import ./bars
+import ./frame_form { FrameForm }
+import ./rider { Rider }
+import ./saddle
+import ./setups { Setup, best_setup }
+import ./trial { Trial }
+import ./units { Mm }
+import ./workshop { Frame, Workshop }
+
+// The best setup, or else how close each point gets, which is none if there's no part to try.
+pub type Verdict = fits(Setup) | misses(saddle: Mm?, hands: Mm?)
+
+// `shop` has the parts, with the stacks for this frame's own spacer limit.
+pub data Results { shop: Workshop, frame: Frame, rider: Rider, verdict: Verdict }
+
+pub fn Results.trial(self) -> Trial { Trial.new(@shop, @frame, @rider) }
+
+pub type Draft {
+  shop: Frozen<Workshop>,
+  rider: Rider,
+  pub readonly form: FrameForm,
+  // This is none while a field is blank or bad.
+  pub readonly results: Frozen<Results>?,
+}
+  // The results are always for the numbers that the form shows.
+  claim @results == results_for(@shop.value, @rider, @form.frame())
+
+fn results_for(parts: Workshop, rider: Rider, entered: Frame?) -> Frozen<Results>? {
+  claim result?.frame == entered
+
+  // The draft is searched as one of the workshop's own frames is.
+  claim if result is some(results) {
+    results.rider == rider
+      and results.shop == parts.with_frames([], [results.frame])
+      and best_setup(results.trial()) == match results.verdict {
+        :fits(best) => some(best)
+        :misses(_, _) => none
+      }
+  }
+
+  frame = try entered
+  shop = parts.with_frames([], [frame])
+  trial = Trial.new(shop, frame, rider)
+  verdict = if best_setup(trial) is some(best) {
+    Verdict.fits(best)
+  } else {
+    Verdict.misses(saddle.smallest_miss(trial), bars.smallest_miss(trial))
+  }
+
+  Frozen.of(Results { shop, frame, rider, verdict })
+}
+
+pub fn Draft.new(shop: Frozen<Workshop>, start: Frame, rider: Rider) -> Draft {
+  form = FrameForm.new(start)
+  Draft { shop, rider, form, results: results_for(shop.value, rider, form.frame()) }
+}
+
+// Searches again if the change makes a different frame.
+pub fn Draft.edit_form(edit self, change: fn(edit FrameForm)) {
+  before = @form.frame()
+  change(edit @form)
+  if @form.frame() == before { return }
+
+  @results = results_for(@shop.value, @rider, @form.frame())
+}

@@ -1,0 +1,108 @@
+// The screen for a draft: its numbers, and how it suits the rider.
+import extra/term_ui as ui
+import extra/tui { Style }
+import ./app { App }
+import ./draft { Draft, Results }
+import ./entries { number_keys }
+import ./frame_form { Field, FrameForm }
+import ./frame_view { stem_text }
+import ./geometry { nearest_mm }
+import ./setups { Setup }
+import ./tables { bad, good_or_tight, miss_cell, muted, room_text, toe_cell }
+import ./workshop { Workshop }
+
+pub fn show(edit app: App) {
+  edit draft = app.draft else panic("there's a draft")
+  ui.row(height: :fill, () => {
+    ui.panel("Draft from {draft.form.start.name}", width: :fill, padding: (1, 0), () => {
+      numbers(edit draft)
+    })
+
+    ui.panel("Results (mm)", width: :fixed(40), padding: (1, 0), () => {
+      if draft.results is some(results) { show_results(results.value) } else { problem(draft.form) }
+    })
+  })
+
+  if ui.is_pressed(:escape, help: "drop") {
+    app.draft = none
+    ui.focus(if app.is_drafting_from_form { "rider" } else { "frames" })
+  }
+}
+
+fn numbers(edit draft: Draft) {
+  form = draft.form
+  row = ui.list("numbers", Field.all.size, Int(form.selected), at => field_row(form, Field.all[at]))
+  ui.text("Up and Down choose a number. Type a new one, in mm or degrees.", style: muted)
+
+  if row != Int(form.selected) { draft.edit_form(typed => typed.select(Field.all[row])) }
+  for char in number_keys.chars {
+    if ui.is_pressed(:char(char)) { draft.edit_form(typed => typed.type_char(char)) }
+  }
+
+  if ui.is_pressed(:backspace) { draft.edit_form(typed => typed.backspace()) }
+  if ui.is_pressed(:enter, help: "next") {
+    draft.edit_form(typed => typed.select(Field.all.get(row + 1) else Field.all[row]))
+  }
+
+  step = if form.selected.kind is :angle { "0.1" } else { "1" }
+  if ui.is_pressed(:left, help: "-{step}") { draft.edit_form(typed => typed.nudge(-1)) }
+  if ui.is_pressed(:right, help: "+{step}") { draft.edit_form(typed => typed.nudge(1)) }
+}
+
+fn field_row(form: FrameForm, field: Field) {
+  text = form.text(field)
+  style = if form.problem(field) is none { Style {} } else { bad }
+  was = if form.changed_from(field) is some(start) { "was {start}" } else { "" }
+  ui.row(gap: 1, () => {
+    ui.label(field.label, width: :fixed(13))
+    ui.label(
+      if text.is_empty() { "?" } else { text },
+      style: style,
+      align: :right,
+      width: :fixed(8),
+    )
+    ui.label(was, style: muted, width: :fill)
+  })
+}
+
+// Says what's wrong with the selected field, or else with the first that's blank or bad.
+fn problem(form: FrameForm) {
+  problems = Field.all.filter_map(field => form.problem(field))
+  ui.text(form.problem(form.selected) else problems[0], style: bad)
+}
+
+fn show_results(results: Results) {
+  (skeleton, rider) = (results.trial().skeleton, results.rider)
+  line("Stack", "{nearest_mm(skeleton.head_top.y)}")
+  line("Reach", "{nearest_mm(skeleton.head_top.x)}")
+  (gap, gap_style) = toe_cell(skeleton, rider)
+  line("Toe", gap, gap_style)
+  ui.label("")
+
+  match results.verdict {
+    :fits(best) => show_best(results.shop, best)
+    :misses(saddle, hands) => {
+      ui.label("It doesn't fit.", style: bad)
+      (saddle_text, saddle_style) = miss_cell(saddle, rider.saddle_tolerance, "no post")
+      (hands_text, hands_style) = miss_cell(hands, rider.hand_tolerance, "no stem")
+      line("Saddle off", saddle_text, saddle_style)
+      line("Hands off", hands_text, hands_style)
+    }
+  }
+}
+
+fn show_best(shop: Workshop, best: Setup) {
+  ui.label("It fits.", style: Style { color: :green })
+  line("Room", room_text(best.room()), good_or_tight(best.room()))
+  line("Seatpost", shop.seatposts[best.saddle.post].name)
+  line("Stem", shop.stems[best.bars.stem].name)
+  line("", stem_text(shop, best))
+  line("Spacers", shop.stacks[best.bars.stack].height.short_text())
+}
+
+fn line(label: Str, text: Str, style: Style = Style {}) {
+  ui.row(() => {
+    ui.label(label, style: Style { bold: true }, width: :fixed(11))
+    ui.label(text, style: style, width: :fill)
+  })
+}

@@ -1,0 +1,194 @@
+// These type into the whole interface, and read back what it shows.
+import ./load
+import ./samples
+import ./view
+
+with Fs, Disk = samples.example_disk()
+
+const up = "\x1b[A"
+const down = "\x1b[B"
+const right = "\x1b[C"
+const left = "\x1b[D"
+const escape = "\x1b"
+const backspace = "\x7f"
+
+type Program { app: App, session: ui.Session }
+
+// Starts the program, types the rider and goes to the list.
+fn start(rider: Str = "700 205 620 470") -> Program {
+  var program = Program {
+    app: App.new(load.read_workshop("shop")),
+    session: ui.Session.new((80, 24)),
+  }
+
+  program.press("{rider.replace(" ", "\r")}\r\t")
+  program
+}
+
+fn Program.frame(edit self) -> tui.Frame {
+  @session.render((edit provider) => with ui.View = edit provider { view.show(edit @app) })
+}
+
+fn Program.press(edit self, keys: Str) {
+  @session.send_keys(keys)
+  _ = @frame()
+}
+
+fn squeezed(text: Str) -> Text { text.words().list().join(" ") }
+
+// The text of the left or the right panel, with single spaces between its words.
+fn Program.panel(edit self, is_left: Bool) -> Text {
+  screen = @frame().text()
+  halves = screen.lines().filter_map(row => {
+    (before, after) = row.cut_text("││")
+    other = try after
+    Text(if is_left { before } else { other })
+  })
+
+  squeezed(halves.join(" ").replace("│", " "))
+}
+
+fn Program.numbers(edit self) -> Text { @panel(true) }
+
+fn Program.results(edit self) -> Text { @panel(false) }
+
+fn Program.shows(edit self, text: Str) -> Bool { squeezed(@frame().text()).contains(text) }
+
+fn Program.red(edit self) -> List<Text> {
+  @frame()
+    .runs()
+    .flat_map(runs => runs.filter(run => run.style.color == :red))
+    .map(run => squeezed(run.text))
+}
+
+fn Program.select(edit self, name: Str) {
+  @press(up.repeat(20))
+  for _ in 0..20 {
+    if ui.highlighted_text(@frame()).contains(name) { return }
+    @press(down)
+  }
+
+  panic("{name} isn't listed")
+}
+
+fn Program.draft_from(edit self, name: Str) {
+  @select(name)
+  @press("d")
+}
+
+fn Program.enter(edit self, label: Str, keys: Str) {
+  @select(label)
+  @press(keys)
+}
+
+fn drafting(name: Str, rider: Str = "700 205 620 470") -> Program {
+  var program = start(rider)
+  program.draft_from(name)
+  program
+}
+
+test "a draft starts with all fourteen of its frame's numbers, and its answers" {
+  var program = drafting("Dev")
+  expect program.shows("Draft from Dev's road 54")
+  expect program.numbers().starts_with(
+    "Seat tube 530 Seat angle 73.5 Top tube 545 Head tube 145 Head angle 73 Chainstay 410 "
+      + "BB drop 70 Fork length 370 Fork rake 45 Wheel radius 339 Lower headset 12 "
+      + "Upper headset 15 Post diameter 27.2 Spacer limit 40 Up and Down"
+  )
+  expect program.results()
+    == "Stack 561 Reach 379 Toe -13.1 It fits. Room ±5 "
+      + "Seatpost Inline 330 Stem Lugged 105 105 at -17° Spacers 22.5"
+}
+
+test "a longer top tube gives new results, and Escape leaves no trace of it" {
+  var program = start()
+  list = program.frame()
+  program.draft_from("Cleo")
+  program.enter("Top tube", "555")
+  expect program.numbers().contains("Top tube 555 was 535 Head tube 135 Head angle")
+  expect program.results()
+    == "Stack 551 Reach 397 Toe 8.3 It fits. Room ±15 "
+      + "Seatpost Setback 350 Stem 90 x 6° 90 at -6° Spacers 17.5"
+  expect program.red() == []
+
+  program.press(escape)
+  expect program.frame().runs() == list.runs() and not Fs.files.has("shop/drafts.csv")
+  expect program.shows("Cleo's road 52 ±10 0.4 0.6 -11.5")
+}
+
+test "a draft that doesn't fit says how close it gets" {
+  var program = drafting("Cleo")
+  program.enter("Head tube", "175")
+  expect program.results().ends_with("Toe -10.4 It doesn't fit. Saddle off 0.4 Hands off 11.8")
+  expect program.red() == ["-10.4", "It doesn't fit.", "11.8"]
+
+  program.enter("Head tube", "135")
+  program.enter("Head angle", left)
+  expect program.numbers().contains("Head tube 135 Head angle 72.4 was 72.5 Chainstay")
+  expect program.results().contains("Toe -10.6 It fits.")
+
+  program.press("72.25")
+  expect program.shows("Head angle 72.25 was 72.5") and program.shows("It fits.")
+}
+
+test "a blank or bad field is explained in place of the results, wherever I go next" {
+  (label, keys, problem) = each(
+    ("Head angle", "91", "Head angle needs 30° to 90°, with two decimal places at most."),
+    ("Chainstay", "72", "The chainstay has to be longer than the drop."),
+    ("Fork rake", "4\x7f", "Fork rake needs -3000 to 3000 mm, with one decimal place at most."),
+  )
+  var program = drafting("Cleo")
+  program.enter(label, keys + each("", up))
+  expect program.results() == problem
+}
+
+test "numbers are typed as the rider's are" {
+  var program = drafting("Cleo")
+  program.press("52x0,5\r{right}\r{backspace}9\r{right}{right}")
+  expect program.numbers().starts_with(
+    "Seat tube 520.5 was 510 Seat angle 74.1 was 74 Top tube 539 was 535 Head tube 137 was 135 "
+  )
+}
+
+test "a draft can have a taller stack than any past frame" {
+  Fs.files["shop/frames.csv"] = concat([
+    "{samples.frame_columns}\n",
+    "Bo's crit bike,500,74.5,530,115,73,405,68,367,43,336,3,10,27.2,30\n",
+  ])
+  Fs.files["shop/spacers.csv"] = Fs.files["shop/spacers.csv"].replace("10,4", "10,8")
+  var program = drafting("Bo", "700 205 660 460")
+  expect program.results().ends_with("Hands off 18.7")
+
+  program.enter("Spacer limit", "90")
+  expect program.results().contains("It fits. Room ±10 ")
+  expect program.results().ends_with("Stem 110 x 6° 110 at -6°, flipped Spacers 72.5")
+}
+
+test "Escape goes back to where the draft was started" {
+  var program = start()
+  program.press(down + each("", "\t", "\r" + down))
+  before = program.frame()
+  program.press("d1")
+  expect program.shows("Draft from Dev's road 54")
+  program.press(escape)
+  expect program.frame().runs() == before.runs()
+}
+
+test "a digit starts a new number in the rider's form after a draft" {
+  var program = start()
+  program.press("\t3d")
+  program.press(escape)
+  program.press("8")
+  expect program.shows("Saddle tolerance 8 ")
+}
+
+test "there's no draft without a complete rider, or without a frame" {
+  var early = start("700 205 620")
+  early.press("d")
+  expect early.shows("All frames: 12") and not early.shows("draft")
+
+  Fs.files["shop/frames.csv"] = samples.drafts_file([])
+  var empty = start()
+  empty.press("d")
+  expect empty.shows("Frames that fit: 0 of 0") and not empty.shows("draft")
+}
