@@ -3,7 +3,7 @@ import ./bars
 import ./frame_form { FrameForm }
 import ./rider { Rider }
 import ./saddle
-import ./setups { Setup, best_setup }
+import ./setups { Setup, all_setups, best_setup }
 import ./trial { Trial }
 import ./units { Mm }
 import ./workshop { Frame, Workshop }
@@ -22,9 +22,17 @@ pub type Draft {
   pub readonly form: FrameForm,
   // This is none while a field is blank or bad.
   pub readonly results: Frozen<Results>?,
+  // The workable setups, while it's open like any other frame.
+  pub readonly opened: Frozen<List<Setup>>? = none,
+  pub selected_setup: Size = 0,
 }
   // The results are always for the numbers that the form shows.
   claim @results == results_for(@shop.value, @rider, @form.frame())
+
+  // So are the setups.
+  claim if @opened is some(opened) {
+    @results is some(results) and opened.value == all_setups(results.trial())
+  }
 
 fn results_for(parts: Workshop, rider: Rider, entered: Frame?) -> Frozen<Results>? {
   claim result?.frame == entered
@@ -63,4 +71,19 @@ pub fn Draft.edit_form(edit self, change: fn(edit FrameForm)) {
   if @form.frame() == before { return }
 
   @results = results_for(@shop.value, @rider, @form.frame())
+  @opened = none
 }
+
+pub fn Draft.fits(self) -> Bool { @results is some(results) and results.verdict is :fits(_) }
+
+// Does nothing unless it fits.
+pub fn Draft.open(edit self) {
+  results = @results else return
+  if not @fits() { return }
+
+  @opened = Frozen.of(all_setups(results.trial()))
+  @selected_setup = 0
+  @edit_form(typed => typed.stop_typing())
+}
+
+pub fn Draft.close(edit self) { @opened = none }

@@ -13,6 +13,8 @@ import ./workshop { Workshop }
 
 pub fn show(edit app: App) {
   edit draft = app.draft else panic("there's a draft")
+  if draft.opened is not none { return show_open(edit draft) }
+
   ui.row(height: :fill, () => {
     ui.panel("Draft from {draft.form.start.name}", width: :fill, padding: (1, 0), () => {
       numbers(edit draft)
@@ -23,10 +25,18 @@ pub fn show(edit app: App) {
     })
   })
 
+  if draft.fits() and ui.is_pressed(:tab, help: "open") { draft.open() }
   if ui.is_pressed(:escape, help: "drop") {
     app.draft = none
     ui.focus(if app.is_drafting_from_form { "rider" } else { "frames" })
   }
+}
+
+fn show_open(edit draft: Draft) {
+  (some(results), some(setups)) = (draft.results, draft.opened) else panic("the draft is open")
+  title = "Unsaved draft from {draft.form.start.name}"
+  draft.selected_setup = frame_view.show(title, results.trial(), setups.value, draft.selected_setup)
+  if frame_view.is_back_pressed() { draft.close() }
 }
 
 fn numbers(edit draft: Draft) {

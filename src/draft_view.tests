@@ -111,6 +111,12 @@ test "a longer top tube gives new results, and Escape leaves no trace of it" {
       + "Seatpost Setback 350 Stem 90 x 6° 90 at -6° Spacers 17.5"
   expect program.red() == []
 
+  editing = program.frame()
+  program.press("\t")
+  expect program.shows("6 workable setups") and program.shows("Toe clears the tire by 8.3 mm")
+  program.press(escape)
+  expect program.frame().runs() == editing.runs()
+
   program.press(escape)
   expect program.frame().runs() == list.runs() and not Fs.files.has("shop/drafts.csv")
   expect program.shows("Cleo's road 52 ±10 0.4 0.6 -11.5")
@@ -191,4 +197,34 @@ test "there's no draft without a complete rider, or without a frame" {
   var empty = start()
   empty.press("d")
   expect empty.shows("Frames that fit: 0 of 0") and not empty.shows("draft")
+}
+
+test "Tab opens a draft as Enter opens a past frame with its numbers" {
+  name = each("Cleo", "Bo", "Hana")
+  var past = start(), program = drafting(name)
+  past.select(name)
+  past.press("\r" + down)
+  program.press("\t" + down)
+  expect program.shows("Unsaved draft from {name}") and program.shows("Setup 2")
+
+  // Only the title and the keys differ.
+  expect program.frame().runs()[1..23] == past.frame().runs()[1..23]
+}
+
+test "an open draft isn't lost to d, and comes back ready for a new number" {
+  var program = drafting("Cleo")
+  program.press("511\t" + down + "d")
+  program.press(each(escape, backspace))
+  program.press("512")
+  expect program.shows("Seat tube 512 was 510")
+  program.press("\t")
+  expect program.shows("Best setup")
+}
+
+test "a draft that's bad or doesn't fit can't be opened" {
+  var program = drafting("Cleo")
+  program.enter("Head tube", each("175", "0"))
+  before = program.frame()
+  program.press("\t")
+  expect program.frame().runs() == before.runs() and not program.shows("tab open")
 }

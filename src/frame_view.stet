@@ -1,7 +1,6 @@
 // The screen for an open frame: its workable setups, and a sketch of the selected one.
 import extra/term_ui as ui
 import extra/tui { Run, Style }
-import ./app { App }
 import ./dots
 import ./rating { Room }
 import ./setups { Setup }
@@ -19,16 +18,12 @@ const label_width = 9
 // What's left beside a label, inside the border and the padding.
 const value_width = details_width - 4 - label_width
 
-pub fn show(edit app: App) {
-  opened = app.opened else panic("a frame is open")
-  trial = Trial.new(app.shop.value, app.shop.frames[opened.frame], opened.rider)
-  row = app.selected_setup
-  setup = opened.setups[row]
+// Returns the selected row.
+pub fn show(name: Str, trial: Trial, setups: [Setup], row: Size) -> Size {
+  setup = setups[row]
 
-  // The mark comes first, since a long title loses its end.
-  mark = if app.shop.is_draft(opened.frame) { "draft: " } else { "" }
   ui.row(height: :fill, () => {
-    ui.panel("{mark}{trial.skeleton.frame.name}", width: :fill, padding: (1, 0), () => {
+    ui.panel(name, width: :fill, padding: (1, 0), () => {
       ui.canvas((edit canvas) => dots.draw(edit canvas, sketch.strokes(trial, setup)))
       (text, style) = toe_line(trial)
       ui.label(text, style: style)
@@ -40,12 +35,16 @@ pub fn show(edit app: App) {
 
   var selected = row
   ui.panel(
-    opened.setups.size.with_noun("workable setup", "workable setups"),
+    setups.size.with_noun("workable setup", "workable setups"),
     height: :percent(30),
     padding: (1, 0),
-    () => { selected = setup_list(trial.shop, opened.setups, row) },
+    () => { selected = setup_list(trial.shop, setups, row) },
   )
-  app.selected_setup = selected
+  selected
+}
+
+pub fn is_back_pressed() -> Bool {
+  ui.is_pressed(:escape, help: "back") or ui.is_pressed(:backspace)
 }
 
 fn toe_line(trial: Trial) -> (Text, Style) {

@@ -13,6 +13,7 @@ import ./tables {
   bad, good_or_tight, miss_cell, muted, number_column, put_cell, room_text, toe_cell,
 }
 import ./toe
+import ./trial { Trial }
 import ./workshop { Frame }
 
 pub fn show(edit app: App) {
@@ -22,17 +23,22 @@ pub fn show(edit app: App) {
 }
 
 fn frames_screen(edit app: App) {
-  if app.opened is none {
+  if app.opened is some(opened) {
+    frame = app.shop.frames[opened.frame]
+    trial = Trial.new(app.shop.value, frame, opened.rider)
+
+    // The mark comes first, since a long title loses its end.
+    name = if app.shop.is_draft(opened.frame) { "draft: {frame.name}" } else { Text(frame.name) }
+    app.selected_setup = frame_view.show(name, trial, opened.setups, app.selected_setup)
+    if frame_view.is_back_pressed() {
+      app.close_frame()
+      ui.focus("frames")
+    }
+  } else {
     ui.row(height: :fill, () => {
       ui.panel("Rider (mm)", width: :fixed(28), padding: (1, 0), () => rider_form(edit app))
       frames_panel(edit app)
     })
-  } else {
-    frame_view.show(edit app)
-    if ui.is_pressed(:escape, help: "back") or ui.is_pressed(:backspace) {
-      app.close_frame()
-      ui.focus("frames")
-    }
   }
 
   if app.current_frame() is not none and ui.is_pressed(:char('d'), help: "draft") {
