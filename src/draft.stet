@@ -4,6 +4,7 @@ import ./frame_form { FrameForm }
 import ./rider { Rider }
 import ./saddle
 import ./setups { Setup, all_setups, best_setup }
+import ./tailoring { Tailoring }
 import ./trial { Trial }
 import ./units { Mm }
 import ./workshop { Frame, Workshop }
@@ -16,12 +17,16 @@ pub data Results { shop: Workshop, frame: Frame, rider: Rider, verdict: Verdict 
 
 pub fn Results.trial(self) -> Trial { Trial.new(@shop, @frame, @rider) }
 
+pub type Tailored = not_tried | no_room | changed(Tailoring)
+
 pub type Draft {
   shop: Frozen<Workshop>,
   rider: Rider,
   pub readonly form: FrameForm,
   // This is none while a field is blank or bad.
   pub readonly results: Frozen<Results>?,
+  // What tailoring did, until a number is next changed.
+  pub readonly tailored: Tailored = :not_tried,
   // The workable setups, while it's open like any other frame.
   pub readonly opened: Frozen<List<Setup>>? = none,
   pub selected_setup: Size = 0,
@@ -71,7 +76,22 @@ pub fn Draft.edit_form(edit self, change: fn(edit FrameForm)) {
   if @form.frame() == before { return }
 
   @results = results_for(@shop.value, @rider, @form.frame())
+  @tailored = :not_tried
   @opened = none
+}
+
+// Does nothing while a field is blank or bad.
+pub fn Draft.tailor(edit self) {
+  results = @results else return
+  found = tailoring.tailor(results.shop, results.frame, @rider) else {
+    @edit_form(typed => typed.stop_typing())
+    @tailored = :no_room
+    return
+  }
+
+  frame = tailoring.changed(results.frame, found.change) else panic("each tube is a valid length")
+  @edit_form(typed => typed.fill(frame))
+  @tailored = :changed(found)
 }
 
 pub fn Draft.fits(self) -> Bool { @results is some(results) and results.verdict is :fits(_) }

@@ -2,13 +2,14 @@
 import extra/term_ui as ui
 import extra/tui { Style }
 import ./app { App }
-import ./draft { Draft, Results }
+import ./draft { Draft, Results, Tailored }
 import ./entries { number_keys }
 import ./frame_form { Field, FrameForm }
 import ./frame_view { stem_text }
 import ./geometry { nearest_mm }
 import ./setups { Setup }
 import ./tables { bad, good_or_tight, miss_cell, muted, room_text, toe_cell }
+import ./tailoring { Change, wanted_room, wanted_toe_gap }
 import ./workshop { Workshop }
 
 pub fn show(edit app: App) {
@@ -22,10 +23,12 @@ pub fn show(edit app: App) {
 
     ui.panel("Results (mm)", width: :fixed(40), padding: (1, 0), () => {
       if draft.results is some(results) { show_results(results.value) } else { problem(draft.form) }
+      show_tailored(draft.tailored)
     })
   })
 
   if draft.fits() and ui.is_pressed(:tab, help: "open") { draft.open() }
+  if draft.results is not none and ui.is_pressed(:char('t'), help: "tailor") { draft.tailor() }
   if ui.is_pressed(:escape, help: "drop") {
     app.draft = none
     ui.focus(if app.is_drafting_from_form { "rider" } else { "frames" })
@@ -108,6 +111,27 @@ fn show_best(shop: Workshop, best: Setup) {
   line("Stem", shop.stems[best.bars.stem].name)
   line("", stem_text(shop, best))
   line("Spacers", shop.stacks[best.bars.stack].height.short_text())
+}
+
+fn show_tailored(tailored: Tailored) {
+  ui.label("")
+  match tailored {
+    :not_tried => {}
+    :no_room => ui.text("No change gives room of {room_text(wanted_room)}.", style: bad)
+    :changed(found) => {
+      ui.text(change_text(found.change))
+      if not found.clears_toe {
+        ui.text("It couldn't clear the toe by {wanted_toe_gap.short_text()} mm.", style: bad)
+      }
+    }
+  }
+}
+
+fn change_text(change: Change) -> Text {
+  moves = [("seat", change.seat), ("top", change.top), ("head", change.head)]
+    .filter(((_, move)) => move != 0)
+    .map(((tube, move)) => "{tube} tube {if move > 0 { "+" } else { "" }}{move}")
+  if moves.is_empty() { "Tailoring changed nothing." } else { "Tailored: {moves.join(", ")}." }
 }
 
 fn line(label: Str, text: Str, style: Style = Style {}) {

@@ -228,3 +228,65 @@ test "a draft that's bad or doesn't fit can't be opened" {
   program.press("\t")
   expect program.frame().runs() == before.runs() and not program.shows("tab open")
 }
+
+// Each number that's been changed, with its label.
+fn Program.changes(edit self) -> List<Text> {
+  @frame().text().lines().filter_map(row => {
+    (before, was) = row.cut_text(" was ")
+    if was is none { none } else { squeezed(before.replace("│", " ")) }
+  })
+}
+
+test "tailoring makes the least change that gives the room and clears the toe" {
+  var dev = drafting("Dev")
+  dev.press("t")
+  expect dev.changes() == ["Top tube 564"] and dev.results().contains("Toe 5.7 It fits. Room ±10 ")
+  expect dev.results().ends_with("Tailored: top tube +19.") and dev.red() == []
+  dev.press("t")
+  expect dev.changes() == ["Top tube 564"] and dev.results().ends_with("Tailoring changed nothing.")
+
+  var bo = drafting("Bo")
+  bo.press("t")
+  expect bo.changes() == ["Top tube 553", "Head tube 134"]
+  expect bo.results().contains("Toe 5.9 It fits. Room ±10 ")
+
+  var hana = drafting("Hana")
+  hana.press("t")
+  expect hana.changes() == ["Head tube 145"] and hana.shows("Tailored: head tube -30.")
+
+  var taller = drafting("Dev", "770 225 625 475")
+  taller.press("t")
+  expect taller.changes() == ["Seat tube 531", "Top tube 564"]
+}
+
+test "tailoring settles for the room if it can't clear the toe, and says so" {
+  var program = start("640 180 680 400")
+  expect program.shows("No frame fits")
+  program.draft_from("Eli")
+  program.press("t")
+  expect program.changes() == ["Top tube 530"]
+  expect program.results().contains("Toe -27.7 It fits. Room ±10 ")
+  expect program.red() == ["-27.7", "It couldn't clear the toe by 5 mm."]
+}
+
+test "tailoring changes nothing if no change gives the room, and says so" {
+  var program = drafting("Lev", "640 180 680 400")
+  program.press("t")
+  expect program.changes() == [] and program.results().ends_with("No change gives room of ±10.")
+}
+
+test "tailoring starts from the present numbers, and its report goes once one changes" {
+  var program = drafting("Dev")
+  program.enter("Top tube", "523t")
+  expect program.shows("It couldn't clear the toe")
+  program.press("524\r145")
+  expect program.changes() == ["Top tube 524"] and not program.shows("Tailor")
+  program.press("t")
+  expect program.changes() == ["Top tube 564"] and program.shows("Tailored: top tube +40.")
+}
+
+test "a draft that's bad can't be tailored" {
+  var program = drafting("Dev")
+  program.enter("Head angle", "91t")
+  expect program.changes() == ["Head angle 91"] and not program.shows("ailor")
+}

@@ -130,6 +130,9 @@ pub fn FrameForm.frame(self) -> Frame? {
   }
 }
 
+// Puts this frame's numbers in the fields. The starting values stay.
+pub fn FrameForm.fill(edit self, frame: Frame) { @entries = entries_for(frame) }
+
 pub fn FrameForm.select(edit self, field: Field) {
   @selected = field
   @stop_typing()
