@@ -22,6 +22,10 @@ fn read_drafts(path: Path) -> List<Frame> {
     fail LoadError { message: "{e.unquoted()}" }
   }
 
+  decode_drafts(path, text)
+}
+
+pub fn decode_drafts(path: Path, text: Str) -> List<Frame> {
   if text.is_empty() { [] } else { decode_rows<Frame>(path, text) }
 }
 

@@ -23,7 +23,7 @@ pub data Frame {
   spacer_limit: Length,
 } where can_reach_axle(chainstay, bb_drop), "the chainstay has to be longer than bb_drop"
 
-pub Frame is Csv
+pub Frame is Csv { is_saved = true }
 
 pub fn can_reach_axle(chainstay: PositiveLength, bb_drop: Offset) -> Bool {
   -chainstay < bb_drop < chainstay
