@@ -6,7 +6,7 @@ import ./rider { Rider }
 import ./setups { Setup, all_setups }
 import ./shortlist { Fit, Miss, closest_frames, frames_that_fit }
 import ./trial { Trial }
-import ./workshop { Workshop }
+import ./workshop { Frame, Workshop }
 
 // `misses` is empty unless nothing fits.
 pub data Search { rider: Rider, fits: List<Fit>, misses: List<Miss> }
@@ -87,11 +87,16 @@ pub fn App.close_frame(edit self) { @opened = none }
 pub fn App.current_frame(self) -> Size? {
   if @opened is some(opened) { return opened.frame }
 
-  search = try @search
+  @listed_frames().get(@selected_frame)
+}
+
+// The positions of the frames that are listed for the rider, from the top.
+fn App.listed_frames(self) -> List<Size> {
+  search = @search else return []
   if search.fits.is_empty() {
-    search.misses.get(@selected_frame)?.frame
+    search.misses.map(miss => miss.frame)
   } else {
-    search.fits.get(@selected_frame)?.frame
+    search.fits.map(fit => fit.frame)
   }
 }
 
@@ -99,4 +104,15 @@ pub fn App.current_frame(self) -> Size? {
 pub fn App.start_draft(edit self) {
   (some(frame), some(rider)) = (@current_frame(), @form.rider()) else return
   @draft = Draft.new(@shop, @shop.frames[frame], rider)
+}
+
+// Goes back to the list after a save. `drafts` are all that are saved, with the new one last.
+pub fn App.list_saved(edit self, drafts: [Frame]) {
+  claim @shop.past_frames() == (old @shop).past_frames() and @form == old @form
+
+  @opened = none
+  @draft = none
+  @shop = Frozen.of(@shop.with_frames(@shop.past_frames(), drafts))
+  @search = search_for(@shop.value, @form.rider())
+  @selected_frame = @listed_frames().find(@shop.frames.size - 1) else 0
 }

@@ -19,6 +19,9 @@ pub fn Results.trial(self) -> Trial { Trial.new(@shop, @frame, @rider) }
 
 pub type Tailored = not_tried | no_room | changed(Tailoring)
 
+// The name that's being typed, and why the last try to save failed, if it did.
+pub data Naming { name: Text = "", refusal: Text? = none }
+
 pub type Draft {
   shop: Frozen<Workshop>,
   rider: Rider,
@@ -30,6 +33,7 @@ pub type Draft {
   // The workable setups, while it's open like any other frame.
   pub readonly opened: Frozen<List<Setup>>? = none,
   pub selected_setup: Size = 0,
+  pub naming: Naming? = none,
 }
   // The results are always for the numbers that the form shows.
   claim @results == results_for(@shop.value, @rider, @form.frame())
@@ -107,3 +111,11 @@ pub fn Draft.open(edit self) {
 }
 
 pub fn Draft.close(edit self) { @opened = none }
+
+// Does nothing while a field is blank or bad.
+pub fn Draft.ask_for_name(edit self) {
+  if @results is none { return }
+
+  @naming = Naming {}
+  @edit_form(typed => typed.stop_typing())
+}

@@ -7,12 +7,13 @@ import ./entries { number_keys }
 import ./frame_form { Field, FrameForm }
 import ./frame_view { stem_text }
 import ./geometry { nearest_mm }
+import ./save
 import ./setups { Setup }
 import ./tables { bad, good_or_tight, miss_cell, muted, room_text, toe_cell }
 import ./tailoring { Change, wanted_room, wanted_toe_gap }
 import ./workshop { Workshop }
 
-pub fn show(edit app: App) {
+pub fn show(edit app: App, folder: Path) {
   edit draft = app.draft else panic("there's a draft")
   if draft.opened is not none { return show_open(edit draft) }
 
@@ -29,9 +30,36 @@ pub fn show(edit app: App) {
 
   if draft.fits() and ui.is_pressed(:tab, help: "open") { draft.open() }
   if draft.results is not none and ui.is_pressed(:char('t'), help: "tailor") { draft.tailor() }
-  if ui.is_pressed(:escape, help: "drop") {
+  if draft.results is not none and ui.is_pressed(:char('s'), help: "save") { draft.ask_for_name() }
+  if draft.naming is not none {
+    ui.dialog("save", "Save the draft as", width: :fixed(64), () => ask_for_name(edit app, folder))
+  } else if ui.is_pressed(:escape, help: "drop") {
     app.draft = none
     ui.focus(if app.is_drafting_from_form { "rider" } else { "frames" })
+  }
+}
+
+fn ask_for_name(edit app: App, folder: Path) {
+  edit draft = app.draft else panic("there's a draft")
+  edit naming = draft.naming else panic("it's being named")
+  results = draft.results else panic("only a valid draft is named")
+
+  before = copy naming.name
+  is_entered = ui.text_input("name", edit naming.name, placeholder: "name")
+  if naming.name != before { naming.refusal = none }
+  if naming.refusal is some(refusal) { ui.text(refusal, style: bad) }
+  ui.text("Enter saves, and Escape returns to the draft.", style: muted)
+
+  if is_entered {
+    drafts = save.save_draft(folder, app.shop.past_frames(), naming.name, results.frame) catch e {
+      naming.refusal = e.message
+      return
+    }
+
+    app.list_saved(drafts)
+    ui.focus("frames")
+  } else if ui.is_pressed(:escape, help: "back") {
+    draft.naming = none
   }
 }
 
@@ -45,7 +73,7 @@ fn show_open(edit draft: Draft) {
 fn numbers(edit draft: Draft) {
   form = draft.form
   row = ui.list("numbers", Field.all.size, Int(form.selected), at => field_row(form, Field.all[at]))
-  ui.text("Up and Down choose a number. Type a new one, in mm or degrees.", style: muted)
+  ui.text("Up, Down and Enter choose a number. Type a new one, in mm or degrees.", style: muted)
 
   if row != Int(form.selected) { draft.edit_form(typed => typed.select(Field.all[row])) }
   for char in number_keys.chars {
@@ -53,7 +81,7 @@ fn numbers(edit draft: Draft) {
   }
 
   if ui.is_pressed(:backspace) { draft.edit_form(typed => typed.backspace()) }
-  if ui.is_pressed(:enter, help: "next") {
+  if ui.is_pressed(:enter) {
     draft.edit_form(typed => typed.select(Field.all.get(row + 1) else Field.all[row]))
   }
 

@@ -1,9 +1,11 @@
 // These type into the whole interface, and read back what it shows.
+import io
 import ./load
 import ./samples
 import ./view
+import ./workshop { Frame }
 
-with Fs, Disk = samples.example_disk()
+with Fs, Disk, FileInfo, FileControl = samples.example_disk()
 
 const up = "\x1b[A"
 const down = "\x1b[B"
@@ -26,7 +28,7 @@ fn start(rider: Str = "700 205 620 470") -> Program {
 }
 
 fn Program.frame(edit self) -> tui.Frame {
-  @session.render((edit provider) => with ui.View = edit provider { view.show(edit @app) })
+  @session.render((edit provider) => with ui.View = edit provider { view.show(edit @app, "shop") })
 }
 
 fn Program.press(edit self, keys: Str) {
@@ -93,7 +95,7 @@ test "a draft starts with all fourteen of its frame's numbers, and its answers" 
   expect program.numbers().starts_with(
     "Seat tube 530 Seat angle 73.5 Top tube 545 Head tube 145 Head angle 73 Chainstay 410 "
       + "BB drop 70 Fork length 370 Fork rake 45 Wheel radius 339 Lower headset 12 "
-      + "Upper headset 15 Post diameter 27.2 Spacer limit 40 Up and Down"
+      + "Upper headset 15 Post diameter 27.2 Spacer limit 40 Up, Down"
   )
   expect program.results()
     == "Stack 561 Reach 379 Toe -13.1 It fits. Room ±5 "
@@ -168,6 +170,11 @@ test "a draft can have a taller stack than any past frame" {
   program.enter("Spacer limit", "90")
   expect program.results().contains("It fits. Room ±10 ")
   expect program.results().ends_with("Stem 110 x 6° 110 at -6°, flipped Spacers 72.5")
+
+  program.press("sTall\r")
+  expect program.shows("Frames that fit: 1 of 2") and program.shows("Tall draft ±10 ")
+  var again = start("700 205 660 460")
+  expect again.results() == program.results()
 }
 
 test "Escape goes back to where the draft was started" {
@@ -289,4 +296,134 @@ test "a draft that's bad can't be tailored" {
   var program = drafting("Dev")
   program.enter("Head angle", "91t")
   expect program.changes() == ["Head angle 91"] and not program.shows("ailor")
+}
+
+test "a saved draft is listed at once, and again at the next start" {
+  own_files = copy Fs.files
+  var program = drafting("Dev")
+  program.press(`tsquick, "light" 56` + "\r")
+  expect program.shows("Frames that fit: 6 of 13")
+  expect program.results().starts_with(
+    "Frame Room Saddle Hands Toe Cleo's road 52 ±10 0.4 0.6 -11.5 "
+      + `quick, "light"… draft ±10 0.6 3.3 5.7 Dev's road 54 ±5 0.6 4.1 -13.1 `
+  )
+
+  var again = start()
+  expect again.results() == program.results()
+  expect own_files.all((name, contents) => Fs.files[name] == contents)
+
+  program.press("\r")
+  expect program.shows(`draft: quick, "light" 56 `) and program.shows("clears the tire by 5.7 mm")
+}
+
+test "a name that's taken or blank is refused, and the file is unchanged" {
+  (name, refusal) = each(
+    (`quick, "light" 56`, "A saved draft already has that name."),
+    ("Bo's crit bike", "A past frame already has that name."),
+    ("   ", "The name can't be blank."),
+  )
+  var program = drafting("Dev")
+  program.press(`tsquick, "light" 56` + "\r")
+  before = copy Fs.files
+  program.draft_from("Cleo")
+  program.press("s{name}\r")
+  expect program.red().has(refusal) and Fs.files == before
+
+  program.press("2")
+  expect not program.shows(refusal)
+  program.press("\r")
+  expect program.shows("Frames that fit: 7 of 14")
+}
+
+test "a name takes every printable key, and Escape returns to the draft" {
+  var program = drafting("Cleo")
+  program.press("511")
+  editing = program.frame()
+  program.press("sqdts-1.,é\t{down}")
+  expect program.shows("qdts-1.,é") and program.shows("Enter saves, and Escape")
+  program.press(escape)
+  expect program.frame().runs() == editing.runs() and not Fs.files.has("shop/drafts.csv")
+
+  program.press("512")
+  expect program.changes() == ["Seat tube 512"] and not program.session.has_quit()
+}
+
+test "a draft that doesn't fit can be saved, and leads to the list even from an open frame" {
+  var program = start()
+  program.press("\rd")
+  program.enter("Head tube", "175sTall\r")
+  expect program.shows("Frames that fit: 5 of 13") and not program.shows("Tall")
+  expect ui.highlighted_text(program.frame()).contains("Cleo")
+}
+
+test "a draft that's bad can't be saved" {
+  var program = drafting("Cleo")
+  program.enter("Chainstay", "72sx\r")
+  expect not program.shows("ave") and not Fs.files.has("shop/drafts.csv")
+}
+
+test "a drafts.csv that I make meanwhile is kept, in its own shape" {
+  var program = drafting("Cleo")
+  columns = samples.frame_columns.split(',').list().reversed().join(",")
+  mine = "{columns},notes\n40,27.2,15,12,339,45,370,70,410,73,145,545,73.5,530,Road,too twitchy"
+  Fs.files["shop/drafts.csv"] = copy mine.bytes
+  program.enter("Top tube", "555sRoad\r")
+  expect program.shows("A saved draft already has that name.")
+
+  program.press(" two\r")
+  expect program.shows("of 14") and Fs.files["shop/drafts.csv"].starts_with(mine)
+  frames = load.read_workshop("shop").frames
+  expect frames[12..]
+    == [samples.road_frame(), Frame { ..frames[2], name: "Road two", top_tube: 555 }]
+}
+
+test "a save that fails says why, and keeps the draft for another try" {
+  var program = drafting("Cleo")
+  io.make_folders("shop/drafts.csv")
+  program.enter("Top tube", "555sLong\r")
+  expect program.red() == ["Can't save: shop/drafts.csv: it's a folder"]
+  program.press(escape)
+  expect program.changes() == ["Top tube 555"] and program.app.shop.frames.size == 12
+
+  io.remove("shop/drafts.csv")
+  program.press("sLong\r")
+  expect program.shows("Frames that fit: 6 of 13") and program.shows("Long draft ±15 ")
+}
+
+test "every key is named within 80 columns" {
+  var program = drafting("Cleo")
+  program.select("Head angle")
+  expect program.shows("left -0.1 right +0.1 tab open t tailor s save escape drop q quit")
+  program.press("q")
+  expect program.session.has_quit()
+}
+
+test "no keys or clicks break a draft's screens, or change what was there" (choices: List<u8>) {
+  set_time_limit(120s)
+  Fs.files["shop/drafts.csv"] = samples.drafts_file(["Earlier"])
+  files = copy Fs.files
+  var program = drafting("Cleo")
+  frames = copy program.app.shop.frames
+  for choice in choices {
+    events = program.session.active_events()
+    program.session.send_event(events[choice % events.size])
+
+    // A name is the one thing that no listed event types.
+    if choice >= 128 and program.app.draft?.naming is not none {
+      program.session.send_keys("{choice}")
+    }
+
+    _ = program.frame()
+    expect program.app.shop.frames[..frames.size] == frames
+    expect files.all((name, contents) => Fs.files[name].starts_with(contents))
+  }
+
+  expect load.read_workshop("shop").frames == program.app.shop.frames
+}
+
+test "a draft can be drawn on a screen of any size" (columns: u8, rows: u8) {
+  var program = drafting("Cleo")
+  program.press(each("", "0", "\t", "s\r"))
+  program.session.resize((Int(columns), Int(rows)))
+  _ = program.frame()
 }

@@ -21,10 +21,10 @@ Options is cli.Cli { folder as "FOLDER" }
 const time_to_stop = 5s
 
 // Takes over the terminal, runs the view until it ends, and then puts the terminal back.
-fn run_on_screen(edit app: App) -> ui.Ending {
+fn run_on_screen(edit app: App, folder: Path) -> ui.Ending {
   (ending, received) = terminal.full_screen(time_to_stop, screen => with ScreenIo = screen.io() {
     ui.run(edit app, (edit current, edit provider) => with ui.View = edit provider {
-      view.show(edit current)
+      view.show(edit current, folder)
     })
   })
 
@@ -35,12 +35,13 @@ fn run_on_screen(edit app: App) -> ui.Ending {
 
 fn main() -> u8 {
   options = cli.read<Options>("framefit") catch e { return cli.report(e) }
-  shop = load.read_workshop(options.folder.path()) catch e {
+  folder = options.folder.path()
+  shop = load.read_workshop(folder) catch e {
     return io.report(1, "framefit: {system.unquoted_line(e.message)}")
   }
 
   var app = App.new(shop)
-  ending = run_on_screen(edit app) catch e {
+  ending = run_on_screen(edit app, folder) catch e {
     return io.report(1, "framefit: can't use the terminal: {e}")
   }
 

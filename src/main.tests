@@ -5,7 +5,7 @@ import unix { FakeTerminal }
 import ./samples
 
 with Env = FakeEnv { vars: Map(), arguments: ["shop"] },
-  Fs, Disk = samples.example_disk(),
+  Fs, Disk, FileInfo, FileControl = samples.example_disk(),
   Log = FakeLog.new(),
   Signals = FakeSignals.new(),
   Stdin = FakeStdin { input: [], stays_open: true },

@@ -16,8 +16,9 @@ import ./toe
 import ./trial { Trial }
 import ./workshop { Frame }
 
-pub fn show(edit app: App) {
-  if app.draft is none { frames_screen(edit app) } else { draft_view.show(edit app) }
+// `folder` is the workshop's, where drafts are saved.
+pub fn show(edit app: App, folder: Path) {
+  if app.draft is none { frames_screen(edit app) } else { draft_view.show(edit app, folder) }
   if ui.is_pressed(:char('q'), help: "quit") { ui.quit() }
   ui.key_help()
 }

@@ -6,7 +6,7 @@ import ./spacers { Spacer }
 import ./units { PositiveLength }
 import ./workshop { Seatpost, Stem, Workshop }
 
-with Fs, Disk = samples.example_disk()
+with Fs, Disk, FileInfo, FileControl = samples.example_disk()
 
 const up = "\x1b[A"
 const down = "\x1b[B"
@@ -18,7 +18,7 @@ const escape = "\x1b"
 const rider_keys = "700\r205\r620\r470\r"
 
 fn render(edit session: ui.Session, edit app: App) -> tui.Frame {
-  session.render((edit provider) => with ui.View = edit provider { show(edit app) })
+  session.render((edit provider) => with ui.View = edit provider { show(edit app, "shop") })
 }
 
 fn frame_after(keys: Str, size: (Int, Int) = (80, 24)) -> tui.Frame {

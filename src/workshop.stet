@@ -96,10 +96,10 @@ pub fn Workshop.with_frames(self, past: [Frame], drafts: [Frame]) -> Workshop {
   Workshop {
     frames,
     past_count: past.size,
-    stems: @stems,
-    spacers: @spacers,
-    seatposts: @seatposts,
-    stacks: if has_the_stacks { @stacks } else { stacks_up_to(limit, @spacers) },
+    stems: copy @stems,
+    spacers: copy @spacers,
+    seatposts: copy @seatposts,
+    stacks: if has_the_stacks { copy @stacks } else { stacks_up_to(limit, @spacers) },
   }
 }
 
