@@ -1,0 +1,100 @@
+import random
+import ./load
+import ./rating { Rating }
+import ./samples
+import ./shortlist { closest_frames, frames_that_fit }
+import ./spacers { Spacer, Stack }
+import ./toe
+import ./units { Length }
+
+with Fs, Disk = samples.example_disk()
+
+// A stack's position depends on the other frames' limits, so this has the stack itself.
+data Shown { seat: saddle.Setting, stem: (Size, Bool), stack: Stack, ratings: (Rating, Rating) }
+
+fn shown(shop: Workshop, setup: Setup) -> Shown {
+  Shown {
+    seat: setup.saddle,
+    stem: (setup.bars.stem, setup.bars.is_flipped),
+    stack: shop.stacks[setup.bars.stack],
+    ratings: (setup.saddle_rating, setup.bars_rating),
+  }
+}
+
+data Answers { best: Shown?, setups: List<Shown>, misses: (Mm?, Mm?)? }
+
+// The answers for the workshop's last frame.
+fn listed_answers(shop: Workshop, rider: Rider) -> Answers {
+  last = shop.frames.size - 1
+  setups = all_setups(Trial.new(shop, shop.frames[last], rider)).map(setup => shown(shop, setup))
+  if frames_that_fit(shop, rider).first_where(fit => fit.frame == last) is some(fit) {
+    return Answers { best: shown(shop, fit.best), setups, misses: none }
+  }
+
+  miss =
+    closest_frames(shop, rider).first_where(miss => miss.frame == last) else panic("it's there")
+  Answers { best: none, setups, misses: (miss.saddle, miss.hands) }
+}
+
+fn draft_answers(shop: Workshop, frame: Frame, rider: Rider) -> Answers {
+  var draft = Draft.new(Frozen.of(shop), shop.frames[0], rider)
+  draft.edit_form(typed => typed.fill(frame))
+  draft.open()
+  results = draft.results else panic("it's a valid frame")
+  setups = if draft.opened is some(opened) {
+    opened.value.map(setup => shown(results.shop, setup))
+  } else {
+    []
+  }
+
+  match results.verdict {
+    :fits(best) => Answers { best: shown(results.shop, best), setups, misses: none }
+    :misses(seat, hands) => Answers { best: none, setups, misses: (seat, hands) }
+  }
+}
+
+test "a draft has a past frame's answers, before and after it's saved" {
+  example = load.read_workshop("shop")
+  stock: List<Spacer> = [Spacer { thickness: 3, count: 9 }, samples.spacers_of_10(8)]
+  var rng = random.new(1), fit_count = 0
+  for _ in 0..100 {
+    // The draft's spacer limit is as often above the past frame's as below it.
+    past = Frame { ..example.frames[0], spacer_limit: Length(rng.below(100)) }
+    frame = Frame { ..example.frames[rng.below(12)], spacer_limit: Length(rng.below(100)) }
+    rider = Rider {
+      ..samples.upright_rider(),
+      saddle_height: 720,
+      saddle_setback: 210,
+      hand_height: Length(620 + rng.below(80)),
+      hand_reach: Length(440 + rng.below(50)),
+      hand_tolerance: 8,
+    }
+
+    expected =
+      listed_answers(Workshop.new([past, frame], example.stems, stock, example.seatposts), rider)
+    shop = Workshop.new([past], example.stems, stock, example.seatposts)
+    expect draft_answers(shop, frame, rider) == expected
+    expect listed_answers(shop.with_frames([past], [frame]), rider) == expected
+    if expected.best is not none { fit_count += 1 }
+  }
+
+  // Both answers have to be common, or the comparison would show little.
+  expect 25 < fit_count < 75
+}
+
+// The tolerances are the widest there are, so that the search gets past the saddle.
+test "any frame can be tailored, and has what's reported" (start: Frame) {
+  set_time_limit(120s)
+  frame = Frame { ..start, post_diameter: 27.2 }
+  rider = Rider { ..samples.upright_rider(), saddle_tolerance: 3000, hand_tolerance: 3000 }
+  var draft = Draft.new(Frozen.of(samples.small_shop([frame])), frame, rider)
+  draft.tailor()
+  results = draft.results else panic("it's still a valid frame")
+  if draft.tailored is :changed(found) {
+    expect results.frame == tailoring.changed(frame, found.change)
+    expect results.verdict is :fits(best) and best.room() >= 10
+    expect found.clears_toe == (toe.clearance(results.trial().skeleton, rider) >= 5)
+  } else {
+    expect draft.tailored is :no_room and results.frame == frame
+  }
+}
