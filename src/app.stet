@@ -102,12 +102,18 @@ fn App.listed_frames(self) -> List<Size> {
 
 // Does nothing unless there's a current frame.
 pub fn App.start_draft(edit self) {
+  claim identical(self, App { ..old self, draft: @draft })
+
   (some(frame), some(rider)) = (@current_frame(), @form.rider()) else return
   @draft = Draft.new(@shop, @shop.frames[frame], rider)
 }
 
 // Goes back to the list after a save. `drafts` are all that are saved, with the new one last.
 pub fn App.list_saved(edit self, drafts: [Frame]) {
+  require not drafts.is_empty()
+
+  // No past frame is lost or changed, and nor is the rider.
+  claim @shop.value == (old @shop).with_frames((old @shop).past_frames(), drafts)
   claim @shop.past_frames() == (old @shop).past_frames() and @form == old @form
 
   @opened = none

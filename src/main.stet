@@ -9,6 +9,7 @@ import terminal
 import extra/term_ui as ui
 import ./app { App }
 import ./load
+import ./save
 import ./view
 
 // Finds the past frames that can fit a new rider. FOLDER holds frames.csv, stems.csv,
@@ -16,6 +17,9 @@ import ./view
 data Options { folder: cli.File }
 
 Options is cli.Cli { folder as "FOLDER" }
+
+// Saving a draft is the only thing that writes a file.
+claim never uses files except [files.read, save.save_draft]
 
 // How long the program has to finish after a signal such as SIGTERM.
 const time_to_stop = 5s

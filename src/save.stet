@@ -12,6 +12,8 @@ const longest_wait = 5s
 
 // Returns all the drafts that the file now has, with this one last.
 pub fn save_draft(folder: Path, past: [Frame], typed_name: Str, numbers: Frame) -> List<Frame> {
+  claim never uses files except [files.read, io.update]
+
   name = unicode.trim(typed_name)
   if name.is_blank() { fail SaveError { message: "The name can't be blank." } }
   if has_name(past, name) {
@@ -43,6 +45,9 @@ fn add_to_file(folder: Path, draft: Frame) -> List<Frame> {
 
   var drafts = List<Frame>()
   io.update(path, wait: longest_wait, contents => {
+    // Every byte that the file had is kept.
+    claim if succeeds and contents is some(had) { result.starts_with(had) }
+
     text = (contents else []).utf8() else fail io.error(path, :not_utf8)
     earlier = decode_drafts(path, text)
     if has_name(earlier, draft.name) {
