@@ -4,7 +4,7 @@ import ./rating { Rating, Room }
 import ./spacers { is_built_from }
 import ./trial { Trial }
 import ./units { Degrees, Length, Mm }
-import ./workshop { Stem }
+import ./workshop { Frame, Stem }
 
 // A shorter or longer stem only counts as room if it can be fitted this close to the same angle.
 const angle_tolerance: Degrees = 2
@@ -45,6 +45,31 @@ spec fn exact_rank(trial: Trial, setting: Setting) -> (Int, Int) {
     squared_span(position(trial, setting), trial.rider.hands()),
     trial.shop.stacks[setting.stack].height.units,
   )
+}
+
+// Whether the spacers and the stem can each go this many millimeters both ways.
+pub spec fn can_move(trial: Trial, setting: Setting, mm: Int) -> Bool {
+  own_stack = trial.shop.stacks.get(setting.stack) else return false
+  own_stem = trial.shop.stems.get(setting.stem) else return false
+  (height, length) = (own_stack.height.units, own_stem.length.units)
+  height >= 10 * mm
+    and (any stack in trial.shop.stacks {
+      height + 10 * mm <= stack.height.units <= trial.skeleton.frame.spacer_limit.units
+    })
+    and (any stem in trial.shop.stems {
+      can_swap_to(trial, setting, stem) and stem.length.units <= length - 10 * mm
+    })
+    and (any stem in trial.shop.stems {
+      can_swap_to(trial, setting, stem) and stem.length.units >= length + 10 * mm
+    })
+}
+
+// Whether a setting that's offered has this many millimeters of room.
+pub spec fn offers_room(trial: Trial, mm: Int) -> Bool {
+  opaque
+  any setting: Setting {
+    is_workable(trial, setting) and is_closest(trial, setting) and can_move(trial, setting, mm)
+  }
 }
 
 // Where the stem's center line crosses the steerer's.
@@ -169,11 +194,23 @@ pub fn workable_settings(trial: Trial) -> List<Setting> {
 
   claim every setting in result { is_closest(trial, setting) }
   claim result.all_distinct(setting => (setting.stem, setting.is_flipped))
+  claim every mm: u8 {
+    offers_room(trial, mm) == any setting in result { can_move(trial, setting, mm) }
+  }
 
   var workable = closest_settings(trial).filter(
     setting => position(trial, setting).is_near(trial.rider.hands(), trial.rider.hand_tolerance)
   )
   workable.sort_by(setting => (setting.stem, setting.stack))
+  prove every other: Setting {
+    if is_workable(trial, other) and is_closest(trial, other) {
+      any setting in workable {
+        is_same_stem(setting, other)
+          and trial.shop.stacks[setting.stack].height == trial.shop.stacks[other.stack].height
+      }
+    }
+  }
+
   workable
 }
 
@@ -227,6 +264,8 @@ pub fn rate(trial: Trial, setting: Setting) -> Rating {
     can_swap_to(trial, setting, stem) and stem.length.units == own_length + result.reach.more.units
   }
 
+  claim every mm: u8 { (result.room() >= Mm(mm)) == can_move(trial, setting, mm) }
+
   height = trial.shop.stacks[setting.stack].height
   var tallest = height
   for stack in trial.shop.stacks {
@@ -251,4 +290,36 @@ pub fn rate(trial: Trial, setting: Setting) -> Rating {
 // Returns how close the hands can get, or none if there are no stems.
 pub fn smallest_miss(trial: Trial) -> Mm? {
   closest_settings(trial).map(setting => miss(trial, setting)).min()
+}
+
+// Whether a setting that's offered has this much room in every direction.
+pub fn has_room(trial: Trial, wanted: u8) -> Bool {
+  claim result == offers_room(trial, wanted)
+
+  workable_settings(trial).any(setting => rate(trial, setting).room() >= Mm(wanted))
+}
+
+pub spec fn has_same_front(a: Trial, b: Trial) -> Bool {
+  a.shop == b.shop
+    and a.rider == b.rider
+    and a.skeleton.head_top == b.skeleton.head_top
+    and a.skeleton.head_axis == b.skeleton.head_axis
+    and b.skeleton.frame == Frame { ..a.skeleton.frame, seat_tube: b.skeleton.frame.seat_tube }
+}
+
+// The seat tube's length makes no difference to the hands.
+pub proof fn ignores_seat_tube(a: Trial, b: Trial, mm: Int) {
+  require has_same_front(a, b)
+  claim if offers_room(a, mm) { offers_room(b, mm) }
+
+  prove every setting: Setting { is_allowed(a, setting) == is_allowed(b, setting) }
+  prove every setting: Setting {
+    if is_allowed(a, setting) { position(a, setting) == position(b, setting) }
+  }
+
+  prove every setting: Setting {
+    if is_closest(a, setting) { is_closest(b, setting) }
+  }
+
+  prove every setting: Setting { can_move(a, setting, mm) == can_move(b, setting, mm) }
 }

@@ -87,7 +87,7 @@ pub fn Draft.edit_form(edit self, change: fn(edit FrameForm)) {
 // Does nothing while a field is blank or bad.
 pub fn Draft.tailor(edit self) {
   results = @results else return
-  found = tailoring.tailor(results.shop, results.frame, @rider) else {
+  found = tailoring.tailor(results.trial()) else {
     @edit_form(typed => typed.stop_typing())
     @tailored = :no_room
     return

@@ -52,6 +52,9 @@ pub proof fn nearer_across(near: Point, far: Point, target: Point) {
   require target.x - far.x <= near.x - target.x <= far.x - target.x
     or far.x - target.x <= near.x - target.x <= target.x - far.x
   claim squared_span(near, target) <= squared_span(far, target)
+  claim if squared_span(near, target) == squared_span(far, target) {
+    near.x == far.x or near.x - target.x == target.x - far.x
+  }
 }
 
 // A tolerance is a straight-line distance, and a point that's exactly that far away meets it.

@@ -38,6 +38,39 @@ pub spec fn is_closest(trial: Trial, setting: Setting) -> Bool {
   }
 }
 
+// Whether it's the one setting of its post that's offered. Of those that are equally close, that's
+// the lowest, and then the farthest forward.
+spec fn is_chosen(trial: Trial, setting: Setting) -> Bool {
+  is_allowed(trial, setting) and every other: Setting {
+    if other.post == setting.post and is_allowed(trial, other) {
+      exact_rank(trial, setting) <= exact_rank(trial, other)
+    }
+  }
+}
+
+spec fn exact_rank(trial: Trial, setting: Setting) -> (Int, Int, Int) {
+  (exact_squared_miss(trial, setting), setting.extension, -setting.slide)
+}
+
+// Whether the post and the rails can each go this many millimeters both ways.
+pub spec fn can_move(trial: Trial, setting: Setting, mm: Int) -> Bool {
+  post = trial.shop.seatposts.get(setting.post) else return false
+  (low, high) = (10 * (setting.extension - mm), 10 * (setting.extension + mm))
+  low >= post.min_extension.units
+    and post.length.units - low <= trial.skeleton.frame.seat_tube.units
+    and post.length.units - high >= post.min_insertion.units
+    and 10 * (setting.slide - mm) >= -trial.rider.rail_travel.units
+    and 10 * (setting.slide + mm) <= trial.rider.rail_travel.units
+}
+
+// Whether a setting that's offered has this many millimeters of room.
+pub spec fn offers_room(trial: Trial, mm: Int) -> Bool {
+  opaque
+  any setting: Setting {
+    is_workable(trial, setting) and is_chosen(trial, setting) and can_move(trial, setting, mm)
+  }
+}
+
 // The point on the seat tube's axis that's this many millimeters above the tube's top.
 pub fn post_top(skeleton: Skeleton, extension: Int) -> Point {
   distance = microns(skeleton.frame.seat_tube) + extension * microns_per_mm
@@ -79,7 +112,7 @@ fn with_best_slide(trial: Trial, post: Size, extension: Int) -> Setting {
   claim -longest_slide(trial.rider) <= result.slide <= longest_slide(trial.rider)
   claim every other: Setting {
     if other.post == post and other.extension == extension and is_allowed(trial, other) {
-      exact_squared_miss(trial, result) <= exact_squared_miss(trial, other)
+      exact_rank(trial, result) <= exact_rank(trial, other)
     }
   }
 
@@ -89,7 +122,7 @@ fn with_best_slide(trial: Trial, post: Size, extension: Int) -> Setting {
   best = Setting { post, extension, slide: nearest_mm(gap).clamp(-travel, travel) }
   prove every other: Setting {
     if other.post == post and other.extension == extension and is_allowed(trial, other) {
-      exact_squared_miss(trial, best) <= exact_squared_miss(trial, other)
+      exact_rank(trial, best) <= exact_rank(trial, other)
     }
   } by {
     nearer_across(position(trial, best), position(trial, other), trial.rider.saddle())
@@ -109,8 +142,7 @@ fn closest_setting(trial: Trial, post: Size) -> Setting? {
   claim if result is some(closest) { closest.post == post and is_allowed(trial, closest) }
   claim every other: Setting {
     if other.post == post and is_allowed(trial, other) {
-      result is some(closest)
-        and exact_squared_miss(trial, closest) <= exact_squared_miss(trial, other)
+      result is some(closest) and exact_rank(trial, closest) <= exact_rank(trial, other)
     }
   }
 
@@ -120,9 +152,10 @@ fn closest_setting(trial: Trial, post: Size) -> Setting? {
 
   var closest = with_best_slide(trial, post, lowest)
   for extension in lowest + 1..highest + 1 {
+    invariant closest.extension < extension
     invariant every other: Setting {
       if other.post == post and other.extension < extension and is_allowed(trial, other) {
-        exact_squared_miss(trial, closest) <= exact_squared_miss(trial, other)
+        exact_rank(trial, closest) <= exact_rank(trial, other)
       }
     }
 
@@ -142,8 +175,11 @@ pub fn workable_settings(trial: Trial) -> List<Setting> {
     }
   }
 
-  claim every setting in result { is_closest(trial, setting) }
+  claim every setting in result { is_closest(trial, setting) and is_chosen(trial, setting) }
   claim every i in 1..result.size { result[i - 1].post < result[i].post }
+  claim every mm: u8 {
+    offers_room(trial, mm) == any setting in result { can_move(trial, setting, mm) }
+  }
 
   var workable = List<Setting>()
   for post in 0..trial.shop.seatposts.size {
@@ -180,6 +216,8 @@ pub fn rate(trial: Trial, setting: Setting) -> Rating {
     }
   }
 
+  claim every mm: u8 { (result.room() >= Mm(mm)) == can_move(trial, setting, mm) }
+
   // It has no part of a millimeter, which the claim above would overlook.
   claim every room in [result.height, result.reach] {
     room.less.units % 10 == 0 and room.more.units % 10 == 0
@@ -210,4 +248,34 @@ pub fn smallest_miss(trial: Trial) -> Mm? {
   }
 
   misses.min()
+}
+
+// Whether a setting that's offered has this much room in every direction.
+pub fn has_room(trial: Trial, wanted: u8) -> Bool {
+  claim result == offers_room(trial, wanted)
+
+  workable_settings(trial).any(setting => rate(trial, setting).room() >= Mm(wanted))
+}
+
+pub spec fn has_same_seat(a: Trial, b: Trial) -> Bool {
+  a.shop == b.shop
+    and a.rider == b.rider
+    and a.skeleton.seat_axis == b.skeleton.seat_axis
+    and a.skeleton.frame.seat_tube == b.skeleton.frame.seat_tube
+    and a.skeleton.frame.post_diameter == b.skeleton.frame.post_diameter
+}
+
+// The top tube and the head tube make no difference to the saddle.
+pub proof fn ignores_front(a: Trial, b: Trial, mm: Int) {
+  require has_same_seat(a, b)
+  claim if offers_room(a, mm) { offers_room(b, mm) }
+
+  prove every setting: Setting { is_allowed(a, setting) == is_allowed(b, setting) }
+  prove every setting: Setting {
+    if is_allowed(a, setting) { position(a, setting) == position(b, setting) }
+  }
+
+  prove every setting: Setting {
+    if is_chosen(a, setting) { is_chosen(b, setting) }
+  }
 }

@@ -191,10 +191,18 @@ pub spec fn is_best(trial: Trial, best: Setup) -> Bool {
   }
 }
 
+// Whether the best setup has this many millimeters of room, which it does if each half can.
+pub spec fn offers_room(trial: Trial, mm: Int) -> Bool {
+  saddle.offers_room(trial, mm) and bars.offers_room(trial, mm)
+}
+
 // Returns the first of `all_setups`, without trying every pair of a saddle and a bar setting.
 pub fn best_setup(trial: Trial) -> Setup? {
   claim (result is not none) == can_fit(trial)
   claim if result is some(best) { is_workable(trial, best) and is_best(trial, best) }
+  claim every mm: u8 {
+    (result is some(best) and best.room() >= Mm(mm)) == offers_room(trial, mm)
+  }
 
   seats = saddle.workable_settings(trial)
   seat = try seats.min_by(setting => saddle.rate(trial, setting).rank())
@@ -209,6 +217,19 @@ pub fn best_setup(trial: Trial) -> Setup? {
     prove seats.has(other.saddle) and fronts.has(other.bars)
     prove best.saddle_rating.rank() <= other.saddle_rating.rank()
     prove best.bars_rating.rank() <= other.bars_rating.rank()
+  }
+
+  prove every other in seats {
+    best.saddle_rating.room() >= saddle.rate(trial, other).room()
+  }
+
+  prove every other in fronts { best.bars_rating.room() >= bars.rate(trial, other).room() }
+  prove every mm: u8 {
+    saddle.offers_room(trial, mm) == (best.saddle_rating.room() >= Mm(mm))
+  }
+
+  prove every mm: u8 {
+    bars.offers_room(trial, mm) == (best.bars_rating.room() >= Mm(mm))
   }
 
   best

@@ -1,11 +1,12 @@
 import random
+import ./rider { Rider }
 import ./samples { small_shop, upright_frame, upright_rider }
 import ./setups { best_setup }
 import ./units { Length }
-import ./workshop { Seatpost, Stem }
+import ./workshop { Seatpost, Stem, Workshop }
 
 fn tailored(frame: Frame, rider: Rider, shop: Workshop) -> (Int, Int, Int, Bool)? {
-  found = try tailor(shop, frame, rider)
+  found = try tailor(Trial.new(shop, frame, rider))
   (found.change.seat, found.change.top, found.change.head, found.clears_toe)
 }
 

@@ -21,6 +21,12 @@ pub spec fn is_clear(skeleton: Skeleton, rider: Rider) -> Bool {
   }
 }
 
+// Whether the toe's circle and the tire's are at least this many millimeters apart.
+pub spec fn has_gap(skeleton: Skeleton, rider: Rider, mm: Int) -> Bool {
+  apart = 100 * (rider.crank_length.units + 10 * mm + skeleton.frame.wheel_radius.units)
+  squared_span(skeleton.front_axle, circle_center(rider)) >= apart * apart
+}
+
 // Returns the narrowest gap in a turn of the cranks, seen from the side, and rounded down. It's
 // negative if the toe overlaps the tire.
 pub fn clearance(skeleton: Skeleton, rider: Rider) -> Mm {
@@ -39,6 +45,7 @@ pub fn clearance(skeleton: Skeleton, rider: Rider) -> Mm {
   spec span = squared_span(skeleton.front_axle, circle_center(rider))
   spec both_radii = rider.crank_length.units + skeleton.frame.wheel_radius.units
   claim is_rounded_down(result.units + both_radii, span)
+  claim every mm: u8 { (result >= Mm(mm)) == has_gap(skeleton, rider, mm) }
 
   between_centers = skeleton.front_axle.squared_distance(circle_center(rider)).isqrt()
   proof apart_means_clear(skeleton, rider)
