@@ -312,14 +312,7 @@ pub proof fn ignores_seat_tube(a: Trial, b: Trial, mm: Int) {
   require has_same_front(a, b)
   claim if offers_room(a, mm) { offers_room(b, mm) }
 
-  prove every setting: Setting { is_allowed(a, setting) == is_allowed(b, setting) }
-  prove every setting: Setting {
-    if is_allowed(a, setting) { position(a, setting) == position(b, setting) }
-  }
-
   prove every setting: Setting {
     if is_closest(a, setting) { is_closest(b, setting) }
   }
-
-  prove every setting: Setting { can_move(a, setting, mm) == can_move(b, setting, mm) }
 }

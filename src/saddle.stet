@@ -270,11 +270,6 @@ pub proof fn ignores_front(a: Trial, b: Trial, mm: Int) {
   require has_same_seat(a, b)
   claim if offers_room(a, mm) { offers_room(b, mm) }
 
-  prove every setting: Setting { is_allowed(a, setting) == is_allowed(b, setting) }
-  prove every setting: Setting {
-    if is_allowed(a, setting) { position(a, setting) == position(b, setting) }
-  }
-
   prove every setting: Setting {
     if is_chosen(a, setting) { is_chosen(b, setting) }
   }

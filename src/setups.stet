@@ -215,6 +215,8 @@ pub fn best_setup(trial: Trial) -> Setup? {
     }
   } by {
     prove seats.has(other.saddle) and fronts.has(other.bars)
+
+    // Each half of the best setup ranks at least as well as the other's.
     prove best.saddle_rating.rank() <= other.saddle_rating.rank()
     prove best.bars_rating.rank() <= other.bars_rating.rank()
   }

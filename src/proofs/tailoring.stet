@@ -56,6 +56,7 @@ proof fn halves_are_apart(start: Trial) {
         })
     }
   } by {
+    // The change either clears the toe or doesn't.
     splits(start, change, true)
     splits(start, change, false)
   }
