@@ -59,12 +59,28 @@ fn main() {
     ("\x1b", "Frames that fit: 5 of 12"),
   ])
 
+  // A draft is tailored and saved, and is there at the next start.
+  play([
+    ("", "All frames: 12"),
+    ("700\r205\r620\r470\r\t\x1b[Bd", "Draft from Dev's road 54"),
+    ("t", "564 was 545"),
+    ("squick\r", "Frames that fit: 6 of 13"),
+  ])
+  play([("", "All frames: 13"), ("700\r205\r620\r470\r", "quick draft")])
+  for (name, contents) in example_files {
+    if io.read("shop/{name}") != contents { panic("{name} was written") }
+  }
+
   multiply_rows("shop/frames.csv", 100)
+  multiply_rows("shop/drafts.csv", 100)
   multiply_rows("shop/stems.csv", 10)
   multiply_rows("shop/seatposts.csv", 10)
   play([
-    ("", "All frames: 1200"),
-    ("700\r205\r620\r470\r", "Frames that fit: 500 of 1200"),
+    ("", "All frames: 1300"),
+    ("700\r205\r620\r470\r", "Frames that fit: 600 of 1300"),
     ("\t\x1b[B\r", "workable setups"),
+    // Tailoring takes longest when it has to try every change.
+    ("d\r\r900t", "No change gives room"),
+    ("sfar too long\r", "Frames that fit: 600 of 1301"),
   ])
 }
