@@ -18,6 +18,7 @@ toe clearance. If no frame fits, the list shows how close each one gets.
 | Enter | go to the next field | open the frame | |
 | Tab | go to the frames | go to the form | |
 | Escape | | | go back, as Backspace does too |
+| `d` | start a draft | start a draft | start a draft |
 | `q` | quit | quit | quit |
 
 The rider's points are measured straight up and straight along from the center of the bottom
@@ -28,6 +29,30 @@ stem's bar clamp until you change them.
 and forward on its rails, the spacers down and up, and to a shorter and a longer stem that can be
 fitted within 2° of the same angle. It counts from the post's closest setting and the closest stack
 of spacers. Frames and setups with more room come first.
+
+## Drafting a new frame
+Once the rider is complete, `d` starts a draft from the frame that's open or selected, even if it
+doesn't fit. The draft's fourteen numbers are typed as the rider's are, and each that you change has
+its starting value beside it. After every key you see the stack, the reach and the toe clearance,
+with the best setup if it fits, or else how close the saddle and the hands get.
+
+| Key | In a draft |
+|-|-|
+| Up, Down, Enter | choose a number |
+| Left, Right | take off or add 1 mm, or 0.1° |
+| Tab | open it like any frame, if it fits |
+| `t` | tailor it |
+| `s` | save it under a name |
+| Escape | drop it and go back |
+| `q` | quit, without saving |
+
+**Tailoring** moves the seat, top and head tubes by whole millimeters, 40 at most each. It takes the
+least change that gives room of ±10 and clears the toe by 5 mm. If none does both, it takes the least
+that gives the room, and says so. If none gives the room, the draft stays as it is.
+
+**Saving** adds a row to drafts.csv, in the workshop's folder. That file has the columns of
+frames.csv, and you may edit it at any time: its rows, its column order and any extra columns are
+kept. Saved drafts are listed with the past frames, and marked "draft".
 
 ## Your own frames and parts
 Copy the folder `example`, edit its four CSV files, and give its name in place of `example`. They're
@@ -88,18 +113,36 @@ These hold for any workshop and rider.
 - If the toe can touch the tire at any angle of the cranks, seen from the side, its cell in the list
   is red. So is the foot in the sketch, and the line below it says "touches" or "overlaps" in red.
 
+**Drafts**
+- A draft's best setup, and its setups when it's open, are those for the numbers in its form. They
+  come from the same search as a past frame's, with the same parts, so all that's said of setups
+  above holds for them. Its toe clearance is red if the toe can touch the tire.
+- The change that tailoring finds moves only the three tubes, leaves each a valid length, and gives
+  a best setup with room of ±10 or more. It's said to clear the toe by 5 mm exactly when it does.
+- Tailoring gives up on the toe, or on the room, only if no change in its range gives it. No change
+  that would do is smaller, or as small and ahead in a tie.
+- What a save gives to be written starts with every byte that it read from drafts.csv. Listing the
+  saved drafts changes no past frame, and nothing but a save writes a file.
+
+Every save also checks, before it writes, that the new file reads back as the earlier drafts and
+then the new one. The limits in package.stet let the program write only drafts.csv.
+
 ### Where the proofs stop
 - They take for granted the geometry that places the saddle, the hands, the axles and the rider's
   two points. That's only tested, against hand calculations, and against a separate model on
   generated frames, parts and riders.
-- They start from the numbers that were read. Reading the files and the form is only tested, and a
+- They start from the numbers that were read. Reading the files and the forms is only tested, and a
   number's range is checked as it's read.
-- They end at the text and color of a cell in the list of fitting frames, the line about the toe and
-  the foot's color. Handing those the right row or frame is only tested, as are the keys and all
-  else that's drawn. That includes a setup's details, the number in the line about the toe, and
-  that a toe that's clear isn't red.
+- They end at the text and color of a cell in the list of fitting frames, a draft's toe clearance,
+  the line about the toe and the foot's color. Handing those the right row or frame is only tested,
+  as are the keys and all else that's drawn. That includes a setup's details, the number in the line
+  about the toe, and that a toe that's clear isn't red.
 - Also only tested: that ties keep the files' order, that no setup is listed twice, that a stack has
   the fewest spacers, and the closest frames when none fits.
+- For drafts, these are only tested: that a draft and a past frame come out with the very same
+  answers, how close a draft that doesn't fit gets, that tailoring's range is 40 mm, putting its
+  change into the form and into words, which names are refused, and that a failed save or a power
+  cut leaves the file whole.
 - They're about calls that return. Indexes and overflow are checked at run time, and that none of
   those checks fails is only tested.
 
@@ -107,8 +150,9 @@ These hold for any workshop and rider.
 | In src/ | What it has |
 |-|-|
 | units, workshop, spacers, load | the frames and parts, and reading them |
-| rider, form | the rider, and typing her in |
+| rider, form, entries | the rider, and typing her in |
 | geometry, trial, saddle, bars, toe | where things are, and each half of the search |
 | rating, setups, shortlist | ranking the setups and the frames |
-| app, view, frame_view, tables, sketch, dots, main | the interface |
-| proofs/ | the lemmas for spacers and toe |
+| draft, frame_form, tailoring, save | a draft, and typing, tailoring and saving it |
+| app, view, frame_view, draft_view, tables, sketch, dots, main | the interface |
+| proofs/ | the lemmas for spacers, toe and tailoring |
