@@ -82,11 +82,7 @@ test "a draft has a past frame's answers, before and after it's saved" {
   expect 25 < fit_count < 75
 }
 
-// The tolerances are the widest there are, so that the search gets past the saddle.
-test "any frame can be tailored, and has what's reported" (start: Frame) {
-  set_time_limit(120s)
-  frame = Frame { ..start, post_diameter: 27.2 }
-  rider = Rider { ..samples.upright_rider(), saddle_tolerance: 3000, hand_tolerance: 3000 }
+fn check_tailoring(frame: Frame, rider: Rider) {
   var draft = Draft.new(Frozen.of(samples.small_shop([frame])), frame, rider)
   draft.tailor()
   results = draft.results else panic("it's still a valid frame")
@@ -97,4 +93,26 @@ test "any frame can be tailored, and has what's reported" (start: Frame) {
   } else {
     expect draft.tailored is :no_room and results.frame == frame
   }
+}
+
+// The tolerances are the widest there are, so that the search gets past the saddle.
+test "any frame can be tailored" (frame: Frame) {
+  set_time_limit(120s)
+  rider = Rider { ..samples.upright_rider(), saddle_tolerance: 3000, hand_tolerance: 3000 }
+  check_tailoring(Frame { ..frame, post_diameter: 27.2 }, rider)
+}
+
+// Each tube is off by up to 38.4 mm, so most of these can be given the room.
+test "a tailored draft has what's reported" (off: (i8, i8, i8), toe_length: u8) {
+  set_time_limit(120s)
+  start = samples.upright_frame()
+  frame = Frame {
+    ..start,
+    seat_tube: start.seat_tube + Mm.units(3 * Int(off.0)),
+    top_tube: start.top_tube + Mm.units(3 * Int(off.1)),
+    head_tube: start.head_tube + Mm.units(3 * Int(off.2)),
+    wheel_radius: 200,
+  }
+
+  check_tailoring(frame, Rider { ..samples.upright_rider(), toe_length: Length(toe_length) })
 }
