@@ -1,11 +1,14 @@
 # Notes
 
 ## Open questions
-None.
+- Is the top spacer one of those counted in spacers.csv? The ticket doesn't say. It's taken to be,
+  because of rule 2, so it leaves one fewer for under the stem, and that can change a setup or lose
+  a frame. If I keep top spacers apart, I can add one to that size's count.
 
 ## Rules that must always hold
 1. Every setup uses only parts that I listed, and a seatpost of the right diameter.
-2. Every setup uses a whole number of spacers, no more than I have, within the frame's limit.
+2. Every setup uses a whole number of spacers, and no more than I have, counting the one on top.
+   Those under the stem are within the frame's limit.
 3. No seatpost is raised past its minimum insertion.
 4. A frame fits only when one setup meets both the saddle and the hand tolerance.
 5. A frame that can fit, with its post and rails at whole millimeters, is never left off the list.
@@ -21,6 +24,8 @@ None.
     smaller change that would do.
 12. Drafting and saving never lose or alter a past frame or an earlier draft, even when a save
     fails. My four own files are never written.
+13. With Top spacer at 0, every answer is as it would be with no such field.
+14. The hands are placed by the spacers under the stem alone.
 
 ## Other rules that a user would notice
 - A tolerance is a straight-line distance, and a point that's exactly that far away meets it.
@@ -56,6 +61,18 @@ None.
 - A part's name is cut short if the screen has no room for it, so that the numbers and "flipped"
   stay in sight. A stem's angle is shown as it's listed, before any flip.
 - The rider isn't saved.
+
+### The top spacer
+- It's 0, for none, or a thickness in spacers.csv. Any other number is a bad field. It goes on top of
+  the stem in every setup of every frame and draft, and isn't saved with a draft.
+- The stack under the stem, its room and tailoring all use the spacers that are left. Rows of
+  spacers.csv that have the same thickness give up just one between them.
+- A thickness that's listed with a count of 0 can be entered, but then nothing fits, and "no spacer"
+  is shown in place of how far off the hands are.
+- It doesn't count toward a frame's spacer limit, or in anything that's called "Spacers". It has its
+  own line, "On top", unless it's 0, and isn't drawn in the sketch.
+- Left and Right go to the next thinner or thicker of 0 and the listed thicknesses, even from a bad
+  number. They do nothing if there isn't one, or if the field has no number.
 
 ### Drafts
 - `d` needs a complete rider. It also works from her form, on the frame that's selected in the list.
