@@ -1,7 +1,7 @@
 // Putting the hands in place, with a stem and spacers.
 import ./geometry { Direction, Point, is_rounded_up, is_within, microns, squared_span }
 import ./rating { Rating, Room }
-import ./spacers { is_built_from }
+import ./spacers { is_built_from, leaves_one }
 import ./trial { Trial }
 import ./units { Degrees, Length, Mm }
 import ./workshop { Frame, Stem }
@@ -18,6 +18,7 @@ pub spec fn is_allowed(trial: Trial, setting: Setting) -> Bool {
   stack = trial.shop.stacks.get(setting.stack) else return false
   (not setting.is_flipped or (stem.flips and stem.angle != 0))
     and is_built_from(stack, trial.shop.spacers)
+    and leaves_one(trial.shop.top_spacer, stack.counts, trial.shop.spacers)
     and stack.height <= trial.skeleton.frame.spacer_limit
 }
 

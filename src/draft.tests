@@ -56,6 +56,7 @@ fn draft_answers(shop: Workshop, frame: Frame, rider: Rider) -> Answers {
 test "a draft has a past frame's answers, before and after it's saved" {
   example = load.read_workshop("shop")
   stock: List<Spacer> = [Spacer { thickness: 3, count: 9 }, samples.spacers_of_10(8)]
+  top: Length = each(0, 3, 10)
   var rng = random.new(1), fit_count = 0
   for _ in 0..100 {
     // The draft's spacer limit is as often above the past frame's as below it.
@@ -70,9 +71,9 @@ test "a draft has a past frame's answers, before and after it's saved" {
       hand_tolerance: 8,
     }
 
-    expected =
-      listed_answers(Workshop.new([past, frame], example.stems, stock, example.seatposts), rider)
-    shop = Workshop.new([past], example.stems, stock, example.seatposts)
+    with_both = Workshop.new([past, frame], example.stems, stock, example.seatposts)
+    expected = listed_answers(with_both.with_top_spacer(top), rider)
+    shop = Workshop.new([past], example.stems, stock, example.seatposts).with_top_spacer(top)
     expect draft_answers(shop, frame, rider) == expected
     expect listed_answers(shop.with_frames([past], [frame]), rider) == expected
     if expected.best is not none { fit_count += 1 }

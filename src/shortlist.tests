@@ -103,10 +103,14 @@ fn model_closest_hands(
   var hands = F64.infinity()
   if is_flipped and not stem.flips { return hands }
 
-  var piles: List<Mm> = [0]
-  for spacer in shop.spacers {
-    for _ in 0..spacer.count { piles = piles + piles.map(pile => pile + spacer.thickness) }
+  // The top spacer is picked out of the box first.
+  var loose = shop.spacers.flat_map(spacer => List.filled(spacer.count, spacer.thickness))
+  if shop.top_spacer != 0 {
+    _ = loose.remove(loose.find_where(thickness => thickness == shop.top_spacer) else return hands)
   }
+
+  var piles: List<Mm> = [0]
+  for thickness in loose { piles = piles + piles.map(pile => pile + thickness) }
 
   for pile in piles.filter(pile => pile <= frame.spacer_limit) {
     hands = min(hands, model_hands(frame, stem, rider, is_flipped, pile))
@@ -208,7 +212,8 @@ fn check_against_model(shop: Workshop, rider: Rider) -> Int {
 }
 
 test "the list agrees with a model, for riders from short to tall" {
-  shop = load.read_workshop("shop")
+  set_time_limit(120s)
+  shop = load.read_workshop("shop").with_top_spacer(each(0, 2.5, 5, 10))
   var rng = random.new(1), fit_count = 0
   for _ in 0..150 {
     size = rng.below(220)
@@ -256,7 +261,8 @@ test "the saddle, the hands and the toe are where the model has them" (
   seat: (u8, i8),
   is_flipped: Bool,
 ) {
-  shop = Workshop.new([frame], [stem], [samples.spacers_of_10(3)], [post])
+  shop =
+    Workshop.new([frame], [stem], [samples.spacers_of_10(3)], [post]).with_top_spacer(each(0, 10))
   trial = Trial.new(shop, frame, rider)
   (extension, slide) = (Int(seat.0), Int(seat.1))
   saddle_top = saddle.position(trial, saddle.Setting { post: 0, extension, slide })
@@ -279,7 +285,7 @@ test "the saddle, the hands and the toe are where the model has them" (
 }
 
 test "how close each frame gets agrees with the model" {
-  shop = load.read_workshop("shop")
+  shop = load.read_workshop("shop").with_top_spacer(each(0, 2.5, 10))
   rider = Rider {
     ..upright_rider(),
     saddle_height: each(500, 700, 1000),

@@ -36,7 +36,7 @@ spec fn has_height(stacks: [Stack], tenths: Int) -> Bool {
 }
 
 // Whether `stacks` has every height up to the limit that the stock can make.
-pub spec fn has_every_height(stacks: [Stack], stock: [Spacer], limit: Length) -> Bool {
+spec fn has_every_height(stacks: [Stack], stock: [Spacer], limit: Length) -> Bool {
   every counts: List<Int> {
     if is_in_stock(counts, stock) and total_height(counts, stock) <= limit.units {
       has_height(stacks, total_height(counts, stock))
@@ -44,8 +44,50 @@ pub spec fn has_every_height(stacks: [Stack], stock: [Spacer], limit: Length) ->
   }
 }
 
+// Whether a spacer of this thickness is left over to go on top of the stem. 0 needs none.
+pub spec fn leaves_one(top: Length, counts: [Int], stock: [Spacer]) -> Bool {
+  counts.size == stock.size
+    and (top == 0
+      or any i in 0..stock.size { stock[i].thickness == top and counts[i] < stock[i].count })
+}
+
+// Whether `stacks` has every height up to the limit that the stock can make with one left for
+// `top`.
+pub spec fn has_every_height_under(
+  top: Length,
+  stacks: [Stack],
+  stock: [Spacer],
+  limit: Length,
+) -> Bool {
+  every counts: List<Int> {
+    if is_in_stock(counts, stock)
+        and leaves_one(top, counts, stock)
+        and total_height(counts, stock) <= limit.units {
+      has_height(stacks, total_height(counts, stock))
+    }
+  }
+}
+
+// Returns the stacks that can be built once the top spacer has been taken from the stock. If
+// there's none to take, there are no stacks, not even an empty one.
+pub fn stacks_under(top: Length, limit: Length, stock: [Spacer]) -> List<Stack> {
+  claim every stack in result {
+    is_built_from(stack, stock) and leaves_one(top, stack.counts, stock)
+  }
+
+  claim has_every_height_under(top, result, stock, limit)
+  claim if top == 0 { result == stacks_up_to(limit, stock) }
+
+  if top == 0 { return stacks_up_to(limit, stock) }
+
+  row = stock.find_where(spacer => spacer.thickness == top and spacer.count > 0) else return []
+  var left = copy stock
+  left[row].count -= 1
+  stacks_up_to(limit, left)
+}
+
 // Returns one stack for each height up to the limit, made from as few spacers as possible.
-pub fn stacks_up_to(limit: Length, stock: [Spacer]) -> List<Stack> {
+fn stacks_up_to(limit: Length, stock: [Spacer]) -> List<Stack> {
   claim every stack in result { is_built_from(stack, stock) }
   claim has_every_height(result, stock, limit)
 

@@ -41,6 +41,15 @@ test "of two equal changes, the longer head tube is taken" {
   expect upright(Frame { ..upright_frame(), head_tube: 143 }) == (0, 0, 2, true)
 }
 
+// The stack has to be 10 mm short of the tallest, and the hands within 3.
+test "tailoring doesn't count the top spacer as room" {
+  frame = upright_frame()
+  shop =
+    Workshop.new([frame], small_shop([]).stems, [samples.spacers_of_10(3)], [samples.inline_post()])
+  expect tailored(frame, small_footed(), shop) == (0, 0, 0, true)
+  expect tailored(frame, small_footed(), shop.with_top_spacer(10)) == (0, 0, 7, true)
+}
+
 test "a tube stays a valid length" {
   short_head = Frame { ..upright_frame(), head_tube: 5, fork_length: 530 }
   expect upright(short_head) == (0, 0, -4, true)

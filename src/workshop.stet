@@ -1,6 +1,6 @@
 // What the builder has: her frames and her parts. README.md says how each is measured.
 import csv { Csv }
-import ./spacers { Spacer, Stack, has_every_height, is_built_from, stacks_up_to }
+import ./spacers { Spacer, Stack, has_every_height_under, is_built_from, leaves_one, stacks_under }
 import ./units { Length, Offset, PositiveLength, StemAngle, TubeAngle }
 
 pub type Name = Text where not it.is_blank(), "can't be blank"
@@ -59,7 +59,9 @@ pub type Workshop {
   pub readonly stems: List<Stem>,
   pub readonly spacers: List<Spacer>,
   pub readonly seatposts: List<Seatpost>,
-  // The stacks are worked out once, for all the frames.
+  // The thickness of the spacer that goes on top of every stem, or 0 for none.
+  pub readonly top_spacer: Length,
+  // The stacks that can go under a stem. They're worked out once, for all the frames.
   pub readonly stacks: List<Stack>,
 }
   claim @past_count <= @frames.size
@@ -67,8 +69,13 @@ pub type Workshop {
   // Each stack is a whole number of each listed spacer, and no more than there are.
   claim every stack in @stacks { is_built_from(stack, @spacers) }
 
+  // No stack uses the spacer that's needed on top.
+  claim every stack in @stacks { leaves_one(@top_spacer, stack.counts, @spacers) }
+
   // No height that a frame could use is missing.
-  claim every frame in @frames { has_every_height(@stacks, @spacers, frame.spacer_limit) }
+  claim every frame in @frames {
+    has_every_height_under(@top_spacer, @stacks, @spacers, frame.spacer_limit)
+  }
 
 pub fn Workshop.new(
   take frames: List<Frame>,
@@ -77,10 +84,10 @@ pub fn Workshop.new(
   take seatposts: List<Seatpost>,
 ) -> Workshop {
   claim result.frames == frames and result.past_count == frames.size and result.stems == stems
-  claim result.spacers == spacers and result.seatposts == seatposts
+  claim result.spacers == spacers and result.seatposts == seatposts and result.top_spacer == 0
 
-  stacks = stacks_up_to(highest_limit(frames), spacers)
-  Workshop { past_count: frames.size, frames, stems, spacers, seatposts, stacks }
+  stacks = stacks_under(0, highest_limit(frames), spacers)
+  Workshop { past_count: frames.size, frames, stems, spacers, seatposts, top_spacer: 0, stacks }
 }
 
 fn highest_limit(frames: [Frame]) -> Length { frames.map(frame => frame.spacer_limit).max() else 0 }
@@ -89,6 +96,7 @@ fn highest_limit(frames: [Frame]) -> Length { frames.map(frame => frame.spacer_l
 pub fn Workshop.with_frames(self, past: [Frame], drafts: [Frame]) -> Workshop {
   claim result.frames == past + drafts and result.past_count == past.size
   claim result.stems == @stems and result.spacers == @spacers and result.seatposts == @seatposts
+  claim result.top_spacer == @top_spacer
 
   frames = past + drafts
   limit = highest_limit(frames)
@@ -99,8 +107,19 @@ pub fn Workshop.with_frames(self, past: [Frame], drafts: [Frame]) -> Workshop {
     stems: copy @stems,
     spacers: copy @spacers,
     seatposts: copy @seatposts,
-    stacks: if has_the_stacks { copy @stacks } else { stacks_up_to(limit, @spacers) },
+    top_spacer: @top_spacer,
+    stacks: if has_the_stacks { copy @stacks } else { stacks_under(@top_spacer, limit, @spacers) },
   }
+}
+
+// The same frames and parts, with another spacer on top of the stem.
+pub fn Workshop.with_top_spacer(self, top_spacer: Length) -> Workshop {
+  claim result.frames == @frames and result.past_count == @past_count
+  claim result.stems == @stems and result.spacers == @spacers and result.seatposts == @seatposts
+  claim result.top_spacer == top_spacer
+
+  stacks = stacks_under(top_spacer, highest_limit(@frames), @spacers)
+  Workshop { ..self, top_spacer, stacks }
 }
 
 pub fn Workshop.past_frames(self) -> [Frame] { @frames[..@past_count] }
