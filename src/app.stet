@@ -28,6 +28,9 @@ pub type App {
   // The list is always for the rider that the form shows.
   claim @search == search_for(@shop.value, @form.rider())
 
+  // The workshop's stacks are always for the top spacer that the form shows.
+  claim if @form.top_spacer() is some(top) { @shop.top_spacer == top }
+
   // An open frame's setups are always for that frame, and for the same rider.
   claim if @opened is some(opened) {
     opened.rider == @form.rider()
@@ -47,18 +50,23 @@ fn search_for(shop: Workshop, entered: Rider?) -> Frozen<Search>? {
 }
 
 pub fn App.new(take shop: Workshop) -> App {
+  require shop.top_spacer == 0
   claim result.shop.value == old shop
 
-  form = Form.new()
+  form = Form.new(shop.spacers)
   search = search_for(shop, form.rider())
   App { shop: Frozen.of(shop), form, search }
 }
 
-// Searches again if the change makes a different rider.
+// Searches again if the change makes a different rider or top spacer.
 pub fn App.edit_form(edit self, change: fn(edit Form)) {
   before = @form.rider()
   change(edit @form)
-  if @form.rider() == before { return }
+  if @form.top_spacer() is some(top) and top != @shop.top_spacer {
+    @shop = Frozen.of(@shop.with_top_spacer(top))
+  } else if @form.rider() == before {
+    return
+  }
 
   @search = search_for(@shop.value, @form.rider())
   @selected_frame = 0

@@ -1,5 +1,13 @@
-fn filled(entries: [Str]) -> Form {
-  var form = Form.new()
+// It's out of order, has 10 mm twice, and has run out of 5 mm.
+const stock = [
+  Spacer { thickness: 10, count: 4 },
+  Spacer { thickness: 2.5, count: 1 },
+  Spacer { thickness: 10, count: 1 },
+  Spacer { thickness: 5, count: 0 },
+]
+
+fn filled(entries: [Str], spacers: [Spacer] = stock) -> Form {
+  var form = Form.new(spacers)
   for at, entry in entries {
     form.select(Field.all[at])
     for char in entry.chars { form.type_char(char) }
@@ -102,5 +110,55 @@ test "any five keys give the number that they spell, or none" {
         expect (entry, form.value(field)?.units) == (entry, expected)
       }
     }
+  }
+}
+
+// A complete form, with these keys typed as its top spacer.
+fn topped(keys: Str, spacers: [Spacer] = stock) -> Form {
+  var form = filled(["1", "1", "1", "1"], spacers)
+  form.select(:top_spacer)
+  for char in keys.chars { form.type_char(char) }
+  form
+}
+
+test "the top spacer is 0 or a listed thickness" {
+  expect ["", "0", "2,5", "5.0", "10"].map(keys => topped(keys).top_spacer()) == [0, 0, 2.5, 5, 10]
+
+  form = topped(each("7", "15", "2.4", "-5", "5.00", "3001", "."))
+  expect form.is_invalid(:top_spacer) and form.rider() is none
+}
+
+fn nudged(keys: Str, step: Mm, spacers: [Spacer] = stock) -> Text {
+  var form = topped(keys, spacers)
+  form.nudge(step)
+  form.text(:top_spacer)
+}
+
+test "a nudge goes to the next thinner or thicker top spacer, from any number" {
+  (keys, thinner, thicker) = each(
+    ("0", "0", "2.5"),
+    ("2.5", "0", "5"),
+    ("5.", "2.5", "10"),
+    ("10.0", "5", "10.0"),
+    ("7", "5", "10"),
+    ("2.55", "2.5", "5"),
+    ("-3", "-3", "0"),
+    ("9999", "10", "9999"),
+    ("-", "-", "-"),
+  )
+  expect (nudged(keys, -1), nudged(keys, 1)) == (thinner, thicker)
+}
+
+test "with no spacers listed, the top spacer stays at 0" {
+  expect nudged("", each(-1, 1), []) == "0"
+}
+
+// A thickness that differed from its own text, as a float, would be its own neighbor.
+test "no thickness traps a nudge" {
+  for tenths in 2..30_000 {
+    (thinner, own, thicker) = (Mm.units(tenths - 1), Mm.units(tenths), Mm.units(tenths + 1))
+    spacers = [thinner, own, thicker].map(thickness => Spacer { thickness, count: 1 })
+    expect nudged(own.text(), -1, spacers) == thinner.short_text()
+    expect nudged(own.text(), 1, spacers) == thicker.short_text()
   }
 }

@@ -71,8 +71,9 @@ fn rider_form(edit app: App) {
     if next is none { ui.focus("frames") }
   }
 
-  if ui.is_pressed(:left, help: "-1") { app.edit_form(typed => typed.nudge(-1)) }
-  if ui.is_pressed(:right, help: "+1") { app.edit_form(typed => typed.nudge(1)) }
+  (less, more) = if form.selected is :top_spacer { ("thinner", "thicker") } else { ("-1", "+1") }
+  if ui.is_pressed(:left, help: less) { app.edit_form(typed => typed.nudge(-1)) }
+  if ui.is_pressed(:right, help: more) { app.edit_form(typed => typed.nudge(1)) }
   if ui.is_pressed(:tab, help: "frames") { ui.focus("frames") }
 }
 

@@ -70,7 +70,7 @@ test "digits go to the form only while it has the focus" {
 }
 
 test "Enter in the last field goes to the frames, and a new search starts from the top" {
-  expect ui.highlighted_text(frame_after(rider_keys + "\r".repeat(8) + down)).contains("Dev's")
+  expect ui.highlighted_text(frame_after(rider_keys + "\r".repeat(9) + down)).contains("Dev's")
   expect ui.highlighted_text(frame_after(rider_keys + "\t" + down + "\t" + right + "\t"))
     .contains("Cleo's")
 }
@@ -144,6 +144,7 @@ test "no keys or clicks break the screen" (starts_open: Bool, choices: List<u8>)
     session.send_event(events[choice % events.size])
     _ = render(edit session, edit app)
     expect app.search?.rider == app.form.rider()
+    expect app.form.top_spacer() is none or app.form.top_spacer() == app.shop.top_spacer
   }
 }
 
@@ -457,7 +458,7 @@ test "any frame that fits can be opened and sketched" (frame: Frame, stem: Stem,
 
   shop = Workshop.new([frame], [stem], [samples.spacers_of_10(3)], [post])
   var app = App.new(shop), session = ui.Session.new((80, 24))
-  session.send_keys(rider_keys + "3000\r3000\r\r\r\r\r{foot.0}\r{foot.1}\r\r")
+  session.send_keys(rider_keys + "3000\r3000\r\r\r\r\r{foot.0}\r{foot.1}\r\r\r")
   screen = render(edit session, edit app).text()
   search = app.search else panic("the form is complete")
   if search.fits.is_empty() {
@@ -563,4 +564,48 @@ test "a draft is marked once on every screen, however long its name" {
   keys = each("", rider_keys, "1000\r205\r620\r470", rider_keys + "\t" + down.repeat(2) + "\r")
   (above_the_keys, _) = screen_after(keys).cut_last('\n')
   expect above_the_keys.count("draft") == 1
+}
+
+// Types the rider, and then these keys in the last field, which is Top spacer.
+fn topped(keys: Str, rider: Str = "700\r205\r606\r474\r") -> Text { rider + down.repeat(8) + keys }
+
+fn shows(keys: Str, text: Str) -> Bool { squeezed(screen_after(keys)).contains(text) }
+
+test "the same four frames fit with no top spacer and with one of 5" {
+  expect shows(topped(""), "Top spacer 0 │") and shows(topped(""), "One spacer from your")
+  expect listed(screen_after(topped(each("", "5")))) == ["Bo", "Gus", "Dev", "Cleo"]
+}
+
+test "Left and Right step through the listed thicknesses" {
+  for presses, thickness in ["0", "2.5", "5", "10", "10"] {
+    expect shows(topped(right.repeat(presses)), "Top spacer {thickness} │")
+  }
+
+  expect shows(topped(left), "Top spacer 0 │")
+  expect shows(topped(""), "left thinner right thicker tab frames d draft q quit")
+}
+
+test "a top spacer that isn't listed is a bad field" {
+  frame = frame_after(topped("7"))
+  expect colored(frame, :red)[..2] == ["7", "Needs 0 or a listed"]
+  expect frame.text().contains("All frames: 12")
+  expect shows(topped("7" + left), "Top spacer 5 │") and shows(topped("7" + left), "fit: 4 of 12")
+  expect screen_after(topped("5.0\t\r")) == screen_after(topped("5\t\r"))
+}
+
+// Dev's frame needs 22.5 mm under the stem, which takes the only 2.5 mm spacer.
+test "the spacer on top isn't also used under the stem" {
+  expect best_of("Dev").contains("Spacers 2×10 + 1×2.5 ")
+  expect not best_of("Dev", topped("2.5", rider_keys)).contains("×2.5")
+  expect screen_after(topped("2.5\t\t0", rider_keys)) == screen_after(topped("", rider_keys))
+}
+
+test "the room to go up leaves out the spacer on top" {
+  expect best_of("Hana").contains("room 0 down, 50 up")
+  expect best_of("Hana", topped("10", rider_keys)).contains("room 0 down, 42.5 up")
+}
+
+test "a top spacer counts even if it's typed before the rider" {
+  top_first = down.repeat(12) + "2.5" + up.repeat(12) + rider_keys
+  expect right_panel(frame_after(top_first)) == right_panel(frame_after(topped("2.5", rider_keys)))
 }

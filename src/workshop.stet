@@ -119,7 +119,7 @@ pub fn Workshop.with_top_spacer(self, top_spacer: Length) -> Workshop {
   claim result.top_spacer == top_spacer
 
   stacks = stacks_under(top_spacer, highest_limit(@frames), @spacers)
-  Workshop { ..self, top_spacer, stacks }
+  Workshop { ..copy self, top_spacer, stacks }
 }
 
 pub fn Workshop.past_frames(self) -> [Frame] { @frames[..@past_count] }
