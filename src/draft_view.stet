@@ -139,6 +139,7 @@ fn show_best(shop: Workshop, best: Setup) {
   line("Stem", shop.stems[best.bars.stem].name)
   line("", stem_text(shop, best))
   line("Spacers", shop.stacks[best.bars.stack].height.short_text())
+  if shop.top_spacer > 0 { line("On top", shop.top_spacer.short_text()) }
 }
 
 fn show_tailored(tailored: Tailored) {

@@ -427,3 +427,39 @@ test "a draft can be drawn on a screen of any size" (columns: u8, rows: u8) {
   program.session.resize((Int(columns), Int(rows)))
   _ = program.frame()
 }
+
+// Starts the program for the usual rider, with this as her top spacer.
+fn start_topped(thickness: Str) -> Program {
+  var program = start()
+  program.press("\t{down.repeat(8)}{thickness}\t")
+  program
+}
+
+test "a draft has the top spacer, but isn't saved with it" {
+  var program = start_topped("5")
+  program.draft_from("Dev")
+  program.press("t")
+  expect program.changes() == ["Top tube 564"] and program.results().contains(" Room ±10 ")
+  expect program.results().ends_with("Spacers 10 On top 5 Tailored: top tube +19.")
+
+  program.press("\t")
+  expect program.results().contains("Spacers 1×10 room 10 down") and program.shows("On top 5 ")
+  expect program.shows(" 10 ±10 ")
+
+  program.press(escape)
+  program.press("sTopped\r")
+  expect Fs.files["shop/drafts.csv"].utf8_lossy().lines() == [
+    samples.frame_columns,
+    "Topped,530.0,73.50,564.0,145.0,73.00,410.0,70.0,370.0,45.0,339.0,12.0,15.0,27.2,40.0",
+  ]
+
+  program.press("\r")
+  expect program.shows("draft: Topped") and program.shows("On top 5 ")
+}
+
+test "a draft that doesn't fit has no line for the top spacer" {
+  var program = start_topped("5")
+  program.draft_from("Cleo")
+  program.enter("Head tube", "175")
+  expect program.shows("It doesn't fit.") and not program.shows("On top")
+}

@@ -33,10 +33,12 @@ pub fn show(name: Str, trial: Trial, setups: [Setup], row: Size) -> Size {
     ui.panel(title, width: :fixed(details_width), padding: (1, 0), () => details(trial.shop, setup))
   })
 
+  // At 24 rows the details have none to spare, so the table gives up one for "On top".
+  table_percent: u8 = if trial.shop.top_spacer > 0 { 26 } else { 30 }
   var selected = row
   ui.panel(
     setups.size.with_noun("workable setup", "workable setups"),
-    height: :percent(30),
+    height: :percent(table_percent),
     padding: (1, 0),
     () => { selected = setup_list(trial.shop, setups, row) },
   )
@@ -80,6 +82,7 @@ fn details(shop: Workshop, setup: Setup) {
   part_name("Stem", shop.stems[setup.bars.stem].name)
   detail("", stem_text(shop, setup))
   room_line(setup.bars_rating.reach, "shorter", "longer")
+  if shop.top_spacer > 0 { detail("On top", shop.top_spacer.short_text()) }
 
   detail("Off by", "saddle {setup.saddle_rating.miss}, hands {setup.bars_rating.miss}")
 }

@@ -392,16 +392,23 @@ test "typing goes on or starts again, after any steps" (steps: List<Step>) {
 }
 
 // Opens a frame that has one setup: a 100 mm stem of -30°, flipped, on all the spacers in stock.
-fn open_only_setup(post_name: Str, stem_name: Str, stock: List<Spacer>) -> tui.Frame {
+// There may be one more, of 8 mm, for the top.
+fn open_only_setup(
+  post_name: Str,
+  stem_name: Str,
+  stock: List<Spacer>,
+  has_top: Bool = false,
+) -> tui.Frame {
   stack = stock.sum(spacer => spacer.thickness * spacer.count)
   shop = Workshop.new(
     [Frame { ..samples.upright_frame(), head_tube: 168 - stack, spacer_limit: stack }],
     [Stem { ..samples.square_stem(), name: stem_name, angle: -30 }],
-    stock,
+    if has_top { stock + [Spacer { thickness: 8, count: 1 }] } else { stock },
     [Seatpost { ..samples.inline_post(), name: post_name }],
   )
   var app = App.new(shop), session = ui.Session.new((80, 24))
-  session.send_keys("690\r0\r705\r486.6\r0\r0.1\t\r")
+  top_keys = if has_top { down.repeat(7) + "8" } else { "" }
+  session.send_keys("690\r0\r705\r486.6\r0\r0.1{top_keys}\t\r")
   render(edit session, edit app)
 }
 
@@ -427,7 +434,8 @@ test "whatever the parts are called, only their names are ever cut short" {
   word = each("x", "Ritchey ", "日本", "a\n")
   (post_name, stem_name) = (word.repeat(each(1, 5, 60)), word.repeat(each(1, 5, 60)))
   stock = one_of_each(each(1, 4, odd_sizes.size))
-  frame = open_only_setup(post_name, stem_name, stock)
+  has_top = each(false, true)
+  frame = open_only_setup(post_name, stem_name, stock, has_top)
 
   details = right_panel(frame).join(" ")
   height = stock.sum(spacer => spacer.thickness).short_text()
@@ -437,7 +445,7 @@ test "whatever the parts are called, only their names are ever cut short" {
     "Spacers {stock.map(spacer => "1×{spacer.thickness.short_text()}").join(" + ")} room",
     "room {height} down, 0 up",
     "100 at -30°, flipped",
-    "room 0 shorter, 0 longer",
+    "room 0 shorter, 0 longer {if has_top { "On top 8 " } else { "" }}Off by saddle 0.0, hands 0.1",
   ] {
     expect details.contains(fact)
   }
@@ -608,4 +616,35 @@ test "the room to go up leaves out the spacer on top" {
 test "a top spacer counts even if it's typed before the rider" {
   top_first = down.repeat(12) + "2.5" + up.repeat(12) + rider_keys
   expect right_panel(frame_after(top_first)) == right_panel(frame_after(topped("2.5", rider_keys)))
+}
+
+test "there's no line for the top spacer at 0" {
+  expect shows(topped("\t\r"), "Bo's crit bike") and not shows(topped("\t\r"), "On top")
+}
+
+test "the top spacer has a line of its own, and isn't among the spacers" {
+  frame = frame_after(topped("5\t\r"))
+  expect frame.text().starts_with("╭ Bo's crit bike ")
+  expect right_panel(frame)[6..13] == [
+    "Spacers 1×10 + 1×5",
+    "room 15 down, 15 up",
+    "Stem 110 x 6°",
+    "110 at -6°, flipped",
+    "room 40 shorter, 10 longer",
+    "On top 5",
+    "Off by saddle 0.6, hands 0.8",
+  ]
+  expect setup_rows(frame)[1] == "Setback 350 191 110 x 6°, flipped 15 ±10 0.6 0.8"
+  expect shows(topped("5\t\r" + down), "Setup 2") and shows(topped("5\t\r" + down), "On top 5 ")
+}
+
+test "a stem on no spacers still has one on top" {
+  details = best_of("Cleo", topped("5"))
+  expect details.contains("Spacers none room 0 down, 40 up") and details.contains("On top 5 ")
+}
+
+test "a stack at the frame's limit can have a spacer on top" {
+  details = best_of("Bo", topped("5", rider_keys))
+  expect details.contains("Spacers 3×10 room 30 down, 0 up")
+  expect details.contains("On top 5 Off by saddle 0.6, hands 0.5")
 }
