@@ -288,7 +288,7 @@ pub fn rate(trial: Trial, setting: Setting) -> Rating {
   }
 }
 
-// Returns how close the hands can get, or none if there are no stems.
+// Returns how close the hands can get, or none if there are no stems or no stacks.
 pub fn smallest_miss(trial: Trial) -> Mm? {
   closest_settings(trial).map(setting => miss(trial, setting)).min()
 }

@@ -9,7 +9,7 @@ import ./frame_view { stem_text }
 import ./geometry { nearest_mm }
 import ./save
 import ./setups { Setup }
-import ./tables { bad, good_or_tight, miss_cell, muted, room_text, toe_cell }
+import ./tables { bad, good_or_tight, miss_cell, missing_for_hands, muted, room_text, toe_cell }
 import ./tailoring { Change, wanted_room, wanted_toe_gap }
 import ./workshop { Workshop }
 
@@ -125,7 +125,8 @@ fn show_results(results: Results) {
     :misses(saddle, hands) => {
       ui.label("It doesn't fit.", style: bad)
       (saddle_text, saddle_style) = miss_cell(saddle, rider.saddle_tolerance, "no post")
-      (hands_text, hands_style) = miss_cell(hands, rider.hand_tolerance, "no stem")
+      (hands_text, hands_style) =
+        miss_cell(hands, rider.hand_tolerance, missing_for_hands(results.shop))
       line("Saddle off", saddle_text, saddle_style)
       line("Hands off", hands_text, hands_style)
     }

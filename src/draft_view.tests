@@ -463,3 +463,11 @@ test "a draft that doesn't fit has no line for the top spacer" {
   program.enter("Head tube", "175")
   expect program.shows("It doesn't fit.") and not program.shows("On top")
 }
+
+test "a draft can't fit under a top spacer that's out of stock, even if it's tailored" {
+  Fs.files["shop/spacers.csv"].extend("8,0\n")
+  var program = start_topped("8")
+  program.draft_from("Dev")
+  program.press("t\t")
+  expect program.results().ends_with("Hands off no spacer No change gives room of ±10.")
+}

@@ -5,6 +5,7 @@ import ./geometry { Skeleton }
 import ./rider { Rider }
 import ./toe
 import ./units { Mm }
+import ./workshop { Workshop }
 
 pub const muted = Style { dim: true }
 pub const bad = Style { color: :red, bold: true }
@@ -26,6 +27,11 @@ pub fn put_cell(column: ui.TableColumn, text: Str, style: Style = Style {}) {
 pub fn miss_cell(miss: Mm?, tolerance: Mm, if_no_part: Str) -> (Text, Style) {
   distance = miss else return (if_no_part, bad)
   (distance.text(), if distance <= tolerance { muted } else { bad })
+}
+
+// Why the hands can't be placed at all. There are stacks unless the top spacer is out of stock.
+pub fn missing_for_hands(shop: Workshop) -> Str {
+  if shop.stacks.is_empty() { "no spacer" } else { "no stem" }
 }
 
 pub fn toe_cell(skeleton: Skeleton, rider: Rider) -> (Text, Style) {

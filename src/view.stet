@@ -10,7 +10,8 @@ import ./geometry { Skeleton, nearest_mm }
 import ./rider { Rider }
 import ./shortlist { Fit }
 import ./tables {
-  bad, good_or_tight, miss_cell, muted, number_column, put_cell, room_text, toe_cell,
+  bad, good_or_tight, miss_cell, missing_for_hands, muted, number_column, put_cell, room_text,
+  toe_cell,
 }
 import ./toe
 import ./trial { Trial }
@@ -223,7 +224,7 @@ fn miss_list(app: App, search: Search) -> Size {
     (text, style) = match column {
       0 => return put_name(app.shop.frames[miss.frame].name, app.shop.is_draft(miss.frame), muted)
       1 => miss_cell(miss.saddle, search.rider.saddle_tolerance, "no post")
-      else => miss_cell(miss.hands, search.rider.hand_tolerance, "no stem")
+      else => miss_cell(miss.hands, search.rider.hand_tolerance, missing_for_hands(app.shop.value))
     }
 
     put_cell(miss_columns[column], text, style)

@@ -648,3 +648,11 @@ test "a stack at the frame's limit can have a spacer on top" {
   expect details.contains("Spacers 3×10 room 30 down, 0 up")
   expect details.contains("On top 5 Off by saddle 0.6, hands 0.5")
 }
+
+test "nothing fits under a top spacer that's out of stock, and the list says why" {
+  Fs.files["shop/spacers.csv"] = Fs.files["shop/spacers.csv"].replace("5,2", "5,0")
+  frame = frame_after(topped("5"))
+  expect frame.text().contains("Frames that fit: 0 of 12")
+  expect right_panel(frame)[2..14].all(row => row.ends_with(" no spacer"))
+  expect shows(topped("5" + left), "Bo's crit bike ±")
+}
