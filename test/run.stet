@@ -71,6 +71,9 @@ fn main() {
     if io.read("shop/{name}") != contents { panic("{name} was written") }
   }
 
+  to_top_spacer = "700\r205\r620\r470{"\r".repeat(9)}"
+  play([("", "All frames: 13"), ("{to_top_spacer}5\r\r", "On top   5")])
+
   multiply_rows("shop/frames.csv", 100)
   multiply_rows("shop/drafts.csv", 100)
   multiply_rows("shop/stems.csv", 10)
@@ -82,5 +85,13 @@ fn main() {
     // Tailoring takes longest when it has to try every change.
     ("d\r\r900t", "No change gives room"),
     ("sfar too long\r", "Frames that fit: 600 of 1301"),
+  ])
+
+  // Each new top spacer searches every frame again.
+  play([
+    ("", "All frames: 1301"),
+    (to_top_spacer, "Frames that fit: 600 of 1301"),
+    ("\x1b[C\r\r", "On top   2.5"),
+    ("d\r\r900t", "No change gives room"),
   ])
 }
