@@ -98,6 +98,14 @@ pub fn position(trial: Trial, setting: Setting) -> Point {
   Point { x: clamp.x + microns(trial.rider.bar_reach), y: clamp.y + microns(trial.rider.bar_rise) }
 }
 
+// Only the spacers under the stem place the hands. The two workshops may have any top spacers.
+pub proof fn ignores_top_spacer(a: Trial, in_a: Setting, b: Trial, in_b: Setting) {
+  require a.skeleton == b.skeleton and a.rider == b.rider and a.shop.stems == b.shop.stems
+  require is_allowed(a, in_a) and is_allowed(b, in_b) and is_same_stem(in_a, in_b)
+  require a.shop.stacks[in_a.stack].height == b.shop.stacks[in_b.stack].height
+  claim if position(a, in_a) returns here and position(b, in_b) returns there { here == there }
+}
+
 // Returns the stem on each stack that the frame can take, if it can go that way up.
 fn allowed_settings(trial: Trial, stem: Size, is_flipped: Bool) -> List<Setting> {
   require stem < trial.shop.stems.size

@@ -83,7 +83,9 @@ pub fn stacks_under(top: Length, limit: Length, stock: [Spacer]) -> List<Stack> 
   row = stock.find_where(spacer => spacer.thickness == top and spacer.count > 0) else return []
   var left = copy stock
   left[row].count -= 1
-  stacks_up_to(limit, left)
+  stacks = stacks_up_to(limit, left)
+  proof one_set_aside(stacks, stock, left, row, limit)
+  stacks
 }
 
 // Returns one stack for each height up to the limit, made from as few spacers as possible.
