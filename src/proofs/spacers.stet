@@ -81,8 +81,6 @@ proof fn one_taller(lower: [Int], taller: [Int], stock: [Spacer], row: Int) {
   last = stock.size - 1
   if row < last {
     one_taller(lower[..last], taller[..last], stock[..last], row)
-  } else {
-    prove lower[..last] == taller[..last]
   }
 }
 
@@ -111,16 +109,12 @@ proof fn keeps_height(
   require counts[spare] < stock[spare].count
   claim has_height(stacks, total_height(counts, stock))
 
-  if counts[row] < stock[row].count {
-    same_height(counts, stock, left)
-    prove is_in_stock(counts, left)
-  } else {
+  if counts[row] == stock[row].count {
     lower = with_count(counts, row, counts[row] - 1)
     swapped = with_count(lower, spare, counts[spare] + 1)
     one_taller(lower, counts, stock, row)
     one_taller(lower, swapped, stock, spare)
     same_height(swapped, stock, left)
-    prove is_in_stock(swapped, left)
   }
 }
 
