@@ -14,7 +14,7 @@ toe clearance. If no frame fits, the list shows how close each one gets.
 |-|-|-|-|
 | Up, Down | choose a field | choose a frame | choose a setup to sketch |
 | digits, `.`, `-`, Backspace | type a value | | |
-| Left, Right | take off or add 1 mm | | |
+| Left, Right | take off or add 1 mm, or go to the next top spacer | | |
 | Enter | go to the next field | open the frame | |
 | Tab | go to the frames | go to the form | |
 | Escape | | | go back, as Backspace does too |
@@ -24,6 +24,11 @@ toe clearance. If no frame fits, the list shows how close each one gets.
 The rider's points are measured straight up and straight along from the center of the bottom
 bracket, and the form explains each field. Bar reach and rise start at 0, so the hands are at the
 stem's bar clamp until you change them.
+
+**Top spacer** is the thickness of one spacer that goes on top of the stem in every setup, or 0 for
+none. It has to be a thickness in spacers.csv, and it comes out of that stock, so there's one fewer
+for under the stem. It's shown as "On top". It doesn't raise the stem or count toward a frame's
+spacer limit, and "Spacers" always means those under the stem.
 
 **Room** is how far a setup can still go in every direction: the post down and up, the saddle back
 and forward on its rails, the spacers down and up, and to a shorter and a longer stem that can be
@@ -71,7 +76,7 @@ one decimal place at most, and angles are in degrees, with two.
 | | `wheel_radius` | to the outside of the tire, or of a fender |
 | | `lower_headset`, `upper_headset` | the height that each adds outside the head tube |
 | | `post_diameter` | the seatpost that it takes |
-| | `spacer_limit` | the tallest stack of spacers that's allowed |
+| | `spacer_limit` | the tallest stack of spacers that's allowed under the stem |
 | stems.csv | `name`, `length` | from the steerer's center to the bar's |
 | | `angle` | from square to the steerer, so -17 is level on a 73° head tube |
 | | `clamp_height` | how much steerer it covers |
@@ -88,7 +93,10 @@ These hold for any workshop and rider.
 
 **Setups**
 - Every setup uses a listed stem and a listed seatpost of the frame's diameter.
-- Its spacers are whole ones, no more of a size than you have, and within the frame's limit.
+- Its spacers are whole ones, and no more of a size than you have, counting the one on top. Those
+  under the stem are within the frame's limit.
+- A stem on a stack of a given height puts the hands in the same place, whatever is on top. With no
+  top spacer, the stacks are made from the whole stock.
 - Its seatpost is never raised past its minimum insertion.
 - Its room is exactly what its parts allow, in whole millimeters for the post and the rails, and to
   the shortest and the longest stem that can be fitted within 2° of its own. No other stem counts.
@@ -100,12 +108,13 @@ These hold for any workshop and rider.
 
 **The list**
 - A frame is listed as fitting exactly when some such setup meets both tolerances. That covers every
-  stem, every mix of spacers, and every whole millimeter of the post and the rails.
+  stem, every mix of spacers that leaves one for the top if it's needed, and every whole millimeter
+  of the post and the rails.
 - It's listed once, with the best of its setups. A post's other settings and a stem's other stacks
   aren't among those, even if they'd leave more room.
 - No frame or setup comes before one with more room, and both follow the order in NOTES.md. A
   frame's room is that of its best setup.
-- The list is always the one for the rider in the form.
+- The list is always the one for the rider and the top spacer in the form.
 - Opening a frame opens the selected one, and its setups are for that frame and that rider.
 
 **The toe**
@@ -135,14 +144,14 @@ then the new one. The limits in package.stet let the program write only drafts.c
   number's range is checked as it's read.
 - They end at the text and color of a cell in the list of fitting frames, a draft's toe clearance,
   the line about the toe and the foot's color. Handing those the right row or frame is only tested,
-  as are the keys and all else that's drawn. That includes a setup's details, the number in the line
-  about the toe, and that a toe that's clear isn't red.
+  as are the keys and all else that's drawn. That includes a setup's details, "On top", the number
+  in the line about the toe, and that a toe that's clear isn't red.
 - Also only tested: that ties keep the files' order, that no setup is listed twice, that a stack has
   the fewest spacers, and the closest frames when none fits.
 - For drafts, these are only tested: that a draft and a past frame come out with the very same
-  answers, how close a draft that doesn't fit gets, that tailoring's range is 40 mm, putting its
-  change into the form and into words, which names are refused, and that a failed save or a power
-  cut leaves the file whole.
+  answers, that it's handed the form's top spacer, how close a draft that doesn't fit gets, that
+  tailoring's range is 40 mm, putting its change into the form and into words, which names are
+  refused, and that a failed save or a power cut leaves the file whole.
 - They're about calls that return. Indexes and overflow are checked at run time, and that none of
   those checks fails is only tested.
 
