@@ -63,8 +63,8 @@
 - The rider isn't saved.
 
 ### The top spacer
-- It's 0, for none, or a thickness in spacers.csv. Any other number is a bad field. It goes on top of
-  the stem in every setup of every frame and draft, and isn't saved with a draft.
+- It's 0, for none, or a thickness in spacers.csv. Any other number is a bad field. It goes on top
+  of the stem in every setup of every frame and draft, and isn't saved with a draft.
 - The stack under the stem, its room and tailoring all use the spacers that are left. Rows of
   spacers.csv that have the same thickness give up just one between them.
 - A thickness that's listed with a count of 0 can be entered, but then nothing fits, and "no spacer"
