@@ -95,16 +95,17 @@ These hold for any workshop and rider.
 - Every setup uses a listed stem and a listed seatpost of the frame's diameter.
 - Its spacers are whole ones, and no more of a size than you have, counting the one on top. Those
   under the stem are within the frame's limit.
-- A stem on a stack of a given height puts the hands in the same place, whatever is on top. With no
-  top spacer, the stacks are made from the whole stock.
 - Its seatpost is never raised past its minimum insertion.
-- Its room is exactly what its parts allow, in whole millimeters for the post and the rails, and to
-  the shortest and the longest stem that can be fitted within 2° of its own. No other stem counts.
-- Its misses are its own, rounded up to 0.1 mm.
+- Its room is exactly the distance to each end of an adjustment. The post and the rails count in
+  whole millimeters. The spacers go from none to the tallest allowed stack. The stem goes from the
+  shortest to the longest that can be fitted within 2° of its own. You may not have the spacers or
+  the stems for the steps in between.
+- Its misses are the true distances from the rider's two points, rounded up to 0.1 mm.
 - A frame's setups pair every post that can work with every stem that can, each way up that it
   can. Each post is at its closest setting.
 - Each stem, each way up, is offered on one stack only. No allowed stack would put the hands closer,
   and none that's lower is as close.
+- The top spacer doesn't move the hands. With none on top, the whole stock can go under the stem.
 
 **The list**
 - A frame is listed as fitting exactly when some such setup meets both tolerances. That covers every
@@ -124,17 +125,18 @@ These hold for any workshop and rider.
 
 **Drafts**
 - A draft's best setup, and its setups when it's open, are those for the numbers in its form. They
-  come from the same search as a past frame's, with the same parts, so all that's said of setups
-  above holds for them. Its toe clearance is red if the toe can touch the tire.
+  come from the same search as a past frame's, so all that's said of setups above holds for them.
+- Its toe clearance is red if the toe can touch the tire.
 - The change that tailoring finds moves only the three tubes, leaves each a valid length, and gives
   a best setup with room of ±10 or more. It's said to clear the toe by 5 mm exactly when it does.
 - Tailoring gives up on the toe, or on the room, only if no change in its range gives it. No change
   that would do is smaller, or as small and ahead in a tie.
-- What a save gives to be written starts with every byte that it read from drafts.csv. Listing the
-  saved drafts changes no past frame, and nothing but a save writes a file.
+- A save only adds to the end of what it read from drafts.csv. Listing the saved drafts changes no
+  past frame, and nothing but a save writes a file.
 
 Every save also checks, before it writes, that the new file reads back as the earlier drafts and
-then the new one. The limits in package.stet let the program write only drafts.csv.
+then the new one. The limits in package.stet let the program write only drafts.csv, but if that's a
+link, a save writes the file that it leads to.
 
 ### Where the proofs stop
 - They take for granted the geometry that places the saddle, the hands, the axles and the rider's
@@ -148,10 +150,12 @@ then the new one. The limits in package.stet let the program write only drafts.c
   in the line about the toe, and that a toe that's clear isn't red.
 - Also only tested: that ties keep the files' order, that no setup is listed twice, that a stack has
   the fewest spacers, and the closest frames when none fits.
-- For drafts, these are only tested: that a draft and a past frame come out with the very same
-  answers, that it's handed the form's top spacer, how close a draft that doesn't fit gets, that
-  tailoring's range is 40 mm, putting its change into the form and into words, which names are
-  refused, and that a failed save or a power cut leaves the file whole.
+- For a draft, it's only tested that it gets your parts, the rider and the top spacer, and so has
+  the very same answers as a past frame. How close it gets when it doesn't fit is only tested too.
+- For tailoring, it's only tested that each change is tried on the draft's own numbers, that the
+  range is 40 mm, and that the change that's found reaches the form and the screen.
+- For saving, it's only tested that a blank or taken name is refused, that a link to one of your
+  four files is refused, and that a failed save or a power cut leaves the file whole.
 - They're about calls that return. Indexes and overflow are checked at run time, and that none of
   those checks fails is only tested.
 
