@@ -471,3 +471,17 @@ test "a draft can't fit under a top spacer that's out of stock, even if it's tai
   program.press("t\t")
   expect program.results().ends_with("Hands off no spacer No change gives room of ±10.")
 }
+
+test "a draft's number with anything else in it is a bad field" {
+  typed = each("53 5", "53x5", "53t5", "53s5")
+  var program = drafting("Cleo")
+  program.enter("Top tube", typed)
+  expect program.changes() == ["Top tube {typed}"] and program.red()[0] == typed
+  expect program.results().starts_with("Top tube needs ")
+}
+
+test "a paste replaces a draft's number" {
+  var program = drafting("Cleo")
+  program.enter("Top tube", samples.pasted("540"))
+  expect program.numbers().contains("Top tube 540 was 535") and program.shows("It fits.")
+}

@@ -100,3 +100,6 @@ pub fn drafts_file(names: [Str]) -> List<u8> {
   rows = names.map(name => "{name},530,73.5,545,145,73,410,70,370,45,339,12,15,27.2,40\n")
   concat(["{frame_columns}\n", rows.join("")])
 }
+
+// What a terminal sends when this text is pasted.
+pub fn pasted(text: Str) -> Text { "\x1b[200~{text}\x1b[201~" }

@@ -656,3 +656,42 @@ test "nothing fits under a top spacer that's out of stock, and the list says why
   expect right_panel(frame)[2..14].all(row => row.ends_with(" no spacer"))
   expect shows(topped("5" + left), "Bo's crit bike ±")
 }
+
+const to_hand_tolerance = rider_keys + down
+const to_crank_length = rider_keys + down.repeat(6)
+
+test "a key that can't be part of a number is ignored until I've begun one" {
+  expect screen_after(to_hand_tolerance + each("x", " ", "½")) == screen_after(to_hand_tolerance)
+}
+
+test "a number with anything else in it is a bad field, and shows what I typed" {
+  typed = each("2 1/2", "2½", "2cm", "2e1")
+  frame = frame_after(to_hand_tolerance + "x" + typed)
+  expect squeezed(frame.text()).contains("Hand tolerance {typed} │")
+  expect colored(frame, :red)[..2] == [typed, "Needs 0 to 3000 mm, with"]
+  expect frame.text().contains("All frames: 12")
+}
+
+test "a bad field can be corrected, and a space at its end doesn't count" {
+  keys = to_hand_tolerance + each("2 1/2\x7f\x7f\x7f\x7f.5", "2.5 ", "\x7f 2.5")
+  expect shows(keys, "Hand tolerance 2.5 │") and listed(screen_after(keys)) == ["Cleo", "Bo", "Eli"]
+}
+
+test "d is typed like any letter while there's no draft to start" {
+  expect shows("7d00", "Saddle height 7d00 │")
+}
+
+test "a paste replaces the field's text, and the same field stays chosen" {
+  frame = frame_after(to_crank_length + each("", "16") + samples.pasted(each("175\n", " 175\r\n")))
+  expect squeezed(ui.highlighted_text(frame)).starts_with("Crank length 175")
+  expect right_panel(frame)[1] == "Cleo's road 52 ±10 0.4 0.6 -16.5"
+  expect shows(to_crank_length + samples.pasted("172,5"), "Crank length 172.5 │")
+}
+
+test "nothing in a paste is a command" {
+  var app = App.new(load.read_workshop("shop")), session = ui.Session.new((80, 24))
+  session.send_keys(to_crank_length + samples.pasted(each("17q5", "17d5", "17\r5", "17\t5")))
+  expect render(edit session, edit app).text().contains("All frames: 12")
+  expect app.form.selected is :crank_length and app.form.is_invalid(:crank_length)
+  expect not session.has_quit() and app.draft is none and session.focused_name() == "rider"
+}
