@@ -82,8 +82,9 @@ test "a thousands separator isn't taken for a decimal point" {
 }
 
 // Reads a number in tenths, a key at a time: a minus sign if any, digits, and then perhaps a point
-// or a comma and one more digit.
-fn model_tenths(keys: Str) -> Int? {
+// or a comma and one more digit. Spaces at its ends don't count.
+fn model_tenths(typed: Str) -> Int? {
+  keys = typed.trim()
   var tenths = 0, has_digit = false, has_point = false, is_finished = false
   for key in keys.trim_prefix("-").chars {
     if is_finished { return none }
@@ -102,10 +103,13 @@ fn model_tenths(keys: Str) -> Int? {
 test "any five keys give the number that they spell, or none" {
   var entries: List<Text> = [""]
   for _ in 0..5 {
-    entries = entries.flat_map(entry => "013.,-".chars.map(key => "{entry}{key}"))
+    entries = entries.flat_map(entry => "013.,- e+".chars.map(key => "{entry}{key}"))
     for entry in entries {
-      form = filled([entry, entry])
+      var form = filled([])
       for (field, lowest) in [(Field.saddle_height, 0), (Field.saddle_setback, -30_000)] {
+        form.select(field)
+        form.backspace()  // This begins the number, so that its first key can be any.
+        for key in entry.chars { form.type_char(key) }
         expected = if model_tenths(entry) is some(n) and lowest <= n <= 30_000 { n } else { none }
         expect (entry, form.value(field)?.units) == (entry, expected)
       }
@@ -145,6 +149,8 @@ test "a nudge goes to the next thinner or thicker top spacer, from any number" {
     ("-3", "-3", "0"),
     ("9999", "10", "9999"),
     ("-", "-", "-"),
+    ("7 ", "5", "10"),
+    ("7e0", "7e0", "7e0"),
   )
   expect (nudged(keys, -1), nudged(keys, 1)) == (thinner, thicker)
 }
