@@ -26,6 +26,7 @@
     fails. My four own files are never written.
 13. With Top spacer at 0, every answer is as it would be with no such field.
 14. The hands are placed by the spacers under the stem alone.
+15. Once I've begun a number, no character is dropped to make it another number.
 
 ## Other rules that a user would notice
 - A tolerance is a straight-line distance, and a point that's exactly that far away meets it.
@@ -53,10 +54,15 @@
 - Lengths go up to 3,000 mm, tube angles from 30° to 90°, and stem angles to 90° either way. One bad
   row stops the program with its file and line.
 - The files have to be UTF-8, and no two columns can have the same name, even ones that aren't used.
-- The first character typed in a field replaces its number, each time you come to it. Backspace
-  edits the number instead.
+- A digit, `.`, `,` or `-` begins a new number in a field, each time I come to it and after Left or
+  Right. Backspace or a paste begins by editing instead. Until then, other characters are ignored.
+- Once I've begun, every character that isn't a command goes into the field. `d`, `t` and `s` are
+  commands only while the bottom line names them, so an angle of `7t2` is bad, and isn't 72.
+- A paste replaces the field's text, less the spaces, tabs and line breaks at its ends. Nothing in
+  it is a command, and what I type next is added to it.
+- A field's number has only those four kinds of character, so `2e1` and `+5` are refused. Spaces at
+  its ends don't count.
 - In the form a comma is a decimal point, and only one digit can follow it, so 1,000 is refused.
-  Keys that can't be part of a number are ignored, and so is a paste.
 - A blank or bad field in the form brings back the whole list. Only a frame that fits can be opened.
 - A part's name is cut short if the screen has no room for it, so that the numbers and "flipped"
   stay in sight. A stem's angle is shown as it's listed, before any flip.

@@ -23,7 +23,8 @@ toe clearance. If no frame fits, the list shows how close each one gets.
 
 The rider's points are measured straight up and straight along from the center of the bottom
 bracket, and the form explains each field. Bar reach and rise start at 0, so the hands are at the
-stem's bar clamp until you change them.
+stem's bar clamp until you change them. You can also paste a number, which replaces the field's.
+Anything else in a number, as in `2 1/2` or `2cm`, makes the field red until you correct it.
 
 **Top spacer** is the thickness of one spacer that goes on top of the stem in every setup, or 0 for
 none. It has to be a thickness in spacers.csv, and it comes out of that stock, so there's one fewer

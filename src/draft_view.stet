@@ -3,7 +3,6 @@ import extra/term_ui as ui
 import extra/tui { Style }
 import ./app { App }
 import ./draft { Draft, Results, Tailored }
-import ./entries { number_keys }
 import ./frame_form { Field, FrameForm }
 import ./frame_view { stem_text }
 import ./geometry { nearest_mm }
@@ -76,10 +75,6 @@ fn numbers(edit draft: Draft) {
   ui.text("Up, Down and Enter choose a number. Type a new one, in mm or degrees.", style: muted)
 
   if row != Int(form.selected) { draft.edit_form(typed => typed.select(Field.all[row])) }
-  for char in number_keys.chars {
-    if ui.is_pressed(:char(char)) { draft.edit_form(typed => typed.type_char(char)) }
-  }
-
   if ui.is_pressed(:backspace) { draft.edit_form(typed => typed.backspace()) }
   if ui.is_pressed(:enter) {
     draft.edit_form(typed => typed.select(Field.all.get(row + 1) else Field.all[row]))

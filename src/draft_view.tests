@@ -152,7 +152,7 @@ test "a blank or bad field is explained in place of the results, wherever I go n
 
 test "numbers are typed as the rider's are" {
   var program = drafting("Cleo")
-  program.press("52x0,5\r{right}\r{backspace}9\r{right}{right}")
+  program.press("x520,5\r{right}\r{backspace}9\r{right}{right}")
   expect program.numbers().starts_with(
     "Seat tube 520.5 was 510 Seat angle 74.1 was 74 Top tube 539 was 535 Head tube 137 was 135 "
   )
@@ -294,7 +294,7 @@ test "tailoring starts from the present numbers, and its report goes once one ch
 
 test "a draft that's bad can't be tailored" {
   var program = drafting("Dev")
-  program.enter("Head angle", "91t")
+  program.enter("Head angle", "91\rt")
   expect program.changes() == ["Head angle 91"] and not program.shows("ailor")
 }
 
@@ -358,7 +358,7 @@ test "a draft that doesn't fit can be saved, and leads to the list even from an 
 
 test "a draft that's bad can't be saved" {
   var program = drafting("Cleo")
-  program.enter("Chainstay", "72sx\r")
+  program.enter("Chainstay", "72" + each("", "\r") + "sx\r")
   expect not program.shows("ave") and not Fs.files.has("shop/drafts.csv")
 }
 
@@ -405,7 +405,7 @@ test "no keys or clicks break a draft's screens, or change what was there" (choi
   var program = drafting("Cleo")
   frames = copy program.app.shop.frames
   for choice in choices {
-    events = program.session.active_events()
+    events = program.session.active_events() + samples.typing_events()
     program.session.send_event(events[choice % events.size])
 
     // A name is the one thing that no listed event types.
@@ -473,15 +473,25 @@ test "a draft can't fit under a top spacer that's out of stock, even if it's tai
 }
 
 test "a draft's number with anything else in it is a bad field" {
-  typed = each("53 5", "53x5", "53t5", "53s5")
+  // An angle of 7 is bad, so t and s aren't commands there.
+  (label, typed) =
+    each(("Top tube", "53 5"), ("Top tube", "53x5"), ("Head angle", "7t2"), ("Head angle", "7s2"))
   var program = drafting("Cleo")
-  program.enter("Top tube", typed)
-  expect program.changes() == ["Top tube {typed}"] and program.red()[0] == typed
-  expect program.results().starts_with("Top tube needs ")
+  program.enter(label, typed)
+  expect program.changes() == ["{label} {typed}"] and program.red().has(typed)
+  expect program.results().starts_with("{label} needs ")
 }
 
 test "a paste replaces a draft's number" {
   var program = drafting("Cleo")
   program.enter("Top tube", samples.pasted("540"))
   expect program.numbers().contains("Top tube 540 was 535") and program.shows("It fits.")
+}
+
+test "a paste changes no number while the focus is elsewhere" {
+  var program = start()
+  program.press(each("", "\r", "d\t", "ds"))
+  program.press(samples.pasted("540"))
+  expect program.app.form == start().app.form
+  expect program.app.draft is none or program.app.draft?.form.text(:seat_tube) == "510"
 }

@@ -1,26 +1,36 @@
 // The numbers in a form's fields, as they're being typed.
+import unicode
 
-// The keys that can be part of a number.
-pub const number_keys = "0123456789.,-"
+pub type Input = key(Char) | paste(Text)
+
+fn can_be_in_number(char: Char) -> Bool { char is '0'..='9' | '.' | ',' | '-' }
+
+// The standard readers also take an exponent, and so would read a slip such as 2e1 as 20.
+pub fn has_only_number_keys(text: Str) -> Bool { text.chars.all(char => can_be_in_number(char)) }
 
 pub type Entries {
   texts: List<Text>,
-  // The first key in a field replaces what was there, and later ones add to it.
+  // The first key of a number replaces what was there, and any key after that adds to it.
   is_typing: Bool = false,
 }
 
 pub fn Entries.new(take texts: List<Text>) -> Entries { Entries { texts } }
 
-pub fn Entries.text(self, row: Size) -> Str { @texts[row] }
+// Spaces at its ends don't count. They're stored, since the next key may put them in the middle.
+pub fn Entries.text(self, row: Size) -> Str { unicode.trim(@texts[row]) }
 
 pub fn Entries.stop_typing(edit self) { @is_typing = false }
 
-pub fn Entries.type_char(edit self, row: Size, char: Char) {
-  edit text = @texts[row]
-  if not @is_typing { text.clear() }
+pub fn Entries.enter(edit self, row: Size, input: Input) {
+  text = match input {
+    :key(char) if @is_typing => "{@texts[row]}{char}"
+    :key(char) if can_be_in_number(char) => "{char}"
+    :key(_) => return
+    :paste(pasted) => Text(unicode.trim(pasted))
+  }
 
-  // If a decimal comma were ignored, 72,5 would be read as 725.
-  text.push_char(if char == ',' { '.' } else { char })
+  // A comma is a decimal point.
+  @texts[row] = text.replace(",", ".")
   @is_typing = true
 }
 
@@ -33,6 +43,8 @@ pub fn Entries.set(edit self, row: Size, text: Str) { @texts[row] = text }
 
 // Returns none unless the text is a number with no more places than a D has.
 pub fn read_number<D: Decimal>(text: Str) -> D? {
+  if not has_only_number_keys(text) { return none }
+
   // D.read drops extra places if they're zeros, and so would take 1,000 for 1.
   if text.cut('.') is (_, some(places)) and places.size > D.places { return none }
 

@@ -1,5 +1,5 @@
 // The rider's measurements, as they're being typed.
-import ./entries { Entries, read_number }
+import ./entries { Entries, Input, has_only_number_keys, read_number }
 import ./rider { Rider }
 import ./spacers { Spacer }
 import ./units { Length, Mm, Offset }
@@ -105,7 +105,7 @@ pub fn Form.select(edit self, field: Field) {
 
 pub fn Form.stop_typing(edit self) { @entries.stop_typing() }
 
-pub fn Form.type_char(edit self, char: Char) { @entries.type_char(Int(@selected), char) }
+pub fn Form.enter(edit self, input: Input) { @entries.enter(Int(@selected), input) }
 
 pub fn Form.backspace(edit self) { @entries.backspace(Int(@selected)) }
 
@@ -122,6 +122,8 @@ pub fn Form.nudge(edit self, step: Mm) {
 // Goes to the next thicker or thinner choice, if there is one. It starts from any number at all, so
 // that's read as a float, which takes one that's out of range or has too many places.
 fn Form.nudge_top_spacer(edit self, is_thicker: Bool) {
+  if not has_only_number_keys(@text(:top_spacer)) { return }
+
   typed = @text(:top_spacer).to_float() else return
   next = if is_thicker {
     @top_spacers.value.filter(choice => F64(choice) > typed).min()

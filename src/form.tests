@@ -10,7 +10,7 @@ fn filled(entries: [Str], spacers: [Spacer] = stock) -> Form {
   var form = Form.new(spacers)
   for at, entry in entries {
     form.select(Field.all[at])
-    for char in entry.chars { form.type_char(char) }
+    for char in entry.chars { form.enter(:key(char)) }
   }
 
   form
@@ -52,7 +52,7 @@ test "a minus sign in any field gives a rider only if it's signed" {
   field = each(Field.all)
   var form = filled(["1", "1", "1", "1"])
   form.select(field)
-  for char in "-4".chars { form.type_char(char) }
+  for char in "-4".chars { form.enter(:key(char)) }
   expect (form.rider() is not none) == field.is_signed
 }
 
@@ -60,10 +60,10 @@ test "typing replaces a value, and Backspace corrects it" {
   var form = filled(["690"])
   form.select(:saddle_height)
   form.backspace()
-  form.type_char('5')
+  form.enter(:key('5'))
   expect form.text(:saddle_height) == "695"
   form.select(:hand_tolerance)
-  form.type_char('7')
+  form.enter(:key('7'))
   expect form.text(:hand_tolerance) == "7"
 }
 
@@ -109,7 +109,7 @@ test "any five keys give the number that they spell, or none" {
       for (field, lowest) in [(Field.saddle_height, 0), (Field.saddle_setback, -30_000)] {
         form.select(field)
         form.backspace()  // This begins the number, so that its first key can be any.
-        for key in entry.chars { form.type_char(key) }
+        for key in entry.chars { form.enter(:key(key)) }
         expected = if model_tenths(entry) is some(n) and lowest <= n <= 30_000 { n } else { none }
         expect (entry, form.value(field)?.units) == (entry, expected)
       }
@@ -121,7 +121,7 @@ test "any five keys give the number that they spell, or none" {
 fn topped(keys: Str, spacers: [Spacer] = stock) -> Form {
   var form = filled(["1", "1", "1", "1"], spacers)
   form.select(:top_spacer)
-  for char in keys.chars { form.type_char(char) }
+  for char in keys.chars { form.enter(:key(char)) }
   form
 }
 

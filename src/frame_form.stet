@@ -1,5 +1,5 @@
 // A draft's fourteen numbers, as they're being typed.
-import ./entries { Entries, read_number }
+import ./entries { Entries, Input, read_number }
 import ./units { Degrees, Length, Mm, Offset, PositiveLength, TubeAngle }
 import ./workshop { Frame, can_reach_axle }
 
@@ -140,7 +140,7 @@ pub fn FrameForm.select(edit self, field: Field) {
 
 pub fn FrameForm.stop_typing(edit self) { @entries.stop_typing() }
 
-pub fn FrameForm.type_char(edit self, char: Char) { @entries.type_char(Int(@selected), char) }
+pub fn FrameForm.enter(edit self, input: Input) { @entries.enter(Int(@selected), input) }
 
 pub fn FrameForm.backspace(edit self) { @entries.backspace(Int(@selected)) }
 

@@ -4,7 +4,7 @@ import ./samples { road_frame }
 fn typed(field: Field, keys: Str) -> FrameForm {
   var form = FrameForm.new(road_frame())
   form.select(field)
-  for char in keys.chars { form.type_char(char) }
+  for char in keys.chars { form.enter(:key(char)) }
   form
 }
 

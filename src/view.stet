@@ -3,7 +3,7 @@ import extra/term_ui as ui
 import extra/tui { Style }
 import ./app { App, Search }
 import ./draft_view
-import ./entries { number_keys }
+import ./entries { Input }
 import ./form { Field, Form, hint }
 import ./frame_view
 import ./geometry { Skeleton, nearest_mm }
@@ -22,6 +22,28 @@ pub fn show(edit app: App, folder: Path) {
   if app.draft is none { frames_screen(edit app) } else { draft_view.show(edit app, folder) }
   if ui.is_pressed(:char('q'), help: "quit") { ui.quit() }
   ui.key_help()
+
+  // This has to come after every command, so that it gets just the keys that none of them took.
+  ui.on_event(event => enter_in_field(edit app, event))
+}
+
+// Returns false unless it's a character or a paste, and a form has the focus.
+fn enter_in_field(edit app: App, event: tui.Event) -> Bool {
+  input = match event {
+    :key(:char(char), :plain) => Input.key(char)
+    :paste(text) => Input.paste(text)
+    else => return false
+  }
+
+  if ui.has_focus("rider") {
+    app.edit_form(typed => typed.enter(input))
+  } else if edit app.draft is some(draft) and ui.has_focus("numbers") {
+    draft.edit_form(typed => typed.enter(input))
+  } else {
+    return false
+  }
+
+  true
 }
 
 fn frames_screen(edit app: App) {
@@ -61,10 +83,6 @@ fn rider_form(edit app: App) {
 
   if row != Int(form.selected) { app.edit_form(typed => typed.select(Field.all[row])) }
   if not ui.has_focus("rider") { app.edit_form(typed => typed.stop_typing()) }
-  for char in number_keys.chars {
-    if ui.is_pressed(:char(char)) { app.edit_form(typed => typed.type_char(char)) }
-  }
-
   if ui.is_pressed(:backspace) { app.edit_form(typed => typed.backspace()) }
   if ui.is_pressed(:enter, help: "next") {
     next = Field.all.get(row + 1)

@@ -140,7 +140,7 @@ test "no keys or clicks break the screen" (starts_open: Bool, choices: List<u8>)
   session.send_keys(if starts_open { open_keys } else { rider_keys })
   _ = render(edit session, edit app)
   for choice in choices {
-    events = session.active_events()
+    events = session.active_events() + samples.typing_events()
     session.send_event(events[choice % events.size])
     _ = render(edit session, edit app)
     expect app.search?.rider == app.form.rider()
