@@ -495,3 +495,12 @@ test "a paste changes no number while the focus is elsewhere" {
   expect program.app.form == start().app.form
   expect program.app.draft is none or program.app.draft?.form.text(:seat_tube) == "510"
 }
+
+test "a draft's seat tube and top tube have to be 100 mm or more" {
+  label = each("Seat tube", "Top tube")
+  var program = drafting("Cleo")
+  program.enter(label, "99.9")
+  expect program.results() == "{label} needs 100 to 3000 mm, with one decimal place at most."
+  program.enter(label, "\x7f\x7f\x7f\x7f100{left}")
+  expect program.changes() == ["{label} 100"] and program.shows("It doesn't fit.")
+}

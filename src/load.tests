@@ -1,4 +1,5 @@
 import ./samples
+import ./units
 
 with Fs, Disk = samples.example_disk()
 
@@ -91,4 +92,31 @@ test "a drafts.csv that can't be read isn't taken for a missing one" {
   Fs.files["shop/drafts.csv"] = samples.drafts_file(["Road"])
   Fs.denied = ["shop/drafts.csv"]
   expect refusal() == "shop/drafts.csv: access is denied"
+}
+
+test "a stem's angle that's marked from the steerer is refused, with how to write it" {
+  edit_file("stems.csv", ",70,-6,", ",70,{each("84", "-73", "45.01", "-45.01")},")
+  expect refusal()
+    == "shop/stems.csv: angle: must be -45 to 45, so write a stem marked 84° as -6, on line 2"
+}
+
+test "a stem's angle can be 45° either way" {
+  angle: Int = each(45, -45)
+  edit_file("stems.csv", ",70,-6,", ",70,{angle},")
+  expect read_workshop("shop").stems[0].angle == units.Degrees(angle)
+}
+
+test "a seat tube or a top tube in centimeters is refused, in a past frame or a draft" {
+  (column, numbers) = each(("seat_tube", "51,74,535"), ("top_tube", "510,74,99.9"))
+  file = each("frames.csv", "drafts.csv")
+  Fs.files["shop/drafts.csv"] = Fs.files["shop/frames.csv"]
+  edit_file(file, "510,74,535", numbers)
+  expect refusal()
+    == "shop/{file}: {column}: must be 100 to 3000, since lengths are in millimeters, on line 4"
+}
+
+test "a seat tube and a top tube can be 100 mm" {
+  edit_file("frames.csv", "510,74,535", "100,74,100")
+  Fs.files["shop/drafts.csv"] = Fs.files["shop/frames.csv"]
+  expect read_workshop("shop").frames.count(frame => frame.seat_tube + frame.top_tube == 200) == 2
 }
