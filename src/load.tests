@@ -120,3 +120,19 @@ test "a seat tube and a top tube can be 100 mm" {
   Fs.files["shop/drafts.csv"] = Fs.files["shop/frames.csv"]
   expect read_workshop("shop").frames.count(frame => frame.seat_tube + frame.top_tube == 200) == 2
 }
+
+type RealTube = Int where 100 <= it <= 999
+type RealStemAngle = Int where -44 <= it <= 44
+
+test "any real tube is read in millimeters, and refused in other units" (mm: RealTube) {
+  (before, after) = each(("", ",74,535"), ("510,74,", ""))
+  mm_per_unit = each(1.0, 10.0, 25.4)
+  edit_file("frames.csv", "510,74,535", "{before}{(F64(mm) / mm_per_unit).to_fixed(1)}{after}")
+  expect refusal().contains(if mm_per_unit == 1.0 { "accepted" } else { "in millimeters" })
+}
+
+test "any real stem is read from square, and refused from the steerer" (angle: RealStemAngle) {
+  square = each(0, 90, -90)
+  edit_file("stems.csv", ",70,-6,", ",70,{square + angle},")
+  expect refusal().contains(if square == 0 { "accepted" } else { "84° as -6" })
+}

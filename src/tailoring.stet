@@ -25,7 +25,7 @@ pub fn changed(frame: Frame, change: Change) -> Frame? {
   spec seat = frame.seat_tube.units + 10 * change.seat
   spec top = frame.top_tube.units + 10 * change.top
   spec head = frame.head_tube.units + 10 * change.head
-  claim (result is not none) == (0 < seat <= 30_000 and 0 < top <= 30_000 and 0 < head <= 30_000)
+  claim (result is not none) == (1000 <= seat <= 30_000 and 1000 <= top <= 30_000 and 0 < head <= 30_000)
   claim if result is some(new) {
     new.seat_tube.units == seat
       and new.top_tube.units == top

@@ -25,6 +25,9 @@ pub data Frame {
 
 pub Frame is Csv { is_saved = true }
 
+// However a frame was made, neither tube is so short that it could be in centimeters or inches.
+claim every frame: Frame { frame.seat_tube >= 100 and frame.top_tube >= 100 }
+
 pub fn can_reach_axle(chainstay: PositiveLength, bb_drop: Offset) -> Bool {
   -chainstay < bb_drop < chainstay
 }
@@ -38,6 +41,9 @@ pub data Stem {
 }
 
 pub Stem is Csv
+
+// No stem is so steep that its angle could have been measured from the steerer.
+claim every stem: Stem { -45 <= stem.angle <= 45 }
 
 pub data Seatpost {
   name: Name,
