@@ -51,8 +51,6 @@
 - Toe clearance is the narrowest gap in a turn of the cranks, seen from the side with the foot
   level. It ignores how far out the foot is, so a small overlap may miss the tire on the road.
 - A miss is rounded up to 0.1 mm, and toe clearance is rounded down.
-- Lengths go up to 3,000 mm, tube angles from 30° to 90°, and stem angles to 90° either way. One bad
-  row stops the program with its file and line.
 - The files have to be UTF-8, and no two columns can have the same name, even ones that aren't used.
 - A digit, `.`, `,` or `-` begins a new number in a field, each time I come to it and after Left or
   Right. Backspace or a paste begins by editing instead. Until then, other characters are ignored.

@@ -65,6 +65,10 @@ Copy the folder `example`, edit its four CSV files, and give its name in place o
 only read. Every column below is needed, and any others are ignored. Lengths are in millimeters, with
 one decimal place at most, and angles are in degrees, with two.
 
+Lengths go up to 3,000 mm, and a seat tube and a top tube each have to be 100 mm or more, in a draft
+too. Tube angles go from 30° to 90°, and a stem's angle is within 45° either way. Nothing is
+converted: one bad row stops the program with its file and line.
+
 | File | Column | What it is |
 |-|-|-|
 | frames.csv | `name` | |
@@ -79,7 +83,7 @@ one decimal place at most, and angles are in degrees, with two.
 | | `post_diameter` | the seatpost that it takes |
 | | `spacer_limit` | the tallest stack of spacers that's allowed under the stem |
 | stems.csv | `name`, `length` | from the steerer's center to the bar's |
-| | `angle` | from square to the steerer, so -17 is level on a 73° head tube |
+| | `angle` | from square to the steerer, so a stem marked 84° is -6, and -17 is level on a 73° head tube |
 | | `clamp_height` | how much steerer it covers |
 | | `flips` | `yes` if it may be turned over, or `no` |
 | spacers.csv | `thickness`, `count` | a size, and how many you have |

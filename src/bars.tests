@@ -107,7 +107,7 @@ const neither_stem = Room { less: 0, more: 0 }
 
 test "another stem counts as room up to exactly 2° away, on either side" {
   expect stem_room(-6, false, each(-8, -6, -4), each(false, true)) == both_stems
-  expect stem_room(-6, false, each(-8.01, -3.99, -90, 90), each(false, true)) == neither_stem
+  expect stem_room(-6, false, each(-8.01, -3.99, -45, 45), each(false, true)) == neither_stem
 }
 
 test "another stem counts the other way up only if it may be flipped" {

@@ -1,14 +1,14 @@
 // A draft's fourteen numbers, as they're being typed.
 import ./entries { Entries, Input, read_number }
-import ./units { Degrees, Length, Mm, Offset, PositiveLength, TubeAngle }
+import ./units { Degrees, Length, Mm, Offset, PositiveLength, TubeAngle, TubeLength }
 import ./workshop { Frame, can_reach_axle }
 
-pub type Kind = positive | length | offset | angle
+pub type Kind = tube | positive | length | offset | angle
 
 pub table Field | label: Str      | kind: Kind {
-  seat_tube     | "Seat tube"     | :positive
+  seat_tube     | "Seat tube"     | :tube
   seat_angle    | "Seat angle"    | :angle
-  top_tube      | "Top tube"      | :positive
+  top_tube      | "Top tube"      | :tube
   head_tube     | "Head tube"     | :positive
   head_angle    | "Head angle"    | :angle
   chainstay     | "Chainstay"     | :positive
@@ -45,6 +45,7 @@ fn Field.text_in(self, frame: Frame) -> Text {
 // Returns the number in its shortest spelling, or none unless it's one in this kind's range.
 fn Kind.tidied(self, text: Str) -> Text? {
   match self {
+    :tube => TubeLength.of(try read_number<Mm>(text))?.short_text()
     :positive => PositiveLength.of(try read_number<Mm>(text))?.short_text()
     :length => Length.of(try read_number<Mm>(text))?.short_text()
     :offset => Offset.of(try read_number<Mm>(text))?.short_text()
@@ -54,6 +55,7 @@ fn Kind.tidied(self, text: Str) -> Text? {
 
 fn Kind.range_text(self) -> Text {
   lowest = match self {
+    :tube => "{units.shortest_tube}"
     :positive => "0.1"
     :length => "0"
     :offset => "{-units.longest}"

@@ -24,8 +24,8 @@ fn read_as_row(field: Field, entry: Str) -> Frame? {
 
 test "each field takes just what its column of a frame's row does" {
   field = each(Field.all)
-  entries = "-3000.1 -3000 -410 -409.9 -0.1 0 0.1 29.99 30 70 70.1 72.25 72.255 90 90.01 409.9 410 "
-    + "3000 3000.1 - 7-2 7.2.5"
+  entries = "-3000.1 -3000 -410 -409.9 -0.1 0 0.1 29.99 30 70 70.1 72.25 72.255 90 90.01 99.9 100 "
+    + "409.9 410 3000 3000.1 - 7-2 7.2.5"
   for entry in entries.words() {
     form = typed(field, entry)
     expect (entry, form.frame()) == (entry, read_as_row(field, entry))
@@ -42,7 +42,9 @@ test "a problem names the field and its limits" {
   expect typed(:head_angle, "91").problem(:head_angle)
     == "Head angle needs 30° to 90°, with two decimal places at most."
   expect typed(:top_tube, "0").problem(:top_tube)
-    == "Top tube needs 0.1 to 3000 mm, with one decimal place at most."
+    == "Top tube needs 100 to 3000 mm, with one decimal place at most."
+  expect typed(:head_tube, "0").problem(:head_tube)
+    == "Head tube needs 0.1 to 3000 mm, with one decimal place at most."
   expect typed(:chainstay, "70").problem(each(Field.chainstay, Field.bb_drop))
     == "The chainstay has to be longer than the drop."
 }
@@ -55,7 +57,8 @@ test "the starting value is given only while the number differs" {
 test "a nudge is 1 mm or 0.1°, stays in range, and leaves a bad field alone" {
   (field, entry, steps, expected) = each(
     (Field.top_tube, "545.5", 1, "546.5"),
-    (Field.top_tube, "1", -1, "1"),
+    (Field.top_tube, "100.9", -1, "100.9"),
+    (Field.head_tube, "1", -1, "1"),
     (Field.top_tube, "0", 1, "0"),
     (Field.fork_rake, "0", -1, "-1"),
     (Field.head_angle, "72.25", -1, "72.15"),

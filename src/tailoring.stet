@@ -7,7 +7,7 @@ import ./saddle
 import ./setups { offers_room }
 import ./toe
 import ./trial { Trial }
-import ./units { Mm, PositiveLength }
+import ./units { Mm, PositiveLength, TubeLength }
 import ./workshop { Frame }
 
 pub const farthest_move = 40
@@ -25,7 +25,8 @@ pub fn changed(frame: Frame, change: Change) -> Frame? {
   spec seat = frame.seat_tube.units + 10 * change.seat
   spec top = frame.top_tube.units + 10 * change.top
   spec head = frame.head_tube.units + 10 * change.head
-  claim (result is not none) == (1000 <= seat <= 30_000 and 1000 <= top <= 30_000 and 0 < head <= 30_000)
+  claim (result is not none)
+    == (1000 <= seat <= 30_000 and 1000 <= top <= 30_000 and 0 < head <= 30_000)
   claim if result is some(new) {
     new.seat_tube.units == seat
       and new.top_tube.units == top
@@ -40,8 +41,8 @@ pub fn changed(frame: Frame, change: Change) -> Frame? {
 
   Frame {
     ..frame,
-    seat_tube: try PositiveLength.of(frame.seat_tube + Mm(change.seat)),
-    top_tube: try PositiveLength.of(frame.top_tube + Mm(change.top)),
+    seat_tube: try TubeLength.of(frame.seat_tube + Mm(change.seat)),
+    top_tube: try TubeLength.of(frame.top_tube + Mm(change.top)),
     head_tube: try PositiveLength.of(frame.head_tube + Mm(change.head)),
   }
 }

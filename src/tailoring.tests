@@ -55,6 +55,11 @@ test "a tube stays a valid length" {
   expect upright(short_head) == (0, 0, -4, true)
   expect upright(Frame { ..short_head, head_tube: 4, fork_length: 531 }) is none
 
+  short_top = Frame { ..upright_frame(), top_tube: 110 }
+  near = Rider { ..small_footed(), hand_reach: 197 }
+  expect upright(short_top, near) is some((0, -10, 0, _))
+  expect upright(short_top, Rider { ..near, hand_reach: 196 }) is none
+
   long_top = Frame { ..upright_frame(), top_tube: 2990 }
   far = Rider { ..small_footed(), hand_reach: 3000, bar_reach: -103 }
   expect upright(long_top, far) == (0, 10, 0, true)

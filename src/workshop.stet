@@ -1,15 +1,15 @@
 // What the builder has: her frames and her parts. README.md says how each is measured.
 import csv { Csv }
 import ./spacers { Spacer, Stack, has_every_height_under, is_built_from, leaves_one, stacks_under }
-import ./units { Length, Offset, PositiveLength, StemAngle, TubeAngle }
+import ./units { Length, Offset, PositiveLength, StemAngle, TubeAngle, TubeLength }
 
 pub type Name = Text where not it.is_blank(), "can't be blank"
 
 pub data Frame {
   name: Name,
-  seat_tube: PositiveLength,
+  seat_tube: TubeLength,
   seat_angle: TubeAngle,
-  top_tube: PositiveLength,
+  top_tube: TubeLength,
   head_tube: PositiveLength,
   head_angle: TubeAngle,
   chainstay: PositiveLength,
