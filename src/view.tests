@@ -695,3 +695,34 @@ test "nothing in a paste is a command" {
   expect app.form.selected is :crank_length and app.form.is_invalid(:crank_length)
   expect not session.has_quit() and app.draft is none and session.focused_name() == "rider"
 }
+
+// Stocks three stems that are sized in inches, and these rows of spacers.csv. Returns the keys that
+// enter the rider, with this hand height and top spacer, and select Dev's frame.
+fn select_with_inch_stems(spacer_rows: Str, hand_height: Int, top: Str) -> Text {
+  Fs.files["shop/stems.csv"] = concat([
+    "name,length,angle,clamp_height,flips\n",
+    "A,88.9,-7.25,42,yes\nB,101.6,-7.25,42,yes\nC,127,-7.25,42,yes\n",
+  ])
+  Fs.files["shop/spacers.csv"] = concat(["thickness,count\n", spacer_rows.replace(" ", "\n")])
+  keys = topped(top, "700\r205\r{hand_height}\r455\r")
+  row = listed(screen_after(keys)).find("Dev") else panic("the frame is listed")
+  keys + "\t" + down.repeat(row)
+}
+
+test "four sizes of spacer and a flipped stem leave the misses in sight" {
+  keys = select_with_inch_stems("10,2 5,1 2.5,2 1.5,1", 655, "2.5")
+  details = right_panel(frame_after(keys + "\r", (each(80, 120), 24))).join(" ")
+  expect details.contains("Spacers 1×10 + 1×5 + 1×2.5 + 1×1.5 room")
+  expect details.contains(
+    "Stem B 101.6 at -7.25°, flipped room 12.7 shorter, 25.4 longer On top 2.5 "
+      + "Off by saddle 0.6, hands 0.5"
+  )
+  expect shows(keys + "d", "Draft from Dev's") and shows(keys + "d", "On top 2.5 ")
+}
+
+test "seven sizes of spacer leave the top spacer in sight" {
+  keys = select_with_inch_stems("10,2 5,1 2.5,1 1.5,1 0.5,1 0.3,1 0.2,1", 657, "10")
+  details = right_panel(frame_after(keys + "\r")).join(" ")
+  expect details.contains("1×10 + 1×5 + 1×2.5 + 1×1.5 + 1×0.5 + 1×0.3 + 1×0.2 room 20 down, 0 up")
+  expect details.contains("On top 10 Off by saddle 0.6, hands 1.0")
+}
