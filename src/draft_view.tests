@@ -504,3 +504,11 @@ test "a draft's seat tube and top tube have to be 100 mm or more" {
   program.enter(label, "\x7f\x7f\x7f\x7f100{left}")
   expect program.changes() == ["{label} 100"] and program.shows("It doesn't fit.")
 }
+
+test "a draft's results have all of its stem's numbers, however long they are" {
+  (length, angle) = (each("88.9", "2999.9"), each("-6", "-44.99"))
+  Fs.files["shop/stems.csv"] =
+    concat(["name,length,angle,clamp_height,flips\n", "A,{length},{angle},40,yes\n"])
+  var program = drafting("Cleo", "700 205 3000 1500 5 3000")
+  expect program.results().contains("Stem A {length} at {angle}°, flipped Spacers")
+}
