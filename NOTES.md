@@ -27,6 +27,7 @@
 13. With Top spacer at 0, every answer is as it would be with no such field.
 14. The hands are placed by the spacers under the stem alone.
 15. Once I've begun a number, no character is dropped to make it another number.
+16. At 80 by 24 or more, a setup's details never lose a line.
 
 ## Other rules that a user would notice
 - A tolerance is a straight-line distance, and a point that's exactly that far away meets it.
@@ -62,8 +63,10 @@
   its ends don't count.
 - In the form a comma is a decimal point, and only one digit can follow it, so 1,000 is refused.
 - A blank or bad field in the form brings back the whole list. Only a frame that fits can be opened.
-- A part's name is cut short if the screen has no room for it, so that the numbers and "flipped"
-  stay in sight. A stem's angle is shown as it's listed, before any flip.
+- A part's name is cut short with "…" if the screen has no room for it, so that the numbers and
+  "flipped" stay in sight. The list of spacers is cut short only once each name is down to one row.
+  Long numbers widen a setup's details, and the sketch gives way.
+- A stem's angle is shown as it's listed, before any flip.
 - The rider isn't saved.
 
 ### The top spacer

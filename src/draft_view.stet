@@ -21,7 +21,7 @@ pub fn show(edit app: App, folder: Path) {
       numbers(edit draft)
     })
 
-    ui.panel("Results (mm)", width: :fixed(40), padding: (1, 0), () => {
+    ui.panel("Results (mm)", width: :fixed(41), padding: (1, 0), () => {
       if draft.results is some(results) { show_results(results.value) } else { problem(draft.form) }
       show_tailored(draft.tailored)
     })

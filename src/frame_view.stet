@@ -12,11 +12,12 @@ import ./trial { Trial }
 import ./units { Mm }
 import ./workshop { Workshop }
 
-const details_width = 36
+const border_and_padding = 4
 const label_width = 9
 
-// What's left beside a label, inside the border and the padding.
-const value_width = details_width - 4 - label_width
+// The columns beside a label. The longest fact there can be is "2999.9 shorter, 2999.9 longer".
+const narrowest_value = 23
+const widest_value = 29
 
 // Returns the selected row.
 pub fn show(name: Str, trial: Trial, setups: [Setup], row: Size) -> Size {
@@ -30,10 +31,10 @@ pub fn show(name: Str, trial: Trial, setups: [Setup], row: Size) -> Size {
     })
 
     title = if row == 0 { "Best setup (mm)" } else { "Setup {row + 1} (mm)" }
-    ui.panel(title, width: :fixed(details_width), padding: (1, 0), () => details(trial.shop, setup))
+    details_panel(title, detail_lines(trial.shop, setup))
   })
 
-  // At 24 rows the details have none to spare, so the table gives up one for "On top".
+  // The table gives up a row for "On top", so that at 24 rows the details still have two to spare.
   table_percent: u8 = if trial.shop.top_spacer > 0 { 26 } else { 30 }
   var selected = row
   ui.panel(
@@ -65,53 +66,79 @@ fn toe_line(trial: Trial) -> (Text, Style) {
   }
 }
 
-fn details(shop: Workshop, setup: Setup) {
-  post = shop.seatposts[setup.saddle.post]
-  inserted = post.length - Mm(setup.saddle.extension)
-  part_name("Seatpost", post.name)
-  detail("", "{setup.saddle.extension} showing")
-  detail("", "{inserted.short_text()} inside, min {post.min_insertion.short_text()}")
-  room_line(setup.saddle_rating.height, "down", "up")
+// A fact is never cut short. Any spare rows go to the list of spacers, and then to the names.
+type Kind = fact | spacers | name
 
-  detail("Rails", slide_text(setup.saddle.slide))
-  room_line(setup.saddle_rating.reach, "back", "forward")
-
-  detail("Spacers", stack_text(shop, shop.stacks[setup.bars.stack]))
-  room_line(setup.bars_rating.height, "down", "up")
-
-  part_name("Stem", shop.stems[setup.bars.stem].name)
-  detail("", stem_text(shop, setup))
-  room_line(setup.bars_rating.reach, "shorter", "longer")
-  if shop.top_spacer > 0 { detail("On top", shop.top_spacer.short_text()) }
-
-  detail("Off by", "saddle {setup.saddle_rating.miss}, hands {setup.bars_rating.miss}")
-}
-
-// A name wraps, and is cut short if the panel runs out of rows.
-fn part_name(label: Str, name: Str) {
-  ui.row(() => {
-    ui.label(label, style: Style { bold: true }, width: :fixed(label_width))
-    ui.text(name, width: :fill)
-  })
-}
-
-// Its height is fixed, so that a long name can't take any of its rows.
-fn detail(
-  label: Str,
-  text: Str,
+// One line of a setup's details.
+data Line {
+  label: Text,
+  text: Text,
+  kind: Kind = :fact,
   label_style: Style = Style { bold: true },
   style: Style = Style {},
-) {
-  rows = tui.wrap([Run { text }], value_width).size
-  ui.row(height: :fixed(rows), () => {
-    ui.label(label, style: label_style, width: :fixed(label_width))
-    ui.text(text, style: style, width: :fill)
+}
+
+fn detail_lines(shop: Workshop, setup: Setup) -> List<Line> {
+  post = shop.seatposts[setup.saddle.post]
+  inserted = post.length - Mm(setup.saddle.extension)
+  stack = shop.stacks[setup.bars.stack]
+  var lines: List<Line> = [
+    Line { label: "Seatpost", text: post.name, kind: :name },
+    fact("", "{setup.saddle.extension} showing"),
+    fact("", "{inserted.short_text()} inside, min {post.min_insertion.short_text()}"),
+    room_line(setup.saddle_rating.height, "down", "up"),
+
+    fact("Rails", slide_text(setup.saddle.slide)),
+    room_line(setup.saddle_rating.reach, "back", "forward"),
+
+    Line { label: "Spacers", text: stack_text(shop, stack), kind: :spacers },
+    room_line(setup.bars_rating.height, "down", "up"),
+
+    Line { label: "Stem", text: shop.stems[setup.bars.stem].name, kind: :name },
+    fact("", stem_text(shop, setup)),
+    room_line(setup.bars_rating.reach, "shorter", "longer"),
+  ]
+  if shop.top_spacer > 0 { lines.push(fact("On top", shop.top_spacer.short_text())) }
+
+  lines.push(fact("Off by", "saddle {setup.saddle_rating.miss}, hands {setup.bars_rating.miss}"))
+  lines
+}
+
+fn fact(label: Str, text: Str) -> Line { Line { label, text } }
+
+fn room_line(room: Room, less: Str, more: Str) -> Line {
+  text = "{room.less.short_text()} {less}, {room.more.short_text()} {more}"
+  Line { label: "  room", text, label_style: muted, style: good_or_tight(room.each_way()) }
+}
+
+// The panel widens until each fact takes one row, so that they all fit a screen of 24.
+fn details_panel(title: Str, lines: [Line]) {
+  var width = narrowest_value
+  for line in lines {
+    if line.kind is not :name {
+      width = max(width, min(tui.display_width(line.text), widest_value))
+    }
+  }
+
+  ui.panel(title, width: :fixed(border_and_padding + label_width + width), padding: (1, 0), () => {
+    ui.with_size((_, rows) => {
+      for line in lines { put_line(line, width, max(rows - lines.size, 0)) }
+    })
   })
 }
 
-fn room_line(room: Room, less: Str, more: Str) {
-  text = "{room.less.short_text()} {less}, {room.more.short_text()} {more}"
-  detail("  room", text, muted, good_or_tight(room.each_way()))
+fn put_line(line: Line, width: Size, spare_rows: Size) {
+  // Only what's :auto gives up rows when the panel runs out of them.
+  height: ui.Length = match line.kind {
+    :fact => :fixed(1)
+    :spacers => :fixed(min(tui.wrap([Run { text: line.text }], width).size, 1 + spare_rows))
+    :name => :auto
+  }
+
+  ui.row(height: height, () => {
+    ui.label(line.label, style: line.label_style, width: :fixed(label_width))
+    ui.text(line.text, style: line.style, width: :fill)
+  })
 }
 
 fn slide_text(slide: Int) -> Text {
