@@ -512,3 +512,19 @@ test "a draft's results have all of its stem's numbers, however long they are" {
   var program = drafting("Cleo", "700 205 3000 1500 5 3000")
   expect program.results().contains("Stem A {length} at {angle}°, flipped Spacers")
 }
+
+test "a save is confirmed until my next key, and says if the draft doesn't fit" {
+  var program = drafting("Cleo")
+  program.enter("Top tube", "700sLong\r")
+  expect program.shows("Frames that fit: 5 of 13")
+  expect program.shows(`Draft "Long" was saved. It doesn't fit this rider.`)
+
+  program.press(down)
+  expect ui.highlighted_text(program.frame()).contains("Dev") and not program.shows("saved")
+
+  program.draft_from("Cleo")
+  program.press("sSame\r")
+  expect program.shows("Frames that fit: 6 of 14")
+  expect ui.highlighted_text(program.frame()).contains("Same")
+  expect program.shows(`Draft "Same" was saved.`) and not program.shows("doesn't fit")
+}
