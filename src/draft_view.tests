@@ -528,3 +528,56 @@ test "a save is confirmed until my next key, and says if the draft doesn't fit" 
   expect ui.highlighted_text(program.frame()).contains("Same")
   expect program.shows(`Draft "Same" was saved.`) and not program.shows("doesn't fit")
 }
+
+// The line above the one that names the keys.
+fn Program.message(edit self) -> Text { @frame().text().lines()[22].trim() }
+
+table Origin | rider: Str        | keys: Str {
+  list       | "700 205 620 470" | "d"
+  form       | "700 205 620 470" | "\td"
+  open_frame | "700 205 620 470" | "\rd"
+  no_fits    | "700 205 620 570" | "d"
+}
+
+table Word | text: Str {
+  short    | "x"
+  spaced   | "Road 5"
+  wide     | "日本"
+}
+
+type Repeats = Size where 1 <= it <= 50
+
+// Top tubes from 510 to 573 mm are about as likely to fit as not.
+test "any save is confirmed, and the next key does its usual job" (
+  origin: Origin,
+  longer: u8,
+  word: Word,
+  repeats: Repeats,
+  choice: u8,
+) {
+  set_time_limit(120s)
+  var program = start(origin.rider)
+  program.press("{origin.keys}\r\r{510 + Int(longer) / 4}")
+  ending = `" was saved.`
+    + if program.shows("It fits.") { "" } else { " It doesn't fit this rider." }
+  name = word.text.repeat(repeats)
+  program.press("s  {name} \r")
+
+  message = program.message()
+  expect message.starts_with(`Draft "`) and message.ends_with(ending)
+  shown = message.trim_prefix(`Draft "`).trim_suffix(ending).trim()
+  if tui.display_width(`Draft "` + name + ending) <= 80 {
+    expect shown == name
+  } else {
+    expect shown.ends_with("…") and name.starts_with(shown.trim_suffix("…")) and shown.size > 30
+  }
+
+  // A program that's just been started on the same files has no message.
+  var plain = start(origin.rider)
+  plain.press(down.repeat(program.app.selected_frame))
+  events =
+    plain.session.active_events().filter(event => event is :key(_, _)) + samples.typing_events()
+  program.session.send_event(events[choice % events.size])
+  plain.session.send_event(events[choice % events.size])
+  expect program.frame().runs() == plain.frame().runs()
+}
