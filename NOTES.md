@@ -101,4 +101,7 @@
   drafts.csv counts as a missing one.
 - My own edits to drafts.csv reach the lists at the next save or start. After a save, the new draft
   is selected if it's in the list.
+- A save is confirmed below the list, with the draft's name, which is cut short if it has to be. It
+  also says if the draft doesn't fit this rider. That goes at my next key or paste, which does its
+  usual job, but not at a click.
 - Saved drafts come after past frames in a tie. A name is cut short to keep "draft" in sight.

@@ -3,7 +3,7 @@
 import ./draft { Draft }
 import ./form { Form }
 import ./rider { Rider }
-import ./setups { Setup, all_setups }
+import ./setups { Setup, all_setups, can_fit }
 import ./shortlist { Fit, Miss, closest_frames, frames_that_fit }
 import ./trial { Trial }
 import ./workshop { Frame, Workshop }
@@ -12,6 +12,8 @@ import ./workshop { Frame, Workshop }
 pub data Search { rider: Rider, fits: List<Fit>, misses: List<Miss> }
 
 pub data OpenFrame { frame: Size, rider: Rider, setups: List<Setup> }
+
+pub data SavedDraft { name: Text, fits: Bool }
 
 pub type App {
   pub readonly shop: Frozen<Workshop>,
@@ -24,6 +26,8 @@ pub type App {
   // A draft covers the other screens, which are as they were once it's dropped.
   pub draft: Draft? = none,
   pub is_drafting_from_form: Bool = false,
+  // What the list's screen confirms, from a save until the next key.
+  pub just_saved: SavedDraft? = none,
 }
   // The list is always for the rider that the form shows.
   claim @search == search_for(@shop.value, @form.rider())
@@ -124,9 +128,20 @@ pub fn App.list_saved(edit self, drafts: [Frame]) {
   claim @shop.value == (old @shop).with_frames((old @shop).past_frames(), drafts)
   claim @shop.past_frames() == (old @shop).past_frames() and @form == old @form
 
+  // The new draft is confirmed by name, and is said to fit exactly when it can.
+  spec newest = drafts[drafts.size - 1]
+  claim @just_saved is some(saved) and saved.name == newest.name
+  claim if @form.rider() is some(rider) {
+    @just_saved?.fits == can_fit(Trial.new(@shop.value, newest, rider))
+  }
+
   @opened = none
   @draft = none
   @shop = Frozen.of(@shop.with_frames(@shop.past_frames(), drafts))
   @search = search_for(@shop.value, @form.rider())
-  @selected_frame = @listed_frames().find(@shop.frames.size - 1) else 0
+
+  last = @shop.frames.size - 1
+  @selected_frame = @listed_frames().find(last) else 0
+  fits = @search is some(search) and search.fits.any(fit => fit.frame == last)
+  @just_saved = SavedDraft { name: @shop.frames[last].name, fits }
 }

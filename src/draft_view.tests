@@ -352,7 +352,7 @@ test "a draft that doesn't fit can be saved, and leads to the list even from an 
   var program = start()
   program.press("\rd")
   program.enter("Head tube", "175sTall\r")
-  expect program.shows("Frames that fit: 5 of 13") and not program.shows("Tall")
+  expect program.shows("Frames that fit: 5 of 13") and not program.results().contains("Tall")
   expect ui.highlighted_text(program.frame()).contains("Cleo")
 }
 

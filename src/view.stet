@@ -1,7 +1,7 @@
 // The main screen, and what each key does there.
 import extra/term_ui as ui
 import extra/tui { Style }
-import ./app { App, Search }
+import ./app { App, SavedDraft, Search }
 import ./draft_view
 import ./entries { Input }
 import ./form { Field, Form, hint }
@@ -63,6 +63,14 @@ fn frames_screen(edit app: App) {
       ui.panel("Rider (mm)", width: :fixed(28), padding: (1, 0), () => rider_form(edit app))
       frames_panel(edit app)
     })
+
+    if app.just_saved is some(saved) {
+      confirm_save(saved)
+      ui.intercept_keys(_ => {
+        app.just_saved = none
+        false  // The key goes on to do its usual job.
+      })
+    }
   }
 
   if app.current_frame() is not none and ui.is_pressed(:char('d'), help: "draft") {
@@ -70,6 +78,16 @@ fn frames_screen(edit app: App) {
     app.is_drafting_from_form = ui.has_focus("rider")
     app.start_draft()
   }
+}
+
+// If the line is too narrow, it's the name that's cut short.
+fn confirm_save(saved: SavedDraft) {
+  ending = `" was saved.` + if saved.fits { "" } else { " It doesn't fit this rider." }
+  style = Style { color: if saved.fits { :green } else { :yellow } }
+  ui.row(() => {
+    ui.label(`Draft "` + saved.name, style: style)
+    ui.label(ending, style: style, width: :fixed(ending.size))
+  })
 }
 
 fn rider_form(edit app: App) {
