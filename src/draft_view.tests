@@ -581,3 +581,16 @@ test "any save is confirmed, and the next key does its usual job" (
   plain.session.send_event(events[choice % events.size])
   expect program.frame().runs() == plain.frame().runs()
 }
+
+test "a drafts.csv that only looks empty has no drafts, and takes a save" {
+  blank = each("\n", "\u{feff}", "\u{feff}\r\n")
+  is_blank_at_start = each(true, false)
+  Fs.files["shop/drafts.csv"] = if is_blank_at_start { copy blank.bytes } else { [] }
+  var program = start()
+  expect program.shows("Frames that fit: 5 of 12")
+
+  Fs.files["shop/drafts.csv"] = copy blank.bytes
+  program.press("dsSame\r")
+  var again = start()
+  expect again.shows("Frames that fit: 6 of 13") and again.shows("Same draft ")
+}

@@ -43,3 +43,9 @@ test "it says so if the workshop can't be read" {
   Fs.files["shop/frames.csv"] = copy "shopping list\neggs\n".bytes
   expect main() == 1 and Log.lines.any(line => line.contains("frames.csv"))
 }
+
+test "a drafts.csv that has just a word stops the program, and is left as it was" {
+  Fs.files["shop/drafts.csv"] = copy "hello".bytes
+  expect main() == 1 and Log.lines.any(line => line.contains("drafts.csv"))
+  expect Fs.files["shop/drafts.csv"].utf8() == "hello"
+}
