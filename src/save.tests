@@ -129,3 +129,37 @@ test "saves at the same time are all kept, and a name goes to only one" {
   expect outcomes.count(was_saved => was_saved) == 2
   expect drafts_at_next_start().map(draft => draft.name).sorted() == ["One", "Two"]
 }
+
+const pieces = [" ", "\t", "\r", "\n", "\u{feff}", "\u{a0}", ",", "x"]
+
+// Only the first four pieces are blank anywhere. A byte order mark is blank only at the start.
+test "a short file counts as missing exactly when it's blank, and is otherwise left alone" {
+  set_time_limit(120s)
+  var choices: List<List<Int>> = [[]]
+  for _ in 0..3 {
+    choices = choices.flat_map(before => List.filled_by(pieces.size, next => before + [next]))
+    for chosen in choices {
+      text = chosen.map(at => pieces[at]).join("")
+      is_blank = chosen[0] <= 4 and chosen[1..].all(at => at < 4)
+      Fs.files[file] = copy text.bytes
+      at_start = some(drafts_at_next_start()) catch _ { none }
+      if is_blank {
+        expect (text, at_start?.size) == (text, 0)
+        expect save("Road") == [road_frame()] and drafts_at_next_start() == [road_frame()]
+      } else {
+        expect (text, at_start?.size) == (text, none)
+        expect refusal("Road").starts_with("Can't save: shop/drafts.csv: ")
+      }
+    }
+  }
+}
+
+test "blanks around earlier drafts never make a save drop them" {
+  had = concat([each("", "\u{feff}", "\n", " "), drafts_file(["Mine"]), each("", "\r\n", " \t")])
+  Fs.files[file] = had
+  was_saved = try_to_save("Road")
+  expect Fs.files[file].starts_with(had)
+  if was_saved {
+    expect drafts_at_next_start().map(draft => draft.name) == ["Mine", "Road"]
+  }
+}
