@@ -97,8 +97,9 @@
   frame, or a row that's in drafts.csv at that moment, has exactly that name, so case counts.
 - A save adds a last row to drafts.csv, and keeps all that was there. The name is written as it was
   typed, even if a spreadsheet would take it for a formula.
-- A save is refused if drafts.csv has a bad row, or is a link to one of my own four files. An empty
-  drafts.csv counts as a missing one.
+- A save is refused if drafts.csv has a bad row, or is a link to one of my own four files.
+- A drafts.csv with nothing but spaces, tabs, line breaks or a leading byte order mark counts as a
+  missing one, at the start and at a save. The save drops those characters.
 - My own edits to drafts.csv reach the lists at the next save or start. After a save, the new draft
   is selected if it's in the list.
 - A save is confirmed below the list, with the draft's name, which is cut short if it has to be. It

@@ -137,8 +137,9 @@ These hold for any workshop and rider.
   a best setup with room of ±10 or more. It's said to clear the toe by 5 mm exactly when it does.
 - Tailoring gives up on the toe, or on the room, only if no change in its range gives it. No change
   that would do is smaller, or as small and ahead in a tie.
-- A save only adds to the end of what it read from drafts.csv. Listing the saved drafts changes no
-  past frame, and nothing but a save writes a file.
+- A save only adds to the end of what it read from drafts.csv, unless that was nothing but blanks
+  and byte order marks. Listing the saved drafts changes no past frame, and nothing but a save
+  writes a file.
 
 Every save also checks, before it writes, that the new file reads back as the earlier drafts and
 then the new one. The limits in package.stet let the program write only drafts.csv, but if that's a

@@ -26,7 +26,12 @@ fn read_drafts(path: Path) -> List<Frame> {
 }
 
 pub fn decode_drafts(path: Path, text: Str) -> List<Frame> {
-  if text.is_empty() { [] } else { decode_rows<Frame>(path, text) }
+  if looks_empty(text) { [] } else { decode_rows<Frame>(path, text) }
+}
+
+// A drafts.csv that looks empty counts as a missing one.
+pub fn looks_empty(text: Str) -> Bool {
+  text.trim_prefix("\u{feff}").bytes.all(byte => byte is ' ' | '\t' | '\r' | '\n')
 }
 
 fn read_rows<T: Csv + Owned>(path: Path) -> List<T> {

@@ -2,7 +2,7 @@
 import csv
 import io
 import unicode
-import ./load { LoadError, decode_drafts }
+import ./load { LoadError, decode_drafts, looks_empty }
 import ./workshop { Frame }
 
 pub data SaveError { message: Text }
@@ -33,6 +33,9 @@ fn has_name(frames: [Frame], name: Str) -> Bool {
   frames.any(frame => unicode.trim(frame.name) == name)
 }
 
+// The last three are the bytes of a byte order mark.
+spec fn is_invisible(byte: u8) -> Bool { byte is ' ' | '\t' | '\r' | '\n' | 0xef | 0xbb | 0xbf }
+
 fn add_to_file(folder: Path, draft: Frame) -> List<Frame> {
   path: Path = "{folder}/drafts.csv"
 
@@ -45,8 +48,10 @@ fn add_to_file(folder: Path, draft: Frame) -> List<Frame> {
 
   var drafts = List<Frame>()
   io.update(path, wait: longest_wait, contents => {
-    // Every byte that the file had is kept.
-    claim if succeeds and contents is some(had) { result.starts_with(had) }
+    // Every byte that the file had is kept, unless none of them could be seen.
+    claim if succeeds and contents is some(had) {
+      result.starts_with(had) or every byte in had { is_invisible(byte) }
+    }
 
     text = (contents else []).utf8() else fail io.error(path, :not_utf8)
     earlier = decode_drafts(path, text)
@@ -54,7 +59,8 @@ fn add_to_file(folder: Path, draft: Frame) -> List<Frame> {
       fail SaveError { message: "A saved draft already has that name." }
     }
 
-    longer = with_row(text, draft) catch e { panic("a file that was read can take a row: {e}") }
+    kept = if looks_empty(text) { "" } else { text }
+    longer = with_row(kept, draft) catch e { panic("a file that was read can take a row: {e}") }
     drafts = decode_drafts(path, longer)
     if drafts != earlier + [draft] { panic("the drafts wouldn't read back as they are") }
     longer.into_bytes()
