@@ -3,7 +3,7 @@
 import ./draft { Draft }
 import ./form { Form }
 import ./rider { Rider }
-import ./setups { Setup, all_setups, can_fit }
+import ./setups { Setup, all_setups, best_setup, can_fit }
 import ./shortlist { Fit, Miss, closest_frames, frames_that_fit }
 import ./trial { Trial }
 import ./workshop { Frame, Workshop }
@@ -129,19 +129,20 @@ pub fn App.list_saved(edit self, drafts: [Frame]) {
   claim @shop.past_frames() == (old @shop).past_frames() and @form == old @form
 
   // The new draft is confirmed by name, and is said to fit exactly when it can.
-  spec newest = drafts[drafts.size - 1]
-  claim @just_saved is some(saved) and saved.name == newest.name
+  spec last = drafts[drafts.size - 1]
+  claim @just_saved is some(saved) and saved.name == last.name
   claim if @form.rider() is some(rider) {
-    @just_saved?.fits == can_fit(Trial.new(@shop.value, newest, rider))
+    @just_saved?.fits == can_fit(Trial.new(@shop.value, last, rider))
   }
 
   @opened = none
   @draft = none
   @shop = Frozen.of(@shop.with_frames(@shop.past_frames(), drafts))
   @search = search_for(@shop.value, @form.rider())
+  @selected_frame = @listed_frames().find(@shop.frames.size - 1) else 0
 
-  last = @shop.frames.size - 1
-  @selected_frame = @listed_frames().find(last) else 0
-  fits = @search is some(search) and search.fits.any(fit => fit.frame == last)
-  @just_saved = SavedDraft { name: @shop.frames[last].name, fits }
+  newest = drafts[drafts.size - 1]
+  fits =
+    @form.rider() is some(rider) and best_setup(Trial.new(@shop.value, newest, rider)) is not none
+  @just_saved = SavedDraft { name: newest.name, fits }
 }
