@@ -42,6 +42,8 @@ fn play(steps: [(Str, Str)]) {
   if not exec.wait_for_end(child) is :exited(0) { panic("it didn't end cleanly") }
 }
 
+fn pasted(text: Str) -> Text { "\x1b[200~{text}\x1b[201~" }
+
 // Repeats a file's rows below its header.
 fn multiply_rows(path: Path, times: Size) {
   text = io.read_text(path)
@@ -59,7 +61,17 @@ fn main() {
     ("\x1b", "Frames that fit: 5 of 12"),
   ])
 
-  // A draft is tailored and saved, and is there at the next start.
+  // A slip makes a bad field, and a paste replaces it.
+  play([
+    ("", "All frames: 12"),
+    ("700\r205\r620\r470\r\r2 1/2", "2 1/2"),
+    (pasted("2,5\r"), "Frames that fit: 3 of 12"),
+    (pasted("1q".repeat(500_000)), "Needs 0 to 3000 mm"),
+    ("\x7f" + pasted("5"), "Frames that fit: 5 of 12"),
+  ])
+
+  // A draft is tailored, saved in a file that only looks empty, and is there at the next start.
+  io.save("shop/drafts.csv", "\n")
   play([
     ("", "All frames: 12"),
     ("700\r205\r620\r470\r\t\x1b[Bd", "Draft from Dev's road 54"),
@@ -85,6 +97,7 @@ fn main() {
     // Tailoring takes longest when it has to try every change.
     ("d\r\r900t", "No change gives room"),
     ("sfar too long\r", "Frames that fit: 600 of 1301"),
+    ("", `Draft "far too long" was saved. It doesn't fit this rider.`),
   ])
 
   // Each new top spacer searches every frame again.
