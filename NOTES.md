@@ -1,9 +1,8 @@
 # Notes
 
 ## Open questions
-- Is the top spacer one of those counted in spacers.csv? The ticket doesn't say. It's taken to be,
-  because of rule 2, so it leaves one fewer for under the stem, and that can change a setup or lose
-  a frame. If I keep top spacers apart, I can add one to that size's count.
+- Are `d`, `t` and `s` commands while they can do nothing, as when a field is bad? The ticket
+  doesn't say. They're taken not to be, because of rule 15, so they go into a number I've begun.
 
 ## Rules that must always hold
 1. Every setup uses only parts that I listed, and a seatpost of the right diameter.

@@ -63,8 +63,9 @@ the save, and says if the draft doesn't fit this rider.
 
 ## Your own frames and parts
 Copy the folder `example`, edit its four CSV files, and give its name in place of `example`. They're
-only read. Every column below is needed, and any others are ignored. Lengths are in millimeters, with
-one decimal place at most, and angles are in degrees, with two.
+never written, and are read only when the program starts, so start it again after you edit one.
+Every column below is needed, and any others are ignored. Lengths are in millimeters, with one
+decimal place at most, and angles are in degrees, with two.
 
 Lengths go up to 3,000 mm, and a seat tube and a top tube each have to be 100 mm or more, in a draft
 too. Tube angles go from 30° to 90°, and a stem's angle is within 45° either way. Nothing is
@@ -96,6 +97,11 @@ converted: one bad row stops the program with its file and line.
 
 ## What's proved
 These hold for any workshop and rider.
+
+**Limits**
+- No frame or draft has a seat tube or a top tube under 100 mm, and no stem is steeper than 45°.
+  That's checked whenever one is made. That a bad row or field is refused with a reason is only
+  tested.
 
 **Setups**
 - Every setup uses a listed stem and a listed seatpost of the frame's diameter.
@@ -140,6 +146,7 @@ These hold for any workshop and rider.
 - A save only adds to the end of what it read from drafts.csv, unless that was nothing but blanks
   and byte order marks. Listing the saved drafts changes no past frame, and nothing but a save
   writes a file.
+- A save's confirmation is given the new draft's name, and whether some setup fits it to the rider.
 
 Every save also checks, before it writes, that the new file reads back as the earlier drafts and
 then the new one. The limits in package.stet let the program write only drafts.csv, but if that's a
@@ -149,12 +156,13 @@ link, a save writes the file that it leads to.
 - They take for granted the geometry that places the saddle, the hands, the axles and the rider's
   two points. That's only tested, against hand calculations, and against a separate model on
   generated frames, parts and riders.
-- They start from the numbers that were read. Reading the files and the forms is only tested, and a
-  number's range is checked as it's read.
+- They start from the numbers that were read. Reading the files and the forms is only tested,
+  including that no typed character is dropped. A number's range is checked as it's read.
 - They end at the text and color of a cell in the list of fitting frames, a draft's toe clearance,
   the line about the toe and the foot's color. Handing those the right row or frame is only tested,
-  as are the keys and all else that's drawn. That includes a setup's details, "On top", the number
-  in the line about the toe, and that a toe that's clear isn't red.
+  as are the keys and all else that's drawn. That includes that a setup's details are all in sight,
+  "On top", a save's confirmation, the number in the line about the toe, and that a toe that's clear
+  isn't red.
 - Also only tested: that ties keep the files' order, that no setup is listed twice, that a stack has
   the fewest spacers, and the closest frames when none fits.
 - For a draft, it's only tested that it gets your parts, the rider and the top spacer, and so has

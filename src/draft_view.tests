@@ -547,7 +547,7 @@ table Word | text: Str {
 
 type Repeats = Size where 1 <= it <= 50
 
-// Top tubes from 510 to 573 mm are about as likely to fit as not.
+// The top tube is from 510 to 573 mm, so that some of these drafts fit and some don't.
 test "any save is confirmed, and the next key does its usual job" (
   origin: Origin,
   longer: u8,
