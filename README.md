@@ -58,8 +58,8 @@ that gives the room, and says so. If none gives the room, the draft stays as it 
 
 **Saving** adds a row to drafts.csv, in the workshop's folder. That file has the columns of
 frames.csv, and you may edit it at any time: its rows, its column order and any extra columns are
-kept. Saved drafts are listed with the past frames, and marked "draft". A line below the list confirms
-the save, and says if the draft doesn't fit this rider.
+kept. Saved drafts are listed with the past frames, and marked "draft". A line below the list
+confirms the save, and says if the draft doesn't fit this rider.
 
 ## Your own frames and parts
 Copy the folder `example`, edit its four CSV files, and give its name in place of `example`. They're
