@@ -43,8 +43,10 @@ data Details {
 // The rows of the panel of details, without their padding.
 fn details_rows(given: Details, stock: List<Spacer>, size: (Int, Int)) -> List<Text> {
   frame = Frame { ..samples.road_frame(), spacer_limit: stock.sum(spacer => spacer.thickness) }
+
+  // The spare row comes first, so it's the one that goes on top even if another has its thickness.
   spare: List<Spacer> = if given.top > 0 { [Spacer { thickness: given.top, count: 1 }] } else { [] }
-  shop = Workshop.new([frame], [given.stem], stock + spare, [given.post]).with_top_spacer(given.top)
+  shop = Workshop.new([frame], [given.stem], spare + stock, [given.post]).with_top_spacer(given.top)
   stack = shop.stacks.find_max_by(built => built.height) else panic("there's a stack")
   rooms = given.rooms.map(((less, more)) => Room { less, more })
   setup = Setup {
@@ -141,7 +143,7 @@ test "so does a setup with the longest numbers that there are" {
     is_flipped: true,
     slide: 3000,
     size_count: each(0, 4, 9, 16),
-    top: each(0, longest),
+    top: each(0, 10.1, longest),
     rooms: [(longest, longest); 4],
     misses: (longest, longest),
   }
