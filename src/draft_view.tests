@@ -1,142 +1,64 @@
 // These type into the whole interface, and read back what it shows.
 import io
 import ./load
+import ./program {
+  Program, backspace, down, drafting, escape, left, listing, pasted, right, typing_events, up,
+}
 import ./samples
-import ./view
 import ./workshop { Frame }
 
 with Fs, Disk, FileInfo, FileControl = samples.example_disk()
 
-const up = "\x1b[A"
-const down = "\x1b[B"
-const right = "\x1b[C"
-const left = "\x1b[D"
-const escape = "\x1b"
-const backspace = "\x7f"
-
-type Program { app: App, session: ui.Session }
-
-// Starts the program, types the rider and goes to the list.
-fn start(rider: Str = "700 205 620 470") -> Program {
-  var program = Program {
-    app: App.new(load.read_workshop("shop")),
-    session: ui.Session.new((80, 24)),
-  }
-
-  program.press("{rider.replace(" ", "\r")}\r\t")
-  program
-}
-
-fn Program.frame(edit self) -> tui.Frame {
-  @session.render((edit provider) => with ui.View = edit provider { view.show(edit @app, "shop") })
-}
-
-fn Program.press(edit self, keys: Str) {
-  @session.send_keys(keys)
-  _ = @frame()
-}
-
-fn squeezed(text: Str) -> Text { text.words().list().join(" ") }
-
-// The text of the left or the right panel, with single spaces between its words.
-fn Program.panel(edit self, is_left: Bool) -> Text {
-  screen = @frame().text()
-  halves = screen.lines().filter_map(row => {
-    (before, after) = row.cut_text("││")
-    other = try after
-    Text(if is_left { before } else { other })
-  })
-
-  squeezed(halves.join(" ").replace("│", " "))
-}
-
-fn Program.numbers(edit self) -> Text { @panel(true) }
-
-fn Program.results(edit self) -> Text { @panel(false) }
-
-fn Program.shows(edit self, text: Str) -> Bool { squeezed(@frame().text()).contains(text) }
-
-fn Program.red(edit self) -> List<Text> {
-  @frame()
-    .runs()
-    .flat_map(runs => runs.filter(run => run.style.color == :red))
-    .map(run => squeezed(run.text))
-}
-
-fn Program.select(edit self, name: Str) {
-  @press(up.repeat(20))
-  for _ in 0..20 {
-    if ui.highlighted_text(@frame()).contains(name) { return }
-    @press(down)
-  }
-
-  panic("{name} isn't listed")
-}
-
-fn Program.draft_from(edit self, name: Str) {
-  @select(name)
-  @press("d")
-}
-
-fn Program.enter(edit self, label: Str, keys: Str) {
-  @select(label)
-  @press(keys)
-}
-
-fn drafting(name: Str, rider: Str = "700 205 620 470") -> Program {
-  var program = start(rider)
-  program.draft_from(name)
-  program
-}
-
 test "a draft starts with all fourteen of its frame's numbers, and its answers" {
   var program = drafting("Dev")
-  expect program.shows("Draft from Dev's road 54")
-  expect program.numbers().starts_with(
+  expect program.screen.shows("Draft from Dev's road 54")
+  expect program.screen.words(:left).starts_with(
     "Seat tube 530 Seat angle 73.5 Top tube 545 Head tube 145 Head angle 73 Chainstay 410 "
       + "BB drop 70 Fork length 370 Fork rake 45 Wheel radius 339 Lower headset 12 "
       + "Upper headset 15 Post diameter 27.2 Spacer limit 40 Up, Down"
   )
-  expect program.results()
+  expect program.screen.words(:right)
     == "Stack 561 Reach 379 Toe -13.1 It fits. Room ±5 "
       + "Seatpost Inline 330 Stem Lugged 105 105 at -17° Spacers 22.5"
 }
 
 test "a longer top tube gives new results, and Escape leaves no trace of it" {
-  var program = start()
-  list = program.frame()
+  var program = listing()
+  list = program.screen
   program.draft_from("Cleo")
   program.enter("Top tube", "555")
-  expect program.numbers().contains("Top tube 555 was 535 Head tube 135 Head angle")
-  expect program.results()
+  expect program.screen.words(:left).contains("Top tube 555 was 535 Head tube 135 Head angle")
+  expect program.screen.words(:right)
     == "Stack 551 Reach 397 Toe 8.3 It fits. Room ±15 "
       + "Seatpost Setback 350 Stem 90 x 6° 90 at -6° Spacers 17.5"
-  expect program.red() == []
+  expect program.screen.colored(:red) == []
 
-  editing = program.frame()
+  editing = program.screen
   program.press("\t")
-  expect program.shows("6 workable setups") and program.shows("Toe clears the tire by 8.3 mm")
+  expect program.screen.shows("6 workable setups")
+    and program.screen.shows("Toe clears the tire by 8.3 mm")
   program.press(escape)
-  expect program.frame().runs() == editing.runs()
+  expect program.screen.runs() == editing.runs()
 
   program.press(escape)
-  expect program.frame().runs() == list.runs() and not Fs.files.has("shop/drafts.csv")
-  expect program.shows("Cleo's road 52 ±10 0.4 0.6 -11.5")
+  expect program.screen.runs() == list.runs() and not Fs.files.has("shop/drafts.csv")
+  expect program.screen.shows("Cleo's road 52 ±10 0.4 0.6 -11.5")
 }
 
 test "a draft that doesn't fit says how close it gets" {
   var program = drafting("Cleo")
   program.enter("Head tube", "175")
-  expect program.results().ends_with("Toe -10.4 It doesn't fit. Saddle off 0.4 Hands off 11.8")
-  expect program.red() == ["-10.4", "It doesn't fit.", "11.8"]
+  expect program.screen.words(:right)
+    .ends_with("Toe -10.4 It doesn't fit. Saddle off 0.4 Hands off 11.8")
+  expect program.screen.colored(:red) == ["-10.4", "It doesn't fit.", "11.8"]
 
   program.enter("Head tube", "135")
   program.enter("Head angle", left)
-  expect program.numbers().contains("Head tube 135 Head angle 72.4 was 72.5 Chainstay")
-  expect program.results().contains("Toe -10.6 It fits.")
+  expect program.screen.words(:left).contains("Head tube 135 Head angle 72.4 was 72.5 Chainstay")
+  expect program.screen.words(:right).contains("Toe -10.6 It fits.")
 
   program.press("72.25")
-  expect program.shows("Head angle 72.25 was 72.5") and program.shows("It fits.")
+  expect program.screen.shows("Head angle 72.25 was 72.5") and program.screen.shows("It fits.")
 }
 
 test "a blank or bad field is explained in place of the results, wherever I go next" {
@@ -147,13 +69,13 @@ test "a blank or bad field is explained in place of the results, wherever I go n
   )
   var program = drafting("Cleo")
   program.enter(label, keys + each("", up))
-  expect program.results() == problem
+  expect program.screen.words(:right) == problem
 }
 
 test "numbers are typed as the rider's are" {
   var program = drafting("Cleo")
   program.press("x520,5\r{right}\r{backspace}9\r{right}{right}")
-  expect program.numbers().starts_with(
+  expect program.screen.words(:left).starts_with(
     "Seat tube 520.5 was 510 Seat angle 74.1 was 74 Top tube 539 was 535 Head tube 137 was 135 "
   )
 }
@@ -165,57 +87,57 @@ test "a draft can have a taller stack than any past frame" {
   ])
   Fs.files["shop/spacers.csv"] = Fs.files["shop/spacers.csv"].replace("10,4", "10,8")
   var program = drafting("Bo", "700 205 660 460")
-  expect program.results().ends_with("Hands off 18.7")
+  expect program.screen.words(:right).ends_with("Hands off 18.7")
 
   program.enter("Spacer limit", "90")
-  expect program.results().contains("It fits. Room ±10 ")
-  expect program.results().ends_with("Stem 110 x 6° 110 at -6°, flipped Spacers 72.5")
+  expect program.screen.words(:right).contains("It fits. Room ±10 ")
+  expect program.screen.words(:right).ends_with("Stem 110 x 6° 110 at -6°, flipped Spacers 72.5")
 
   program.press("sTall\r")
-  expect program.shows("Frames that fit: 1 of 2") and program.shows("Tall draft ±10 ")
-  var again = start("700 205 660 460")
-  expect again.results() == program.results()
+  expect program.screen.shows("Frames that fit: 1 of 2") and program.screen.shows("Tall draft ±10 ")
+  var again = listing("700 205 660 460")
+  expect again.screen.words(:right) == program.screen.words(:right)
 }
 
 test "Escape goes back to where the draft was started" {
-  var program = start()
+  var program = listing()
   program.press(down + each("", "\t", "\r" + down))
-  before = program.frame()
+  before = program.screen
   program.press("d1")
-  expect program.shows("Draft from Dev's road 54")
+  expect program.screen.shows("Draft from Dev's road 54")
   program.press(escape)
-  expect program.frame().runs() == before.runs()
+  expect program.screen.runs() == before.runs()
 }
 
 test "a digit starts a new number in the rider's form after a draft" {
-  var program = start()
+  var program = listing()
   program.press("\t3d")
   program.press(escape)
   program.press("8")
-  expect program.shows("Saddle tolerance 8 ")
+  expect program.screen.shows("Saddle tolerance 8 ")
 }
 
 test "there's no draft without a complete rider, or without a frame" {
-  var early = start("700 205 620")
+  var early = listing("700 205 620")
   early.press("d")
-  expect early.shows("All frames: 12") and not early.shows("draft")
+  expect early.screen.shows("All frames: 12") and not early.screen.shows("draft")
 
   Fs.files["shop/frames.csv"] = samples.drafts_file([])
-  var empty = start()
+  var empty = listing()
   empty.press("d")
-  expect empty.shows("Frames that fit: 0 of 0") and not empty.shows("draft")
+  expect empty.screen.shows("Frames that fit: 0 of 0") and not empty.screen.shows("draft")
 }
 
 test "Tab opens a draft as Enter opens a past frame with its numbers" {
   name = each("Cleo", "Bo", "Hana")
-  var past = start(), program = drafting(name)
+  var past = listing(), program = drafting(name)
   past.select(name)
   past.press("\r" + down)
   program.press("\t" + down)
-  expect program.shows("Unsaved draft from {name}") and program.shows("Setup 2")
+  expect program.screen.shows("Unsaved draft from {name}") and program.screen.shows("Setup 2")
 
   // Only the title and the keys differ.
-  expect program.frame().runs()[1..23] == past.frame().runs()[1..23]
+  expect program.screen.runs()[1..23] == past.screen.runs()[1..23]
 }
 
 test "an open draft isn't lost to d, and comes back ready for a new number" {
@@ -223,97 +145,96 @@ test "an open draft isn't lost to d, and comes back ready for a new number" {
   program.press("511\t" + down + "d")
   program.press(each(escape, backspace))
   program.press("512")
-  expect program.shows("Seat tube 512 was 510")
+  expect program.screen.shows("Seat tube 512 was 510")
   program.press("\t")
-  expect program.shows("Best setup")
+  expect program.screen.shows("Best setup")
 }
 
 test "a draft that's bad or doesn't fit can't be opened" {
   var program = drafting("Cleo")
   program.enter("Head tube", each("175", "0"))
-  before = program.frame()
+  before = program.screen
   program.press("\t")
-  expect program.frame().runs() == before.runs() and not program.shows("tab open")
-}
-
-// Each number that's been changed, with its label.
-fn Program.changes(edit self) -> List<Text> {
-  @frame().text().lines().filter_map(row => {
-    (before, was) = row.cut_text(" was ")
-    if was is none { none } else { squeezed(before.replace("│", " ")) }
-  })
+  expect program.screen.runs() == before.runs() and not program.screen.shows("tab open")
 }
 
 test "tailoring makes the least change that gives the room and clears the toe" {
   var dev = drafting("Dev")
   dev.press("t")
-  expect dev.changes() == ["Top tube 564"] and dev.results().contains("Toe 5.7 It fits. Room ±10 ")
-  expect dev.results().ends_with("Tailored: top tube +19.") and dev.red() == []
+  expect dev.screen.changes() == ["Top tube 564"]
+    and dev.screen.words(:right).contains("Toe 5.7 It fits. Room ±10 ")
+  expect dev.screen.words(:right).ends_with("Tailored: top tube +19.")
+    and dev.screen.colored(:red) == []
   dev.press("t")
-  expect dev.changes() == ["Top tube 564"] and dev.results().ends_with("Tailoring changed nothing.")
+  expect dev.screen.changes() == ["Top tube 564"]
+    and dev.screen.words(:right).ends_with("Tailoring changed nothing.")
 
   var bo = drafting("Bo")
   bo.press("t")
-  expect bo.changes() == ["Top tube 553", "Head tube 134"]
-  expect bo.results().contains("Toe 5.9 It fits. Room ±10 ")
+  expect bo.screen.changes() == ["Top tube 553", "Head tube 134"]
+  expect bo.screen.words(:right).contains("Toe 5.9 It fits. Room ±10 ")
 
   var hana = drafting("Hana")
   hana.press("t")
-  expect hana.changes() == ["Head tube 145"] and hana.shows("Tailored: head tube -30.")
+  expect hana.screen.changes() == ["Head tube 145"]
+    and hana.screen.shows("Tailored: head tube -30.")
 
   var taller = drafting("Dev", "770 225 625 475")
   taller.press("t")
-  expect taller.changes() == ["Seat tube 531", "Top tube 564"]
+  expect taller.screen.changes() == ["Seat tube 531", "Top tube 564"]
 }
 
 test "tailoring settles for the room if it can't clear the toe, and says so" {
-  var program = start("640 180 680 400")
-  expect program.shows("No frame fits")
+  var program = listing("640 180 680 400")
+  expect program.screen.shows("No frame fits")
   program.draft_from("Eli")
   program.press("t")
-  expect program.changes() == ["Top tube 530"]
-  expect program.results().contains("Toe -27.7 It fits. Room ±10 ")
-  expect program.red() == ["-27.7", "It couldn't clear the toe by 5 mm."]
+  expect program.screen.changes() == ["Top tube 530"]
+  expect program.screen.words(:right).contains("Toe -27.7 It fits. Room ±10 ")
+  expect program.screen.colored(:red) == ["-27.7", "It couldn't clear the toe by 5 mm."]
 }
 
 test "tailoring changes nothing if no change gives the room, and says so" {
   var program = drafting("Lev", "640 180 680 400")
   program.press("t")
-  expect program.changes() == [] and program.results().ends_with("No change gives room of ±10.")
+  expect program.screen.changes() == []
+    and program.screen.words(:right).ends_with("No change gives room of ±10.")
 }
 
 test "tailoring starts from the present numbers, and its report goes once one changes" {
   var program = drafting("Dev")
   program.enter("Top tube", "523t")
-  expect program.shows("It couldn't clear the toe")
+  expect program.screen.shows("It couldn't clear the toe")
   program.press("524\r145")
-  expect program.changes() == ["Top tube 524"] and not program.shows("Tailor")
+  expect program.screen.changes() == ["Top tube 524"] and not program.screen.shows("Tailor")
   program.press("t")
-  expect program.changes() == ["Top tube 564"] and program.shows("Tailored: top tube +40.")
+  expect program.screen.changes() == ["Top tube 564"]
+    and program.screen.shows("Tailored: top tube +40.")
 }
 
 test "a draft that's bad can't be tailored" {
   var program = drafting("Dev")
   program.enter("Head angle", "91\rt")
-  expect program.changes() == ["Head angle 91"] and not program.shows("ailor")
+  expect program.screen.changes() == ["Head angle 91"] and not program.screen.shows("ailor")
 }
 
 test "a saved draft is listed at once, and again at the next start" {
   own_files = copy Fs.files
   var program = drafting("Dev")
   program.press(`tsquick, "light" 56` + "\r")
-  expect program.shows("Frames that fit: 6 of 13")
-  expect program.results().starts_with(
+  expect program.screen.shows("Frames that fit: 6 of 13")
+  expect program.screen.words(:right).starts_with(
     "Frame Room Saddle Hands Toe Cleo's road 52 ±10 0.4 0.6 -11.5 "
       + `quick, "light"… draft ±10 0.6 3.3 5.7 Dev's road 54 ±5 0.6 4.1 -13.1 `
   )
 
-  var again = start()
-  expect again.results() == program.results()
+  var again = listing()
+  expect again.screen.words(:right) == program.screen.words(:right)
   expect own_files.all((name, contents) => Fs.files[name] == contents)
 
   program.press("\r")
-  expect program.shows(`draft: quick, "light" 56 `) and program.shows("clears the tire by 5.7 mm")
+  expect program.screen.shows(`draft: quick, "light" 56 `)
+    and program.screen.shows("clears the tire by 5.7 mm")
 }
 
 test "a name that's taken or blank is refused, and the file is unchanged" {
@@ -327,39 +248,40 @@ test "a name that's taken or blank is refused, and the file is unchanged" {
   before = copy Fs.files
   program.draft_from("Cleo")
   program.press("s{name}\r")
-  expect program.red().has(refusal) and Fs.files == before
+  expect program.screen.colored(:red).has(refusal) and Fs.files == before
 
   program.press("2")
-  expect not program.shows(refusal)
+  expect not program.screen.shows(refusal)
   program.press("\r")
-  expect program.shows("Frames that fit: 7 of 14")
+  expect program.screen.shows("Frames that fit: 7 of 14")
 }
 
 test "a name takes every printable key, and Escape returns to the draft" {
   var program = drafting("Cleo")
   program.press("511")
-  editing = program.frame()
+  editing = program.screen
   program.press("sqdts-1.,é\t{down}")
-  expect program.shows("qdts-1.,é") and program.shows("Enter saves, and Escape")
+  expect program.screen.shows("qdts-1.,é") and program.screen.shows("Enter saves, and Escape")
   program.press(escape)
-  expect program.frame().runs() == editing.runs() and not Fs.files.has("shop/drafts.csv")
+  expect program.screen.runs() == editing.runs() and not Fs.files.has("shop/drafts.csv")
 
   program.press("512")
-  expect program.changes() == ["Seat tube 512"] and not program.session.has_quit()
+  expect program.screen.changes() == ["Seat tube 512"] and not program.session.has_quit()
 }
 
 test "a draft that doesn't fit can be saved, and leads to the list even from an open frame" {
-  var program = start()
+  var program = listing()
   program.press("\rd")
   program.enter("Head tube", "175sTall\r")
-  expect program.shows("Frames that fit: 5 of 13") and not program.results().contains("Tall")
-  expect ui.highlighted_text(program.frame()).contains("Cleo")
+  expect program.screen.shows("Frames that fit: 5 of 13")
+    and not program.screen.words(:right).contains("Tall")
+  expect program.screen.selection().contains("Cleo")
 }
 
 test "a draft that's bad can't be saved" {
   var program = drafting("Cleo")
   program.enter("Chainstay", "72" + each("", "\r") + "sx\r")
-  expect not program.shows("ave") and not Fs.files.has("shop/drafts.csv")
+  expect not program.screen.shows("ave") and not Fs.files.has("shop/drafts.csv")
 }
 
 test "a drafts.csv that I make meanwhile is kept, in its own shape" {
@@ -368,10 +290,10 @@ test "a drafts.csv that I make meanwhile is kept, in its own shape" {
   mine = "{columns},notes\n40,27.2,15,12,339,45,370,70,410,73,145,545,73.5,530,Road,too twitchy"
   Fs.files["shop/drafts.csv"] = copy mine.bytes
   program.enter("Top tube", "555sRoad\r")
-  expect program.shows("A saved draft already has that name.")
+  expect program.screen.shows("A saved draft already has that name.")
 
   program.press(" two\r")
-  expect program.shows("of 14") and Fs.files["shop/drafts.csv"].starts_with(mine)
+  expect program.screen.shows("of 14") and Fs.files["shop/drafts.csv"].starts_with(mine)
   frames = load.read_workshop("shop").frames
   expect frames[12..]
     == [samples.road_frame(), Frame { ..frames[2], name: "Road two", top_tube: 555 }]
@@ -381,19 +303,20 @@ test "a save that fails says why, and keeps the draft for another try" {
   var program = drafting("Cleo")
   io.make_folders("shop/drafts.csv")
   program.enter("Top tube", "555sLong\r")
-  expect program.red() == ["Can't save: shop/drafts.csv: it's a folder"]
+  expect program.screen.colored(:red) == ["Can't save: shop/drafts.csv: it's a folder"]
   program.press(escape)
-  expect program.changes() == ["Top tube 555"] and program.app.shop.frames.size == 12
+  expect program.screen.changes() == ["Top tube 555"] and program.app.shop.frames.size == 12
 
   io.remove("shop/drafts.csv")
   program.press("sLong\r")
-  expect program.shows("Frames that fit: 6 of 13") and program.shows("Long draft ±15 ")
+  expect program.screen.shows("Frames that fit: 6 of 13")
+    and program.screen.shows("Long draft ±15 ")
 }
 
 test "every key is named within 80 columns" {
   var program = drafting("Cleo")
   program.select("Head angle")
-  expect program.shows("left -0.1 right +0.1 tab open t tailor s save escape drop q quit")
+  expect program.screen.shows("left -0.1 right +0.1 tab open t tailor s save escape drop q quit")
   program.press("q")
   expect program.session.has_quit()
 }
@@ -405,15 +328,11 @@ test "no keys or clicks break a draft's screens, or change what was there" (choi
   var program = drafting("Cleo")
   frames = copy program.app.shop.frames
   for choice in choices {
-    events = program.session.active_events() + samples.typing_events()
-    program.session.send_event(events[choice % events.size])
+    program.send_any(choice)
 
     // A name is the one thing that no listed event types.
-    if choice >= 128 and program.app.draft?.naming is not none {
-      program.session.send_keys("{choice}")
-    }
+    if choice >= 128 and program.app.draft?.naming is not none { program.press("{choice}") }
 
-    _ = program.frame()
     expect program.app.shop.frames[..frames.size] == frames
     expect files.all((name, contents) => Fs.files[name].starts_with(contents))
   }
@@ -424,27 +343,28 @@ test "no keys or clicks break a draft's screens, or change what was there" (choi
 test "a draft can be drawn on a screen of any size" (columns: u8, rows: u8) {
   var program = drafting("Cleo")
   program.press(each("", "0", "\t", "s\r"))
-  program.session.resize((Int(columns), Int(rows)))
-  _ = program.frame()
+  program.resize(columns, rows)
 }
 
 // Starts the program for the usual rider, with this as her top spacer.
-fn start_topped(thickness: Str) -> Program {
-  var program = start()
+fn listing_topped(thickness: Str) -> Program {
+  var program = listing()
   program.press("\t{down.repeat(8)}{thickness}\t")
   program
 }
 
 test "a draft has the top spacer, but isn't saved with it" {
-  var program = start_topped("5")
+  var program = listing_topped("5")
   program.draft_from("Dev")
   program.press("t")
-  expect program.changes() == ["Top tube 564"] and program.results().contains(" Room ±10 ")
-  expect program.results().ends_with("Spacers 10 On top 5 Tailored: top tube +19.")
+  expect program.screen.changes() == ["Top tube 564"]
+    and program.screen.words(:right).contains(" Room ±10 ")
+  expect program.screen.words(:right).ends_with("Spacers 10 On top 5 Tailored: top tube +19.")
 
   program.press("\t")
-  expect program.results().contains("Spacers 1×10 room 10 down") and program.shows("On top 5 ")
-  expect program.shows(" 10 ±10 ")
+  expect program.screen.words(:right).contains("Spacers 1×10 room 10 down")
+    and program.screen.shows("On top 5 ")
+  expect program.screen.shows(" 10 ±10 ")
 
   program.press(escape)
   program.press("sTopped\r")
@@ -454,22 +374,22 @@ test "a draft has the top spacer, but isn't saved with it" {
   ]
 
   program.press("\r")
-  expect program.shows("draft: Topped") and program.shows("On top 5 ")
+  expect program.screen.shows("draft: Topped") and program.screen.shows("On top 5 ")
 }
 
 test "a draft that doesn't fit has no line for the top spacer" {
-  var program = start_topped("5")
+  var program = listing_topped("5")
   program.draft_from("Cleo")
   program.enter("Head tube", "175")
-  expect program.shows("It doesn't fit.") and not program.shows("On top")
+  expect program.screen.shows("It doesn't fit.") and not program.screen.shows("On top")
 }
 
 test "a draft can't fit under a top spacer that's out of stock, even if it's tailored" {
   Fs.files["shop/spacers.csv"].extend("8,0\n")
-  var program = start_topped("8")
+  var program = listing_topped("8")
   program.draft_from("Dev")
   program.press("t\t")
-  expect program.results().ends_with("Hands off no spacer No change gives room of ±10.")
+  expect program.screen.words(:right).ends_with("Hands off no spacer No change gives room of ±10.")
 }
 
 test "a draft's number with anything else in it is a bad field" {
@@ -478,21 +398,22 @@ test "a draft's number with anything else in it is a bad field" {
     each(("Top tube", "53 5"), ("Top tube", "53x5"), ("Head angle", "7t2"), ("Head angle", "7s2"))
   var program = drafting("Cleo")
   program.enter(label, typed)
-  expect program.changes() == ["{label} {typed}"] and program.red().has(typed)
-  expect program.results().starts_with("{label} needs ")
+  expect program.screen.changes() == ["{label} {typed}"] and program.screen.colored(:red).has(typed)
+  expect program.screen.words(:right).starts_with("{label} needs ")
 }
 
 test "a paste replaces a draft's number" {
   var program = drafting("Cleo")
-  program.enter("Top tube", samples.pasted("540"))
-  expect program.numbers().contains("Top tube 540 was 535") and program.shows("It fits.")
+  program.enter("Top tube", pasted("540"))
+  expect program.screen.words(:left).contains("Top tube 540 was 535")
+    and program.screen.shows("It fits.")
 }
 
 test "a paste changes no number while the focus is elsewhere" {
-  var program = start()
+  var program = listing()
   program.press(each("", "\r", "d\t", "ds"))
-  program.press(samples.pasted("540"))
-  expect program.app.form == start().app.form
+  program.press(pasted("540"))
+  expect program.app.form == listing().app.form
   expect program.app.draft is none or program.app.draft?.form.text(:seat_tube) == "510"
 }
 
@@ -500,9 +421,10 @@ test "a draft's seat tube and top tube have to be 100 mm or more" {
   label = each("Seat tube", "Top tube")
   var program = drafting("Cleo")
   program.enter(label, "99.9")
-  expect program.results() == "{label} needs 100 to 3000 mm, with one decimal place at most."
+  expect program.screen.words(:right)
+    == "{label} needs 100 to 3000 mm, with one decimal place at most."
   program.enter(label, "\x7f\x7f\x7f\x7f100{left}")
-  expect program.changes() == ["{label} 100"] and program.shows("It doesn't fit.")
+  expect program.screen.changes() == ["{label} 100"] and program.screen.shows("It doesn't fit.")
 }
 
 test "a draft's results have all of its stem's numbers, however long they are" {
@@ -510,27 +432,24 @@ test "a draft's results have all of its stem's numbers, however long they are" {
   Fs.files["shop/stems.csv"] =
     concat(["name,length,angle,clamp_height,flips\n", "A,{length},{angle},40,yes\n"])
   var program = drafting("Cleo", "700 205 3000 1500 5 3000")
-  expect program.results().contains("Stem A {length} at {angle}°, flipped Spacers")
+  expect program.screen.words(:right).contains("Stem A {length} at {angle}°, flipped Spacers")
 }
 
 test "a save is confirmed until my next key, and says if the draft doesn't fit" {
   var program = drafting("Cleo")
   program.enter("Top tube", "700sLong\r")
-  expect program.shows("Frames that fit: 5 of 13")
-  expect program.shows(`Draft "Long" was saved. It doesn't fit this rider.`)
+  expect program.screen.shows("Frames that fit: 5 of 13")
+  expect program.screen.shows(`Draft "Long" was saved. It doesn't fit this rider.`)
 
   program.press(down)
-  expect ui.highlighted_text(program.frame()).contains("Dev") and not program.shows("saved")
+  expect program.screen.selection().contains("Dev") and not program.screen.shows("saved")
 
   program.draft_from("Cleo")
   program.press("sSame\r")
-  expect program.shows("Frames that fit: 6 of 14")
-  expect ui.highlighted_text(program.frame()).contains("Same")
-  expect program.shows(`Draft "Same" was saved.`) and not program.shows("doesn't fit")
+  expect program.screen.shows("Frames that fit: 6 of 14")
+  expect program.screen.selection().contains("Same")
+  expect program.screen.shows(`Draft "Same" was saved.`) and not program.screen.shows("doesn't fit")
 }
-
-// The line above the one that names the keys.
-fn Program.message(edit self) -> Text { @frame().text().lines()[22].trim() }
 
 table Origin | rider: Str        | keys: Str {
   list       | "700 205 620 470" | "d"
@@ -556,14 +475,15 @@ test "any save is confirmed, and the next key does its usual job" (
   choice: u8,
 ) {
   set_time_limit(120s)
-  var program = start(origin.rider)
+  var program = listing(origin.rider)
   program.press("{origin.keys}\r\r{510 + Int(longer) / 4}")
   ending = `" was saved.`
-    + if program.shows("It fits.") { "" } else { " It doesn't fit this rider." }
+    + if program.screen.shows("It fits.") { "" } else { " It doesn't fit this rider." }
   name = word.text.repeat(repeats)
   program.press("s  {name} \r")
 
-  message = program.message()
+  // It's on the line above the one that names the keys.
+  message = Text(program.screen.text().lines()[22].trim())
   expect message.starts_with(`Draft "`) and message.ends_with(ending)
   shown = message.trim_prefix(`Draft "`).trim_suffix(ending).trim()
   if tui.display_width(`Draft "` + name + ending) <= 80 {
@@ -573,24 +493,23 @@ test "any save is confirmed, and the next key does its usual job" (
   }
 
   // A program that's just been started on the same files has no message.
-  var plain = start(origin.rider)
+  var plain = listing(origin.rider)
   plain.press(down.repeat(program.app.selected_frame))
-  events =
-    plain.session.active_events().filter(event => event is :key(_, _)) + samples.typing_events()
-  program.session.send_event(events[choice % events.size])
-  plain.session.send_event(events[choice % events.size])
-  expect program.frame().runs() == plain.frame().runs()
+  events = plain.session.active_events().filter(event => event is :key(_, _)) + typing_events()
+  program.send(events[choice % events.size])
+  plain.send(events[choice % events.size])
+  expect program.screen.runs() == plain.screen.runs()
 }
 
 test "a drafts.csv that only looks empty has no drafts, and takes a save" {
   blank = each("\n", "\u{feff}", "\u{feff}\r\n")
   is_blank_at_start = each(true, false)
   Fs.files["shop/drafts.csv"] = if is_blank_at_start { copy blank.bytes } else { [] }
-  var program = start()
-  expect program.shows("Frames that fit: 5 of 12")
+  var program = listing()
+  expect program.screen.shows("Frames that fit: 5 of 12")
 
   Fs.files["shop/drafts.csv"] = copy blank.bytes
   program.press("dsSame\r")
-  var again = start()
-  expect again.shows("Frames that fit: 6 of 13") and again.shows("Same draft ")
+  var again = listing()
+  expect again.screen.shows("Frames that fit: 6 of 13") and again.screen.shows("Same draft ")
 }

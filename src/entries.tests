@@ -1,10 +1,8 @@
 // These type and paste anything into a field of each form, through the whole interface.
 import unicode
-import extra/term_ui as ui
 import ./app { App }
-import ./load
+import ./program { Screen, backspace, start, up }
 import ./samples
-import ./view
 
 with Fs, Disk, FileInfo, FileControl = samples.example_disk()
 
@@ -29,42 +27,31 @@ fn Character.char(self) -> Char {
 
 type Step = key(Character) | backspace | paste(List<Character>) | leave_and_return
 
-type Program { app: App, session: ui.Session }
-
-// Returns the letters that the last line names as commands.
-fn Program.draw(edit self) -> List<Text> {
-  frame = @session.render((edit provider) => with ui.View = edit provider {
-    view.show(edit @app, "shop")
-  })
-
-  (_, some(help)) = frame.text().trim().cut_last('\n') else panic("there's a last line")
+// The letters that the last line names as commands.
+fn commands(screen: Screen) -> List<Text> {
+  text = screen.text()
+  (_, some(help)) = text.trim().cut_last('\n') else panic("there's a last line")
   help.words().filter(word => word.size == 1).map(word => Text(word))
 }
 
-fn Program.field_text(self) -> Text {
-  if @app.draft is some(draft) {
+fn field_text(app: App) -> Text {
+  if app.draft is some(draft) {
     draft.form.text(:fork_rake)
   } else {
-    @app.form.text(:saddle_tolerance)
+    app.form.text(:saddle_tolerance)
   }
 }
 
-// The model is written from the ticket. `typed` is all that the field should hold.
+// The model follows the rules for typing in NOTES.md. `typed` is all that the field should hold.
 fn check_steps(place: Place, steps: [Step]) {
-  var program = Program {
-    app: App.new(load.read_workshop("shop")),
-    session: ui.Session.new((80, 24)),
-  }
-
-  program.session.send_keys(place.keys)
-  var commands = program.draw(), typed = Text(place.initial), has_begun = false
+  var program = start(place.keys), typed = Text(place.initial), has_begun = false
   for step in steps {
     match step {
       :key(character) => {
         char = character.char()
-        if commands.has("{char}") { continue }
+        if commands(program.screen).has("{char}") { continue }
 
-        program.session.send_event(:key(:char(char), :plain))
+        program.send(:key(:char(char), :plain))
         if has_begun {
           typed.push_char(char)
         } else if char is '0'..='9' | '.' | ',' | '-' {
@@ -72,23 +59,22 @@ fn check_steps(place: Place, steps: [Step]) {
         }
       }
       :backspace => {
-        program.session.send_keys("\x7f")
+        program.press(backspace)
         _ = typed.pop()
         has_begun = true
       }
       :paste(characters) => {
         text = characters.map(character => "{character.char()}").join("")
-        program.session.send_event(:paste(text))
+        program.send(:paste(text))
         (typed, has_begun) = (unicode.trim(text), true)
       }
       :leave_and_return => {
-        program.session.send_keys("\r\x1b[A")
+        program.press("\r" + up)
         has_begun = false
       }
     }
 
-    commands = program.draw()
-    expect program.field_text() == unicode.trim(typed).replace(",", ".")
+    expect field_text(program.app) == unicode.trim(typed).replace(",", ".")
     expect not program.session.has_quit()
   }
 }
