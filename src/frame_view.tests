@@ -1,4 +1,5 @@
 import ./bars
+import ./program { Screen }
 import ./rating { Rating }
 import ./saddle
 import ./samples
@@ -40,7 +41,7 @@ data Details {
   misses: (Length, Length),
 }
 
-// The rows of the panel of details, without their padding.
+// The rows of the panel of details. No search would find such a setup, so this draws it directly.
 fn details_rows(given: Details, stock: List<Spacer>, size: (Int, Int)) -> List<Text> {
   frame = Frame { ..samples.road_frame(), spacer_limit: stock.sum(spacer => spacer.thickness) }
 
@@ -57,18 +58,17 @@ fn details_rows(given: Details, stock: List<Spacer>, size: (Int, Int)) -> List<T
   }
 
   var session = ui.Session.new(size)
-  screen = session.render((edit provider) => with ui.View = edit provider {
+  cells = session.render((edit provider) => with ui.View = edit provider {
     _ = show("Road", Trial.new(shop, frame, samples.upright_rider()), [setup], 0)
     ui.key_help()
     _ = is_back_pressed()
   })
 
+  screen = Screen { cells }
+
   // However wide the details are, they leave room for the line about the toe.
-  expect screen.text().contains(toe_line(Trial.new(shop, frame, samples.upright_rider())).0)
-  screen.text().lines().filter_map(row => {
-    (_, panel) = row.cut_text("││ ")
-    (try panel).trim_suffix("│").words().list().join(" ")
-  })
+  expect screen.contains(toe_line(Trial.new(shop, frame, samples.upright_rider())).0)
+  screen.rows(:right)
 }
 
 // Returns the text between these two, which both have to be there.

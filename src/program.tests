@@ -155,6 +155,9 @@ pub fn Screen.listed(self) -> List<Text> {
     .filter_map(row => if row.cut('\'') is (owner, some(_)) { Text(owner) } else { none })
 }
 
+// An open frame's table of setups, from its headings down.
+pub fn Screen.setup_rows(self) -> List<Text> { @rows(:bottom).filter(row => not row.is_empty()) }
+
 // Each of a draft's numbers that's been changed, with its label.
 pub fn Screen.changes(self) -> List<Text> {
   @rows(:left).filter_map(row => {

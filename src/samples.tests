@@ -1,6 +1,5 @@
 // Frames and parts for tests to start from.
 import system { FakeDisk }
-import extra/tui
 import ./rider { Rider }
 import ./spacers { Spacer }
 import ./units { PositiveLength }
@@ -101,11 +100,3 @@ pub fn drafts_file(names: [Str]) -> List<u8> {
   rows = names.map(name => "{name},530,73.5,545,145,73,410,70,370,45,339,12,15,27.2,40\n")
   concat(["{frame_columns}\n", rows.join("")])
 }
-
-// What can be typed into a field, which a session's `active_events` leaves out.
-pub fn typing_events() -> List<tui.Event> {
-  "0123456789.,- x".chars.map(char => tui.Event.key(:char(char), :plain)) + [tui.Event.paste("175")]
-}
-
-// What a terminal sends when this text is pasted.
-pub fn pasted(text: Str) -> Text { "\x1b[200~{text}\x1b[201~" }

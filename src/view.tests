@@ -1,6 +1,8 @@
-// A Session runs the view with no terminal.
-import extra/tui
 import ./load
+import ./program {
+  Screen, backspace, down, escape, left, pasted, rider_keys, right, screen_after, start, start_with,
+  up,
+}
 import ./samples
 import ./spacers { Spacer }
 import ./units { PositiveLength }
@@ -8,45 +10,15 @@ import ./workshop { Seatpost, Stem, Workshop }
 
 with Fs, Disk, FileInfo, FileControl = samples.example_disk()
 
-const up = "\x1b[A"
-const down = "\x1b[B"
-const right = "\x1b[C"
-const left = "\x1b[D"
-const escape = "\x1b"
-
-// README.md's rider.
-const rider_keys = "700\r205\r620\r470\r"
-
-fn render(edit session: ui.Session, edit app: App) -> tui.Frame {
-  session.render((edit provider) => with ui.View = edit provider { show(edit app, "shop") })
-}
-
-fn frame_after(keys: Str, size: (Int, Int) = (80, 24)) -> tui.Frame {
-  var app = App.new(load.read_workshop("shop")), session = ui.Session.new(size)
-  session.send_keys(keys)
-  render(edit session, edit app)
-}
-
-fn screen_after(keys: Str) -> Text { frame_after(keys).text() }
-
 test "every frame is listed until the rider is complete" {
   screen = screen_after("700\r205\r620\r")
   expect screen.contains("All frames: 12") and screen.contains("Lev's hardtail")
 }
 
-// The names in the list of frames, from the top.
-fn listed(screen: Str) -> List<Text> {
-  screen.lines().filter_map(line => {
-    (_, panel) = line.cut_text("││ ")
-    (owner, rest) = (try panel).cut('\'')
-    if rest is none { none } else { Text(owner) }
-  })
-}
-
 test "the list narrows as the last position is typed, with the most room first" {
   screen = screen_after("700\r205\r620\r470")
   expect screen.contains("Frames that fit: 5 of 12")
-  expect listed(screen) == ["Cleo", "Dev", "Bo", "Eli", "Hana"]
+  expect screen.listed() == ["Cleo", "Dev", "Bo", "Eli", "Hana"]
 }
 
 test "a wider tolerance lets more frames in" {
@@ -56,7 +28,7 @@ test "a wider tolerance lets more frames in" {
 test "when nothing fits, it says so and lists the closest frames first" {
   screen = screen_after("1000\r205\r620\r470")
   expect screen.contains("Frames that fit: 0 of 12") and screen.contains("No frame fits")
-  expect listed(screen).size == 12 and listed(screen).last() == "Ada"
+  expect screen.listed().size == 12 and screen.listed().last() == "Ada"
 }
 
 test "a bad number is explained, and the last rider's list doesn't stay" {
@@ -65,14 +37,13 @@ test "a bad number is explained, and the last rider's list doesn't stay" {
 }
 
 test "digits go to the form only while it has the focus" {
-  expect listed(screen_after(rider_keys + "\t99")).size == 5
+  expect screen_after(rider_keys + "\t99").listed().size == 5
   expect screen_after(rider_keys + "\t\t" + up + "99").contains("Frames that fit: 0 of 12")
 }
 
 test "Enter in the last field goes to the frames, and a new search starts from the top" {
-  expect ui.highlighted_text(frame_after(rider_keys + "\r".repeat(9) + down)).contains("Dev's")
-  expect ui.highlighted_text(frame_after(rider_keys + "\t" + down + "\t" + right + "\t"))
-    .contains("Cleo's")
+  expect screen_after(rider_keys + "\r".repeat(9) + down).selection().contains("Dev's")
+  expect screen_after(rider_keys + "\t" + down + "\t" + right + "\t").selection().contains("Cleo's")
 }
 
 // Opens Dev's frame, which is second in the list.
@@ -103,10 +74,9 @@ test "an open frame lists its setups, and describes the best" {
 }
 
 test "another setup can be selected" {
-  frame = frame_after(open_keys + down)
-  expect frame.text().contains("Setup 2") and frame.text().contains("Rails    11 forward")
-  expect ui.highlighted_text(frame).words().list().join(" ")
-    == "Setback 350 164 Lugged 105 22.5 ±5 0.4 4.1"
+  screen = screen_after(open_keys + down)
+  expect screen.contains("Setup 2") and screen.contains("Rails    11 forward")
+  expect screen.selection() == "Setback 350 164 Lugged 105 22.5 ±5 0.4 4.1"
 }
 
 test "a flipped stem and a clear toe are named" {
@@ -116,7 +86,9 @@ test "a flipped stem and a clear toe are named" {
 }
 
 test "the table of setups says when a stem is flipped" {
-  expect setup_rows(frame_after(rider_keys + "\t" + down.repeat(2) + "\r"))[1].contains(", flipped")
+  expect screen_after(rider_keys + "\t" + down.repeat(2) + "\r")
+    .setup_rows()[1]
+    .contains(", flipped")
 }
 
 test "a toe with no gap isn't called clear" {
@@ -125,8 +97,8 @@ test "a toe with no gap isn't called clear" {
 }
 
 test "Escape goes back to the same frame, and the next one opens at its best setup" {
-  expect ui.highlighted_text(frame_after(open_keys + down + escape)).contains("Dev's")
-  screen = screen_after(open_keys + down + "\x7f" + up + "\r")
+  expect screen_after(open_keys + down + escape).selection().contains("Dev's")
+  screen = screen_after(open_keys + down + backspace + up + "\r")
   expect screen.contains("╭ Cleo's road 52") and screen.contains("Best setup")
 }
 
@@ -136,20 +108,17 @@ test "there's nothing to open until a frame fits" {
 
 test "no keys or clicks break the screen" (starts_open: Bool, choices: List<u8>) {
   set_time_limit(120s)
-  var app = App.new(load.read_workshop("shop")), session = ui.Session.new((80, 24))
-  session.send_keys(if starts_open { open_keys } else { rider_keys })
-  _ = render(edit session, edit app)
+  var program = start(if starts_open { open_keys } else { rider_keys })
   for choice in choices {
-    events = session.active_events() + samples.typing_events()
-    session.send_event(events[choice % events.size])
-    _ = render(edit session, edit app)
+    program.send_any(choice)
+    app = program.app
     expect app.search?.rider == app.form.rider()
     expect app.form.top_spacer() is none or app.form.top_spacer() == app.shop.top_spacer
   }
 }
 
 fn sketch_after(keys: Str, size: (Int, Int)) -> List<Char> {
-  frame_after(keys, size).text().chars.filter(char => char is '⠁'..='⣿')
+  screen_after(keys, size).text().chars.filter(char => char is '⠁'..='⣿')
 }
 
 test "an open frame is sketched, and the sketch follows the selection" {
@@ -160,33 +129,13 @@ test "an open frame is sketched, and the sketch follows the selection" {
 }
 
 test "a screen of any size can be drawn" (columns: u8, rows: u8, is_open: Bool) {
-  var app = App.new(load.read_workshop("shop")), session = ui.Session.new((80, 24))
-  session.send_keys(if is_open { open_keys } else { rider_keys })
-  _ = render(edit session, edit app)
-  session.resize((Int(columns), Int(rows)))
-  _ = render(edit session, edit app)
-}
-
-// The rows of the panel on the right, without their padding.
-fn right_panel(frame: tui.Frame) -> List<Text> {
-  frame.text().lines().filter_map(line => {
-    (_, panel) = line.cut_text("││ ")
-    squeezed((try panel).trim_suffix("│"))
-  })
-}
-
-fn squeezed(line: Str) -> Text { line.words().list().join(" ") }
-
-// Each piece of text that has this color, from the top.
-fn colored(frame: tui.Frame, color: tui.Color) -> List<Text> {
-  frame.runs()
-    .flat_map(runs => runs.filter(run => run.style.color == color))
-    .map(run => squeezed(run.text))
+  var program = start(if is_open { open_keys } else { rider_keys })
+  program.resize(columns, rows)
 }
 
 test "each row of the list has its own frame's numbers, and every overlap is red" {
-  frame = frame_after(rider_keys + each("", "\t", "\t" + down))
-  expect right_panel(frame)[..7] == [
+  screen = screen_after(rider_keys + each("", "\t", "\t" + down))
+  expect screen.rows(:right)[..7] == [
     "Frame Room Saddle Hands Toe",
     "Cleo's road 52 ±10 0.4 0.6 -11.5",
     "Dev's road 54 ±5 0.6 4.1 -13.1",
@@ -195,9 +144,9 @@ test "each row of the list has its own frame's numbers, and every overlap is red
     "Hana's randonneur ±0 0.4 2.7 24.1",
     "",
   ]
-  expect colored(frame, :red) == ["-11.5", "-13.1", "-17.4", "-3.0"]
-  expect colored(frame, :green) == ["±10", "±5"]
-  expect colored(frame, :yellow) == ["±0", "±0", "±0"]
+  expect screen.colored(:red) == ["-11.5", "-13.1", "-17.4", "-3.0"]
+  expect screen.colored(:green) == ["±10", "±5"]
+  expect screen.colored(:yellow) == ["±0", "±0", "±0"]
 }
 
 fn is_drawing(text: Str) -> Bool { text.chars.any(char => char is '⠁'..='⣿') }
@@ -211,63 +160,55 @@ test "the list, the words and the sketch all warn until there's a gap" {
   )
   is_clear = gap == "0.1"
   keys = rider_keys + "\r".repeat(6) + crank + "\t" + down
-  list = frame_after(keys)
-  expect right_panel(list)[2] == "Dev's road 54 ±5 0.6 4.1 {gap}"
-  expect colored(list, :red).has(gap) == not is_clear
+  list = screen_after(keys)
+  expect list.rows(:right)[2] == "Dev's road 54 ±5 0.6 4.1 {gap}"
+  expect list.colored(:red).has(gap) == not is_clear
 
-  open = frame_after(keys + "\r")
-  expect colored(open, if is_clear { :green } else { :red }).has(words)
-  expect colored(open, :green).any(text => is_drawing(text)) == is_clear
-  expect colored(open, :red).any(text => is_drawing(text)) == not is_clear
+  open = screen_after(keys + "\r")
+  expect open.colored(if is_clear { :green } else { :red }).has(words)
+  expect open.colored(:green).any(text => is_drawing(text)) == is_clear
+  expect open.colored(:red).any(text => is_drawing(text)) == not is_clear
 }
 
 test "the whole list has each frame's tubes, stack and reach" {
-  rows = right_panel(frame_after(""))
+  rows = screen_after("").rows(:right)
   expect rows[0] == "Frame Seat Top Stack Reach" and rows[4] == "Dev's road 54 530 545 561 379"
 }
 
 test "when nothing fits, a miss is red only if it's outside its own tolerance" {
-  frame = frame_after("1000\r205\r620\r470\r161.3\r2.7")
-  expect right_panel(frame)[1..5] == [
+  screen = screen_after("1000\r205\r620\r470\r161.3\r2.7")
+  expect screen.rows(:right)[1..5] == [
     "Frame Saddle off Hands off",
     "Hana's randonneur 193.8 2.7",
     "Gus's track 55 194.7 5.2",
     "Kit's road 61 161.3 37.9",
   ]
-  expect colored(frame, :red)[1..5] == ["193.8", "194.7", "5.2", "37.9"]
+  expect screen.colored(:red)[1..5] == ["193.8", "194.7", "5.2", "37.9"]
 }
 
 test "a frame with no post or no stem says which it lacks" {
   Fs.files["shop/stems.csv"] = copy "name,length,angle,clamp_height,flips\n".bytes
   Fs.files["shop/seatposts.csv"] = Fs.files["shop/seatposts.csv"].replace("30.9", "25.4")
-  rows = right_panel(frame_after(rider_keys))
+  rows = screen_after(rider_keys).rows(:right)
   expect rows.has("Lev's hardtail no post no stem") and rows.has("Dev's road 54 0.4 no stem")
 }
 
 test "Left, Right and Backspace change the selected field" {
-  (key, value) = each((left, "4"), (right, "6"), ("\x7f", "?"))
-  expect squeezed(screen_after(rider_keys + key)).contains("Saddle tolerance {value} │")
-}
-
-// The rows of an open frame's table of setups, from its headings down.
-fn setup_rows(frame: tui.Frame) -> List<Text> {
-  (_, some(below)) = frame.text().cut_text("workable setup") else panic("a frame is open")
-  below.lines()
-    .filter_map(line => squeezed((try line.strip_prefix("│")).trim_suffix("│")))
-    .filter(row => not row.is_empty())
+  (key, value) = each((left, "4"), (right, "6"), (backspace, "?"))
+  expect screen_after(rider_keys + key).shows("Saddle tolerance {value} │")
 }
 
 test "a frame opens with the room, the misses and the toe that the list gave it" {
   keys = each(rider_keys, "760\r225\r660\r480\r5\r15\r") + "\t"
   row = each(0..4)
-  listed_row = right_panel(frame_after(keys))[row + 1]
+  listed_row = screen_after(keys).rows(:right)[row + 1]
   words = listed_row.words().list()
   [room, saddle, hands, gap] = words.last_items(4) else panic("a row has four numbers")
 
-  frame = frame_after(keys + down.repeat(row) + "\r", (80, 40))
-  expect frame.text().starts_with("╭ {words[..words.size - 4].join(" ")} ─")
-  expect setup_rows(frame)[1].contains(" {room} {saddle} {hands}")
-  expect frame.text().contains(
+  screen = screen_after(keys + down.repeat(row) + "\r", (80, 40))
+  expect screen.text().starts_with("╭ {words[..words.size - 4].join(" ")} ─")
+  expect screen.setup_rows()[1].contains(" {room} {saddle} {hands}")
+  expect screen.contains(
     if gap.strip_prefix("-") is some(overlap) {
       "Toe overlaps the tire by {overlap} mm"
     } else {
@@ -280,13 +221,13 @@ test "a frame opens with the room, the misses and the toe that the list gave it"
 const wider_open_keys = rider_keys + "\r7\t" + down + "\r"
 
 test "each row of the setups has its own parts and numbers" {
-  expect setup_rows(frame_after(open_keys, (80, 40))) == [
+  expect screen_after(open_keys, (80, 40)).setup_rows() == [
     "Seatpost Showing Stem Spacers Room Saddle Hands",
     "Inline 330 158 Lugged 105 22.5 ±5 0.6 4.1",
     "Setback 350 164 Lugged 105 22.5 ±5 0.4 4.1",
     "Classic 250 166 Lugged 105 22.5 ±3 0.5 4.1",
   ]
-  expect setup_rows(frame_after(wider_open_keys, (80, 40)))[1..] == [
+  expect screen_after(wider_open_keys, (80, 40)).setup_rows()[1..] == [
     "Inline 330 158 110 x 6° 7.5 ±7.5 0.6 5.1",
     "Setback 350 164 110 x 6° 7.5 ±7.5 0.4 5.1",
     "Inline 330 158 Lugged 105 22.5 ±5 0.6 4.1",
@@ -300,7 +241,7 @@ test "each row of the setups has its own parts and numbers" {
 }
 
 test "the details are those of the selected setup" {
-  expect right_panel(frame_after(wider_open_keys + down.repeat(7)))[..12] == [
+  expect screen_after(wider_open_keys + down.repeat(7)).rows(:right)[..12] == [
     "Seatpost Classic 250",
     "166 showing",
     "84 inside, min 65",
@@ -317,26 +258,25 @@ test "the details are those of the selected setup" {
 }
 
 test "an adjustment that's at an end of its range is yellow" {
-  frame = frame_after(rider_keys + "\t" + down.repeat(4) + "\r")
-  expect colored(frame, :yellow).filter(text => not is_drawing(text))
+  screen = screen_after(rider_keys + "\t" + down.repeat(4) + "\r")
+  expect screen.colored(:yellow).filter(text => not is_drawing(text))
     == ["0 down, 50 up", "0 shorter, 30 longer", "±0", "±0", "±0"]
 }
 
 // The saddle is now 10 mm lower. Before, this post had 164 mm showing.
 test "a frame that's opened again is for the new rider" {
-  frame = frame_after(open_keys + "\x7f\t" + up.repeat(4) + "690\t" + down + "\r")
-  expect right_panel(frame)[..2] == ["Seatpost Setback 350", "154 showing"]
+  screen = screen_after(open_keys + "\x7f\t" + up.repeat(4) + "690\t" + down + "\r")
+  expect screen.rows(:right)[..2] == ["Seatpost Setback 350", "154 showing"]
 }
 
 test "a bad field is red, and its message gives that field's range" {
-  frame = frame_after("700\r205\r620\r4700")
-  expect colored(frame, :red).has("4700") and frame.text().contains("Needs -3000 to 3000 mm")
+  screen = screen_after("700\r205\r620\r4700")
+  expect screen.colored(:red).has("4700") and screen.contains("Needs -3000 to 3000 mm")
 }
 
 test "a digit starts a new number after a visit to the frames" {
   away_and_back = each("\t\t", "\t\r\x7f\t", Step.click_list.keys + Step.click_form.keys)
-  expect squeezed(screen_after(rider_keys + "3" + away_and_back + "8"))
-    .contains("Saddle tolerance 8 │")
+  expect screen_after(rider_keys + "3" + away_and_back + "8").shows("Saddle tolerance 8 │")
 }
 
 table Step    | keys: Str {
@@ -354,27 +294,23 @@ table Step    | keys: Str {
 // A digit adds to a number only if she hasn't left it since she last typed there. Otherwise it
 // replaces it. No other field changes.
 fn check_typing(steps: [Step]) {
-  var app = App.new(load.read_workshop("shop")), session = ui.Session.new((80, 24))
-  session.send_keys(rider_keys)
-  _ = render(edit session, edit app)
-
+  var program = start(rider_keys)
   var typing_in: Field? = none
   for step in steps {
-    (before, was_in_form) = (copy app.form, session.focused_name() == "rider")
-    session.send_keys(step.keys)
-    _ = render(edit session, edit app)
+    (before, was_in_form) = (copy program.app.form, program.session.focused_name() == "rider")
+    program.press(step.keys)
 
     for field in Field.all {
       is_here = was_in_form and field == before.selected
       if is_here and step is :digit {
         kept = if typing_in == field { before.text(field) } else { "" }
-        expect app.form.text(field) == "{kept}1"
+        expect program.app.form.text(field) == "{kept}1"
       } else if not (is_here and step is :backspace) {
-        expect app.form.text(field) == before.text(field)
+        expect program.app.form.text(field) == before.text(field)
       }
     }
 
-    if session.focused_name() != "rider" or app.form.selected != before.selected {
+    if program.session.focused_name() != "rider" or program.app.form.selected != before.selected {
       typing_in = none
     } else if was_in_form and step is :digit | :backspace {
       typing_in = before.selected
@@ -398,7 +334,7 @@ fn open_only_setup(
   stem_name: Str,
   stock: List<Spacer>,
   has_top: Bool = false,
-) -> tui.Frame {
+) -> Screen {
   stack = stock.sum(spacer => spacer.thickness * spacer.count)
   shop = Workshop.new(
     [Frame { ..samples.upright_frame(), head_tube: 168 - stack, spacer_limit: stack }],
@@ -406,10 +342,8 @@ fn open_only_setup(
     if has_top { stock + [Spacer { thickness: 8, count: 1 }] } else { stock },
     [Seatpost { ..samples.inline_post(), name: post_name }],
   )
-  var app = App.new(shop), session = ui.Session.new((80, 24))
   top_keys = if has_top { down.repeat(7) + "8" } else { "" }
-  session.send_keys("690\r0\r705\r486.6\r0\r0.1{top_keys}\t\r")
-  render(edit session, edit app)
+  start_with(shop, "690\r0\r705\r486.6\r0\r0.1{top_keys}\t\r").screen
 }
 
 const odd_sizes: List<PositiveLength> = [10, 5, 3, 2.5, 2, 1.5, 1]
@@ -419,15 +353,15 @@ fn one_of_each(sizes: Size) -> List<Spacer> {
 }
 
 test "parts with names from a catalog still show how to build the setup" {
-  frame = open_only_setup(
+  screen = open_only_setup(
     "Nitto S83 Frog two-bolt polished silver 27.2 x 300",
     "Ritchey WCS C220 84D Blatte 100 mm",
     one_of_each(4),
   )
-  details = right_panel(frame).join(" ")
+  details = screen.words(:right)
   expect details.contains("1×10 + 1×5 + 1×3 + 1×2.5")
   expect details.contains("100 ") and details.contains("flipped")
-  expect setup_rows(frame)[1].contains("flipped")
+  expect screen.setup_rows()[1].contains("flipped")
 }
 
 test "whatever the parts are called, only their names are ever cut short" {
@@ -435,9 +369,9 @@ test "whatever the parts are called, only their names are ever cut short" {
   (post_name, stem_name) = (word.repeat(each(1, 5, 60)), word.repeat(each(1, 5, 60)))
   stock = one_of_each(each(1, 4, odd_sizes.size))
   has_top = each(false, true)
-  frame = open_only_setup(post_name, stem_name, stock, has_top)
+  screen = open_only_setup(post_name, stem_name, stock, has_top)
 
-  details = right_panel(frame).join(" ")
+  details = screen.words(:right)
   height = stock.sum(spacer => spacer.thickness).short_text()
   for fact in [
     "150 showing 150 inside, min 100 room 100 down, 50 up",
@@ -450,7 +384,7 @@ test "whatever the parts are called, only their names are ever cut short" {
     expect details.contains(fact)
   }
 
-  row = setup_rows(frame)[1]
+  row = screen.setup_rows()[1]
   expect row.contains(" 150 ") and row.ends_with(", flipped {height} ±0 0.0 0.1")
 }
 
@@ -465,10 +399,9 @@ test "any frame that fits can be opened and sketched" (frame: Frame, stem: Stem,
   }
 
   shop = Workshop.new([frame], [stem], [samples.spacers_of_10(3)], [post])
-  var app = App.new(shop), session = ui.Session.new((80, 24))
-  session.send_keys(rider_keys + "3000\r3000\r\r\r\r\r{foot.0}\r{foot.1}\r\r\r")
-  screen = render(edit session, edit app).text()
-  search = app.search else panic("the form is complete")
+  program = start_with(shop, rider_keys + "3000\r3000\r\r\r\r\r{foot.0}\r{foot.1}\r\r\r")
+  screen = program.screen.text()
+  search = program.app.search else panic("the form is complete")
   if search.fits.is_empty() {
     expect screen.contains("No frame fits")
   } else {
@@ -478,8 +411,8 @@ test "any frame that fits can be opened and sketched" (frame: Frame, stem: Stem,
 
 // The details of the best setup of this owner's frame, on one line.
 fn best_of(owner: Str, keys: Str = rider_keys) -> Text {
-  row = listed(screen_after(keys)).find(owner) else panic("the frame is listed")
-  right_panel(frame_after(keys + "\t" + down.repeat(row) + "\r")).join(" ")
+  row = screen_after(keys).listed().find(owner) else panic("the frame is listed")
+  screen_after(keys + "\t" + down.repeat(row) + "\r").words(:right)
 }
 
 test "a flipped stem has no room to one that can't be flipped" {
@@ -496,7 +429,7 @@ test "a new stem adds room only where it can be fitted within 2°" {
     ("-8.01", "yes", "±10", 10, 10),
   )
   Fs.files["shop/stems.csv"].extend("Long,140,{angle},40,{flips}\n")
-  expect right_panel(frame_after(rider_keys))[1].starts_with("Cleo's road 52 {cleo_room} ")
+  expect screen_after(rider_keys).rows(:right)[1].starts_with("Cleo's road 52 {cleo_room} ")
   expect best_of("Cleo").contains("110 at -6° room 40 shorter, {cleo_longer} longer")
   expect best_of("Bo").contains("110 at -6°, flipped room 40 shorter, {bo_longer} longer")
 }
@@ -509,7 +442,7 @@ test "a stem is offered once with each post" {
   keys = rider_keys + "\t\r"
   expect screen_after(keys).contains("╭ 3 workable setups")
   for row, post in ["Setback 350", "Inline 330", "Classic 250"] {
-    details = right_panel(frame_after(keys + down.repeat(row))).join(" ")
+    details = screen_after(keys + down.repeat(row)).words(:right)
     expect details.starts_with("Seatpost {post} ") and details.contains(", hands 0.6")
     expect details.contains("Spacers 1×10 + 1×5 room 15 down, 25 up")
     expect details.contains("Stem 110 x 6° 110 at -6° room 40 shorter, 10 longer")
@@ -518,9 +451,9 @@ test "a stem is offered once with each post" {
 
 test "a frame whose only longer stem would drop the hands has no room" {
   keys = "729\r213\r640\r481\r"
-  frame = frame_after(keys)
-  expect frame.text().contains("Frames that fit: 6 of 12")
-  for row, start in [
+  screen = screen_after(keys)
+  expect screen.contains("Frames that fit: 6 of 12")
+  for row, beginning in [
     "Ivo's cross 56 ±5 ",
     "Fay's gravel ±2.5 ",
     "Bo's crit bike ±0 ",
@@ -528,7 +461,7 @@ test "a frame whose only longer stem would drop the hands has no room" {
     "Dev's road 54 ±0 ",
     "Eli's audax ±0 ",
   ] {
-    expect right_panel(frame)[row + 1].starts_with(start)
+    expect screen.rows(:right)[row + 1].starts_with(beginning)
   }
 
   details = best_of("Dev", keys)
@@ -545,23 +478,22 @@ test "of two stacks that are equally close, every setup has the lower" {
     [samples.spacers_of_10(2)],
     example.seatposts,
   )
-  var app = App.new(shop), session = ui.Session.new((80, 24))
-  session.send_keys("700\r205\r{hand_height}\r466\r\r6\t\r")
-  rows = setup_rows(render(edit session, edit app))[1..]
+  screen = start_with(shop, "700\r205\r{hand_height}\r466\r\r6\t\r").screen
+  rows = screen.setup_rows()[1..]
   expect rows.size == 3 and rows.all(row => row.contains(" Square {spacers} ±"))
 }
 
 test "a saved draft is marked in each list, and follows the past frame that it ties with" {
   Fs.files["shop/drafts.csv"] = samples.drafts_file(["Twin"])
   expect screen_after("").contains("All frames: 13")
-  expect right_panel(frame_after(""))[12..14]
+  expect screen_after("").rows(:right)[12..14]
     == ["Lev's hardtail 440 625 620 447", "Twin draft 530 545 561 379"]
 
   expect screen_after(rider_keys).contains("Frames that fit: 6 of 13")
-  expect right_panel(frame_after(rider_keys))[2..4]
+  expect screen_after(rider_keys).rows(:right)[2..4]
     == ["Dev's road 54 ±5 0.6 4.1 -13.1", "Twin draft ±5 0.6 4.1 -13.1"]
 
-  misses = right_panel(frame_after("1000\r205\r620\r470"))
+  misses = screen_after("1000\r205\r620\r470").rows(:right)
   dev = misses.find_where(row => row.starts_with("Dev's")) else panic("every frame is listed")
   expect misses[dev + 1] == misses[dev].replace("Dev's road 54", "Twin draft")
 }
@@ -570,42 +502,43 @@ test "a draft is marked once on every screen, however long its name" {
   Fs.files["shop/drafts.csv"] =
     samples.drafts_file([each("x", "Road ", "日本").repeat(each(1, 60))])
   keys = each("", rider_keys, "1000\r205\r620\r470", rider_keys + "\t" + down.repeat(2) + "\r")
-  (above_the_keys, _) = screen_after(keys).cut_last('\n')
+  (above_the_keys, _) = screen_after(keys).text().cut_last('\n')
   expect above_the_keys.count("draft") == 1
 }
 
 // Types the rider, and then these keys in the last field, which is Top spacer.
 fn topped(keys: Str, rider: Str = "700\r205\r606\r474\r") -> Text { rider + down.repeat(8) + keys }
 
-fn shows(keys: Str, text: Str) -> Bool { squeezed(screen_after(keys)).contains(text) }
-
 test "the same four frames fit with no top spacer and with one of 5" {
-  expect shows(topped(""), "Top spacer 0 │") and shows(topped(""), "One spacer from your")
-  expect listed(screen_after(topped(each("", "5")))) == ["Bo", "Gus", "Dev", "Cleo"]
+  expect screen_after(topped("")).shows("Top spacer 0 │")
+    and screen_after(topped("")).shows("One spacer from your")
+  expect screen_after(topped(each("", "5"))).listed() == ["Bo", "Gus", "Dev", "Cleo"]
 }
 
 test "Left and Right step through the listed thicknesses" {
   for presses, thickness in ["0", "2.5", "5", "10", "10"] {
-    expect shows(topped(right.repeat(presses)), "Top spacer {thickness} │")
+    expect screen_after(topped(right.repeat(presses))).shows("Top spacer {thickness} │")
   }
 
-  expect shows(topped(left), "Top spacer 0 │")
-  expect shows(topped(""), "left thinner right thicker tab frames d draft q quit")
+  expect screen_after(topped(left)).shows("Top spacer 0 │")
+  expect screen_after(topped("")).shows("left thinner right thicker tab frames d draft q quit")
 }
 
 test "a top spacer that isn't listed is a bad field" {
-  frame = frame_after(topped("7"))
-  expect colored(frame, :red)[..2] == ["7", "Needs 0 or a listed"]
-  expect frame.text().contains("All frames: 12")
-  expect shows(topped("7" + left), "Top spacer 5 │") and shows(topped("7" + left), "fit: 4 of 12")
-  expect screen_after(topped("5.0\t\r")) == screen_after(topped("5\t\r"))
+  screen = screen_after(topped("7"))
+  expect screen.colored(:red)[..2] == ["7", "Needs 0 or a listed"]
+  expect screen.contains("All frames: 12")
+  expect screen_after(topped("7" + left)).shows("Top spacer 5 │")
+    and screen_after(topped("7" + left)).shows("fit: 4 of 12")
+  expect screen_after(topped("5.0\t\r")).text() == screen_after(topped("5\t\r")).text()
 }
 
 // Dev's frame needs 22.5 mm under the stem, which takes the only 2.5 mm spacer.
 test "the spacer on top isn't also used under the stem" {
   expect best_of("Dev").contains("Spacers 2×10 + 1×2.5 ")
   expect not best_of("Dev", topped("2.5", rider_keys)).contains("×2.5")
-  expect screen_after(topped("2.5\t\t0", rider_keys)) == screen_after(topped("", rider_keys))
+  expect screen_after(topped("2.5\t\t0", rider_keys)).text()
+    == screen_after(topped("", rider_keys)).text()
 }
 
 test "the room to go up leaves out the spacer on top" {
@@ -615,17 +548,19 @@ test "the room to go up leaves out the spacer on top" {
 
 test "a top spacer counts even if it's typed before the rider" {
   top_first = down.repeat(12) + "2.5" + up.repeat(12) + rider_keys
-  expect right_panel(frame_after(top_first)) == right_panel(frame_after(topped("2.5", rider_keys)))
+  expect screen_after(top_first).rows(:right)
+    == screen_after(topped("2.5", rider_keys)).rows(:right)
 }
 
 test "there's no line for the top spacer at 0" {
-  expect shows(topped("\t\r"), "Bo's crit bike") and not shows(topped("\t\r"), "On top")
+  expect screen_after(topped("\t\r")).shows("Bo's crit bike")
+    and not screen_after(topped("\t\r")).shows("On top")
 }
 
 test "the top spacer has a line of its own, and isn't among the spacers" {
-  frame = frame_after(topped("5\t\r"))
-  expect frame.text().starts_with("╭ Bo's crit bike ")
-  expect right_panel(frame)[6..13] == [
+  screen = screen_after(topped("5\t\r"))
+  expect screen.text().starts_with("╭ Bo's crit bike ")
+  expect screen.rows(:right)[6..13] == [
     "Spacers 1×10 + 1×5",
     "room 15 down, 15 up",
     "Stem 110 x 6°",
@@ -634,8 +569,9 @@ test "the top spacer has a line of its own, and isn't among the spacers" {
     "On top 5",
     "Off by saddle 0.6, hands 0.8",
   ]
-  expect setup_rows(frame)[1] == "Setback 350 191 110 x 6°, flipped 15 ±10 0.6 0.8"
-  expect shows(topped("5\t\r" + down), "Setup 2") and shows(topped("5\t\r" + down), "On top 5 ")
+  expect screen.setup_rows()[1] == "Setback 350 191 110 x 6°, flipped 15 ±10 0.6 0.8"
+  expect screen_after(topped("5\t\r" + down)).shows("Setup 2")
+    and screen_after(topped("5\t\r" + down)).shows("On top 5 ")
 }
 
 test "a stem on no spacers still has one on top" {
@@ -651,47 +587,49 @@ test "a stack at the frame's limit can have a spacer on top" {
 
 test "nothing fits under a top spacer that's out of stock, and the list says why" {
   Fs.files["shop/spacers.csv"] = Fs.files["shop/spacers.csv"].replace("5,2", "5,0")
-  frame = frame_after(topped("5"))
-  expect frame.text().contains("Frames that fit: 0 of 12")
-  expect right_panel(frame)[2..14].all(row => row.ends_with(" no spacer"))
-  expect shows(topped("5" + left), "Bo's crit bike ±")
+  screen = screen_after(topped("5"))
+  expect screen.contains("Frames that fit: 0 of 12")
+  expect screen.rows(:right)[2..14].all(row => row.ends_with(" no spacer"))
+  expect screen_after(topped("5" + left)).shows("Bo's crit bike ±")
 }
 
 const to_hand_tolerance = rider_keys + down
 const to_crank_length = rider_keys + down.repeat(6)
 
 test "a key that can't be part of a number is ignored until I've begun one" {
-  expect screen_after(to_hand_tolerance + each("x", " ", "½")) == screen_after(to_hand_tolerance)
+  expect screen_after(to_hand_tolerance + each("x", " ", "½")).text()
+    == screen_after(to_hand_tolerance).text()
 }
 
 test "a number with anything else in it is a bad field, and shows what I typed" {
   typed = each("2 1/2", "2½", "2cm", "2e1")
-  frame = frame_after(to_hand_tolerance + "x" + typed)
-  expect squeezed(frame.text()).contains("Hand tolerance {typed} │")
-  expect colored(frame, :red)[..2] == [typed, "Needs 0 to 3000 mm, with"]
-  expect frame.text().contains("All frames: 12")
+  screen = screen_after(to_hand_tolerance + "x" + typed)
+  expect screen.shows("Hand tolerance {typed} │")
+  expect screen.colored(:red)[..2] == [typed, "Needs 0 to 3000 mm, with"]
+  expect screen.contains("All frames: 12")
 }
 
 test "a bad field can be corrected, and a space at its end doesn't count" {
   keys = to_hand_tolerance + each("2 1/2\x7f\x7f\x7f\x7f.5", "2.5 ", "\x7f 2.5")
-  expect shows(keys, "Hand tolerance 2.5 │") and listed(screen_after(keys)) == ["Cleo", "Bo", "Eli"]
+  expect screen_after(keys).shows("Hand tolerance 2.5 │")
+    and screen_after(keys).listed() == ["Cleo", "Bo", "Eli"]
 }
 
 test "d is typed like any letter while there's no draft to start" {
-  expect shows("7d00", "Saddle height 7d00 │")
+  expect screen_after("7d00").shows("Saddle height 7d00 │")
 }
 
 test "a paste replaces the field's text, and the same field stays chosen" {
-  frame = frame_after(to_crank_length + each("", "16") + samples.pasted(each("175\n", " 175\r\n")))
-  expect squeezed(ui.highlighted_text(frame)).starts_with("Crank length 175")
-  expect right_panel(frame)[1] == "Cleo's road 52 ±10 0.4 0.6 -16.5"
-  expect shows(to_crank_length + samples.pasted("172,5"), "Crank length 172.5 │")
+  screen = screen_after(to_crank_length + each("", "16") + pasted(each("175\n", " 175\r\n")))
+  expect screen.selection().starts_with("Crank length 175")
+  expect screen.rows(:right)[1] == "Cleo's road 52 ±10 0.4 0.6 -16.5"
+  expect screen_after(to_crank_length + pasted("172,5")).shows("Crank length 172.5 │")
 }
 
 test "nothing in a paste is a command" {
-  var app = App.new(load.read_workshop("shop")), session = ui.Session.new((80, 24))
-  session.send_keys(to_crank_length + samples.pasted(each("17q5", "17d5", "17\r5", "17\t5")))
-  expect render(edit session, edit app).text().contains("All frames: 12")
+  program = start(to_crank_length + pasted(each("17q5", "17d5", "17\r5", "17\t5")))
+  (app, session) = (program.app, program.session)
+  expect program.screen.contains("All frames: 12")
   expect app.form.selected is :crank_length and app.form.is_invalid(:crank_length)
   expect not session.has_quit() and app.draft is none and session.focused_name() == "rider"
 }
@@ -705,24 +643,25 @@ fn select_with_inch_stems(spacer_rows: Str, hand_height: Int, top: Str) -> Text 
   ])
   Fs.files["shop/spacers.csv"] = concat(["thickness,count\n", spacer_rows.replace(" ", "\n")])
   keys = topped(top, "700\r205\r{hand_height}\r455\r")
-  row = listed(screen_after(keys)).find("Dev") else panic("the frame is listed")
+  row = screen_after(keys).listed().find("Dev") else panic("the frame is listed")
   keys + "\t" + down.repeat(row)
 }
 
 test "four sizes of spacer and a flipped stem leave the misses in sight" {
   keys = select_with_inch_stems("10,2 5,1 2.5,2 1.5,1", 655, "2.5")
-  details = right_panel(frame_after(keys + "\r", (each(80, 120), 24))).join(" ")
+  details = screen_after(keys + "\r", (each(80, 120), 24)).words(:right)
   expect details.contains("Spacers 1×10 + 1×5 + 1×2.5 + 1×1.5 room")
   expect details.contains(
     "Stem B 101.6 at -7.25°, flipped room 12.7 shorter, 25.4 longer On top 2.5 "
       + "Off by saddle 0.6, hands 0.5"
   )
-  expect shows(keys + "d", "Draft from Dev's") and shows(keys + "d", "On top 2.5 ")
+  expect screen_after(keys + "d").shows("Draft from Dev's")
+    and screen_after(keys + "d").shows("On top 2.5 ")
 }
 
 test "seven sizes of spacer leave the top spacer in sight" {
   keys = select_with_inch_stems("10,2 5,1 2.5,1 1.5,1 0.5,1 0.3,1 0.2,1", 657, "10")
-  details = right_panel(frame_after(keys + "\r")).join(" ")
+  details = screen_after(keys + "\r").words(:right)
   expect details.contains("1×10 + 1×5 + 1×2.5 + 1×1.5 + 1×0.5 + 1×0.3 + 1×0.2 room 20 down, 0 up")
   expect details.contains("On top 10 Off by saddle 0.6, hands 1.0")
 }
