@@ -1,4 +1,5 @@
 // These type into the whole interface, and read back what it shows.
+import file_details
 import io
 import ./load
 import ./program {
@@ -449,6 +450,47 @@ test "a save is confirmed until my next key, and says if the draft doesn't fit" 
   expect program.screen.shows("Frames that fit: 6 of 14")
   expect program.screen.selection().contains("Same")
   expect program.screen.shows(`Draft "Same" was saved.`) and not program.screen.shows("doesn't fit")
+}
+
+test "a click leaves a save's confirmation, and selects as usual" {
+  var program = drafting("Cleo")
+  program.enter("Top tube", "700sLong\r")
+  program.click("Bo's crit bike")
+  expect program.screen.shows(`Draft "Long" was saved. It doesn't fit this rider.`)
+  program.press("\r")
+  expect program.screen.text().starts_with("╭ Bo's crit bike ")
+}
+
+test "a saved draft is selected among the closest frames, when none fits" {
+  var program = listing("700 205 620 570")
+  expect program.screen.shows("No frame fits")
+  expect program.screen.rows(:right)[2] == "Lev's hardtail 0.6 42.5"
+  program.press("dsTwin\r")
+  expect program.screen.shows("Frames that fit: 0 of 13")
+  expect program.screen.rows(:right)[2..4] == ["Lev's hardtail 0.6 42.5", "Twin draft 0.6 42.5"]
+  program.press("d")
+  expect program.screen.shows("Draft from Twin ")
+}
+
+test "a save doesn't read the parts again, but the next start does" {
+  var program = drafting("Cleo")
+  Fs.files["shop/stems.csv"] = copy "name,length,angle,clamp_height,flips\n".bytes
+  program.press("sSame\r")
+  expect program.screen.shows("Frames that fit: 6 of 13")
+
+  again = listing()
+  expect again.screen.shows("Frames that fit: 0 of 13") and again.screen.shows("no stem")
+}
+
+test "a save is refused if drafts.csv has become a link to one of my own files" {
+  own: Path = each("frames.csv", "stems.csv", "spacers.csv", "seatposts.csv")
+  var program = drafting("Cleo")
+  file_details.make_symlink(own, "shop/drafts.csv")
+  before = copy Fs.files
+  program.press("sLinked\r")
+  expect program.screen.colored(:red)
+    .has("Can't save: drafts.csv is the same file as {own.display()}.")
+  expect Fs.files == before
 }
 
 table Origin | rider: Str        | keys: Str {

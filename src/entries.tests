@@ -1,7 +1,7 @@
 // These type and paste anything into a field of each form, through the whole interface.
 import unicode
 import ./app { App }
-import ./program { Screen, backspace, start, up }
+import ./program { Screen, backspace, down, drafting, rider_keys, right, screen_after, start, up }
 import ./samples
 
 with Fs, Disk, FileInfo, FileControl = samples.example_disk()
@@ -96,4 +96,41 @@ test "no key on a keyboard is dropped from the middle of a number" {
   }
 
   check_steps(each(Place.all), steps)
+}
+
+const to_hand_tolerance = rider_keys + down
+
+test "a digit begins a new number after Right, even at the end of the range" {
+  expect screen_after(to_hand_tolerance + each("7", "3000") + right + "3")
+    .shows("Hand tolerance 3 │")
+
+  var program = drafting("Cleo")
+  program.enter("Top tube", "540{right}555")
+  expect program.screen.changes() == ["Top tube 555"] and program.screen.shows("Toe 8.3 ")
+}
+
+test "a number goes on after Right, if it isn't one in its field's range" {
+  screen = screen_after(to_hand_tolerance + "7x{right}3")
+  expect screen.shows("Hand tolerance 7x3 │") and screen.colored(:red).has("7x3")
+
+  var program = drafting("Cleo")
+  program.enter("Top tube", "54{right}0")
+  expect program.screen.changes() == ["Top tube 540"] and program.screen.shows("Toe -6.6 ")
+}
+
+test "a digit begins a new number after Enter in a draft's last field" {
+  var program = drafting("Cleo")
+  program.enter("Spacer limit", "50\r30")
+  expect program.screen.changes() == ["Spacer limit 30"]
+  expect program.screen.shows("Spacer limit 30 was 40 ")
+}
+
+test "a digit begins a new number after tailoring, even if that changed nothing" {
+  var program = drafting("Cleo")
+  program.enter("Spacer limit", "50\r30")
+  program.enter("Top tube", "900t")
+  expect program.screen.shows("No change gives room of ±10.")
+  program.press("555")
+  expect program.screen.changes() == ["Top tube 555", "Spacer limit 30"]
+  expect not program.screen.shows("No change")
 }

@@ -91,6 +91,17 @@ pub fn Program.enter(edit self, label: Str, keys: Str) {
   @press(keys)
 }
 
+// Clicks on the first place where the screen has this text.
+pub fn Program.click(edit self, text: Str) {
+  for row, line in @screen.text().lines() {
+    (before, some(_)) = line.cut_text(text) else continue
+    place = "{tui.display_width(before) + 1};{row + 1}"
+    return @press("\x1b[<0;{place}M\x1b[<0;{place}m")
+  }
+
+  panic("{text} isn't shown")
+}
+
 pub fn Program.draft_from(edit self, name: Str) {
   @select(name)
   @press("d")

@@ -596,6 +596,13 @@ test "nothing fits under a top spacer that's out of stock, and the list says why
 const to_hand_tolerance = rider_keys + down
 const to_crank_length = rider_keys + down.repeat(6)
 
+test "a blank field keeps its hint, and brings back the whole list" {
+  screen = screen_after(to_hand_tolerance + backspace)
+  expect screen.shows("Hand tolerance ? │") and screen.contains("All frames: 12")
+  expect screen.words(:left).ends_with("How far off the hands may be, in any direction.")
+  expect not screen.contains("Needs")
+}
+
 test "a key that can't be part of a number is ignored until I've begun one" {
   expect screen_after(to_hand_tolerance + each("x", " ", "½")).text()
     == screen_after(to_hand_tolerance).text()
