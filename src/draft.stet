@@ -1,5 +1,6 @@
 // A frame that's being drafted for one rider, and how it suits her.
 import ./bars
+import ./entries { Input }
 import ./frame_form { FrameForm }
 import ./rider { Rider }
 import ./saddle
@@ -73,8 +74,10 @@ pub fn Draft.new(shop: Frozen<Workshop>, start: Frame, rider: Rider) -> Draft {
   Draft { shop, rider, form, results: results_for(shop.value, rider, form.frame()) }
 }
 
+pub fn Draft.edit_form(edit self, input: Input) { @change_form(form => form.entries.apply(input)) }
+
 // Searches again if the change makes a different frame.
-pub fn Draft.edit_form(edit self, change: fn(edit FrameForm)) {
+fn Draft.change_form(edit self, change: fn(edit FrameForm)) {
   before = @form.frame()
   change(edit @form)
   if @form.frame() == before { return }
@@ -86,15 +89,15 @@ pub fn Draft.edit_form(edit self, change: fn(edit FrameForm)) {
 
 // Does nothing while a field is blank or bad.
 pub fn Draft.tailor(edit self) {
+  @edit_form(:leave)
   results = @results else return
   found = tailoring.tailor(results.trial()) else {
-    @edit_form(typed => typed.stop_typing())
     @tailored = :no_room
     return
   }
 
   frame = tailoring.changed(results.frame, found.change) else panic("each tube is a valid length")
-  @edit_form(typed => typed.fill(frame))
+  @change_form(form => form.fill(frame))
   @tailored = :changed(found)
 }
 
@@ -107,7 +110,7 @@ pub fn Draft.open(edit self) {
 
   @opened = Frozen.of(all_setups(results.trial()))
   @selected_setup = 0
-  @edit_form(typed => typed.stop_typing())
+  @edit_form(:leave)
 }
 
 pub fn Draft.close(edit self) { @opened = none }
@@ -117,5 +120,5 @@ pub fn Draft.ask_for_name(edit self) {
   if @results is none { return }
 
   @naming = Naming {}
-  @edit_form(typed => typed.stop_typing())
+  @edit_form(:leave)
 }

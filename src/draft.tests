@@ -38,7 +38,7 @@ fn listed_answers(shop: Workshop, rider: Rider) -> Answers {
 
 fn draft_answers(shop: Workshop, frame: Frame, rider: Rider) -> Answers {
   var draft = Draft.new(Frozen.of(shop), shop.frames[0], rider)
-  draft.edit_form(typed => typed.fill(frame))
+  draft.change_form(form => form.fill(frame))
   draft.open()
   results = draft.results else panic("it's a valid frame")
   setups = if draft.opened is some(opened) {

@@ -71,22 +71,25 @@ fn show_open(edit draft: Draft) {
 
 fn numbers(edit draft: Draft) {
   form = draft.form
-  row = ui.list("numbers", Field.all.size, Int(form.selected), at => field_row(form, Field.all[at]))
+  row = ui.list(
+    "numbers",
+    Field.all.size,
+    form.entries.selected,
+    at => field_row(form, Field.all[at]),
+  )
   ui.text("Up, Down and Enter choose a number. Type a new one, in mm or degrees.", style: muted)
 
-  if row != Int(form.selected) { draft.edit_form(typed => typed.select(Field.all[row])) }
-  if ui.is_pressed(:backspace) { draft.edit_form(typed => typed.backspace()) }
-  if ui.is_pressed(:enter) {
-    draft.edit_form(typed => typed.select(Field.all.get(row + 1) else Field.all[row]))
-  }
+  if row != form.entries.selected { draft.edit_form(:select(row)) }
+  if ui.is_pressed(:backspace) { draft.edit_form(:backspace) }
+  if ui.is_pressed(:enter) { draft.edit_form(:select(min(row + 1, Field.all.size - 1))) }
 
-  step = if form.selected.kind is :angle { "0.1" } else { "1" }
-  if ui.is_pressed(:left, help: "-{step}") { draft.edit_form(typed => typed.nudge(-1)) }
-  if ui.is_pressed(:right, help: "+{step}") { draft.edit_form(typed => typed.nudge(1)) }
+  (less, more) = form.entries.range(form.entries.selected).nudge_names()
+  if ui.is_pressed(:left, help: less) { draft.edit_form(:nudge(:less)) }
+  if ui.is_pressed(:right, help: more) { draft.edit_form(:nudge(:more)) }
 }
 
 fn field_row(form: FrameForm, field: Field) {
-  text = form.text(field)
+  text = form.entries.text(Int(field))
   style = if form.problem(field) is none { Style {} } else { bad }
   was = if form.changed_from(field) is some(start) { "was {start}" } else { "" }
   ui.row(gap: 1, () => {
@@ -104,7 +107,7 @@ fn field_row(form: FrameForm, field: Field) {
 // Says what's wrong with the selected field, or else with the first that's blank or bad.
 fn problem(form: FrameForm) {
   problems = Field.all.filter_map(field => form.problem(field))
-  ui.text(form.problem(form.selected) else problems[0], style: bad)
+  ui.text(form.problem(Field.all[form.entries.selected]) else problems[0], style: bad)
 }
 
 fn show_results(results: Results) {

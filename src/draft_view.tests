@@ -415,7 +415,8 @@ test "a paste changes no number while the focus is elsewhere" {
   program.press(each("", "\r", "d\t", "ds"))
   program.press(pasted("540"))
   expect program.app.form == listing().app.form
-  expect program.app.draft is none or program.app.draft?.form.text(:seat_tube) == "510"
+  expect program.app.draft is none
+    or program.app.draft?.form.entries.text(Int(Field.seat_tube)) == "510"
 }
 
 test "a draft's seat tube and top tube have to be 100 mm or more" {

@@ -1,52 +1,72 @@
-// The numbers in a form's fields, as they're being typed.
+// The fields of a form, as they're being typed. The rider's form and a draft's both use this.
 import unicode
+import ./ranges { Nudge, Range, can_be_in_number }
+import ./units { Offset, TubeAngle }
 
-pub type Input = key(Char) | paste(Text)
+// All that the builder can do in a form.
+pub type Input =
+  | key(Char)
+  | paste(Text)
+  | backspace
+  | nudge(Nudge)
+  | select(row: Size)
+  | leave  // She has turned to something else, such as a command or the list of frames.
 
-fn can_be_in_number(char: Char) -> Bool { char is '0'..='9' | '.' | ',' | '-' }
-
-// The standard readers also take an exponent, and so would read a slip such as 2e1 as 20.
-pub fn has_only_number_keys(text: Str) -> Bool { text.chars.all(char => can_be_in_number(char)) }
-
+// A field is known by its row.
 pub type Entries {
+  ranges: Frozen<List<Range>>,
   texts: List<Text>,
+  pub readonly selected: Size = 0,
   // The first key of a number replaces what was there, and any key after that adds to it.
-  is_typing: Bool = false,
+  pub readonly has_begun_number: Bool = false,
 }
 
-pub fn Entries.new(take texts: List<Text>) -> Entries { Entries { texts } }
+pub fn Entries.new(take ranges: List<Range>, take texts: List<Text>) -> Entries {
+  require ranges.size == texts.size
+
+  Entries { ranges: Frozen.of(ranges), texts }
+}
+
+pub fn Entries.size(self) -> Size { @texts.size }
+
+pub fn Entries.range(self, row: Size) -> read Range { @ranges.value[row] }
 
 // Spaces at its ends don't count. They're stored, since the next key may put them in the middle.
 pub fn Entries.text(self, row: Size) -> Str { unicode.trim(@texts[row]) }
 
-pub fn Entries.stop_typing(edit self) { @is_typing = false }
+// These are false or none if the field is blank, or isn't a number in its range.
+pub fn Entries.has_number(self, row: Size) -> Bool { @range(row).has(@text(row)) }
 
-pub fn Entries.enter(edit self, row: Size, input: Input) {
-  text = match input {
-    :key(char) if @is_typing => "{@texts[row]}{char}"
-    :key(char) if can_be_in_number(char) => "{char}"
+pub fn Entries.length(self, row: Size) -> Offset? { @range(row).read_length(@text(row)) }
+
+pub fn Entries.angle(self, row: Size) -> TubeAngle? { @range(row).read_angle(@text(row)) }
+
+// This alone decides when a number begins and ends.
+pub fn Entries.apply(edit self, input: Input) {
+  row = @selected
+  match input {
+    :key(char) if @has_begun_number => @put("{@texts[row]}{char}")
+    :key(char) if can_be_in_number(char) => @put("{char}")
     :key(_) => return
-    :paste(pasted) => Text(unicode.trim(pasted))
+    :paste(pasted) => @put(unicode.trim(pasted))
+    :backspace => _ = @texts[row].pop()
+    :nudge(nudge) => {
+      if not @range(row).can_nudge(@text(row)) { return }
+      if @range(row).nudged(@text(row), nudge) is some(next) { @put(next) }
+    }
+    :select(other) => @selected = other
+    :leave => {}
   }
 
-  // A comma is a decimal point.
-  @texts[row] = text.replace(",", ".")
-  @is_typing = true
+  @has_begun_number = input is :key(_) | :paste(_) | :backspace
 }
 
-pub fn Entries.backspace(edit self, row: Size) {
-  _ = @texts[row].pop()
-  @is_typing = true
-}
+// A comma is a decimal point.
+fn Entries.put(edit self, text: Str) { @texts[@selected] = text.replace(",", ".") }
 
-pub fn Entries.set(edit self, row: Size, text: Str) { @texts[row] = text }
+// Replaces the text of every field.
+pub fn Entries.fill(edit self, take texts: List<Text>) {
+  require texts.size == @texts.size
 
-// Returns none unless the text is a number with no more places than a D has.
-pub fn read_number<D: Decimal>(text: Str) -> D? {
-  if not has_only_number_keys(text) { return none }
-
-  // D.read drops extra places if they're zeros, and so would take 1,000 for 1.
-  if text.cut('.') is (_, some(places)) and places.size > D.places { return none }
-
-  D.read(text)
+  @texts = texts
 }

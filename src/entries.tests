@@ -1,6 +1,8 @@
 // These type and paste anything into a field of each form, through the whole interface.
 import unicode
 import ./app { App }
+import ./form
+import ./frame_form
 import ./program { Screen, backspace, down, drafting, rider_keys, right, screen_after, start, up }
 import ./samples
 
@@ -36,9 +38,9 @@ fn commands(screen: Screen) -> List<Text> {
 
 fn field_text(app: App) -> Text {
   if app.draft is some(draft) {
-    draft.form.text(:fork_rake)
+    draft.form.entries.text(Int(frame_form.Field.fork_rake))
   } else {
-    app.form.text(:saddle_tolerance)
+    app.form.entries.text(Int(form.Field.saddle_tolerance))
   }
 }
 

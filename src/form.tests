@@ -1,3 +1,6 @@
+import ./ranges { Nudge }
+import ./units { Mm }
+
 // It's out of order, has 10 mm twice, and has run out of 5 mm.
 const stock = [
   Spacer { thickness: 10, count: 4 },
@@ -6,11 +9,15 @@ const stock = [
   Spacer { thickness: 5, count: 0 },
 ]
 
+fn Form.select(edit self, field: Field) { @entries.apply(:select(Int(field))) }
+
+fn Form.text(self, field: Field) -> Str { @entries.text(Int(field)) }
+
 fn filled(entries: [Str], spacers: [Spacer] = stock) -> Form {
   var form = Form.new(spacers)
   for at, entry in entries {
     form.select(Field.all[at])
-    for char in entry.chars { form.enter(:key(char)) }
+    for char in entry.chars { form.entries.apply(:key(char)) }
   }
 
   form
@@ -45,40 +52,41 @@ test "a point or a comma starts the tenths" {
 
 test "what isn't a number in range is marked, and gives no rider" {
   form = filled([each("-1", "3000.1", "6.95", "6.9.5", "-", "6-9", "9".repeat(30)), "1", "1", "1"])
-  expect form.is_invalid(:saddle_height) and form.rider() is none
+  expect form.problem(:saddle_height) is not none and form.rider() is none
 }
 
 test "a minus sign in any field gives a rider only if it's signed" {
   field = each(Field.all)
   var form = filled(["1", "1", "1", "1"])
   form.select(field)
-  for char in "-4".chars { form.enter(:key(char)) }
-  expect (form.rider() is not none) == field.is_signed
+  for char in "-4".chars { form.entries.apply(:key(char)) }
+  is_signed = field is :saddle_setback | :hand_height | :hand_reach | :bar_reach | :bar_rise
+  expect (form.rider() is not none) == is_signed
 }
 
 test "typing replaces a value, and Backspace corrects it" {
   var form = filled(["690"])
   form.select(:saddle_height)
-  form.backspace()
-  form.enter(:key('5'))
+  form.entries.apply(:backspace)
+  form.entries.apply(:key('5'))
   expect form.text(:saddle_height) == "695"
   form.select(:hand_tolerance)
-  form.enter(:key('7'))
+  form.entries.apply(:key('7'))
   expect form.text(:hand_tolerance) == "7"
 }
 
 test "a nudge stays in range, and leaves a blank alone" {
   var form = filled(["1.5"])
-  form.nudge(-1)
-  form.nudge(-1)
+  form.entries.apply(:nudge(:less))
+  form.entries.apply(:nudge(:less))
   expect form.text(:saddle_height) == "0.5"
   form.select(:hand_reach)
-  form.nudge(1)
+  form.entries.apply(:nudge(:more))
   expect form.text(:hand_reach) == ""
 }
 
 test "a thousands separator isn't taken for a decimal point" {
-  expect filled([each("1,000", "1,100", "1.000")]).is_invalid(:saddle_height)
+  expect filled([each("1,000", "1,100", "1.000")]).problem(:saddle_height) is not none
 }
 
 // Reads a number in tenths, a key at a time: a minus sign if any, digits, and then perhaps a point
@@ -108,8 +116,8 @@ test "any five keys give the number that they spell, or none" {
       var form = filled([])
       for (field, lowest) in [(Field.saddle_height, 0), (Field.saddle_setback, -30_000)] {
         form.select(field)
-        form.backspace()  // This begins the number, so that its first key can be any.
-        for key in entry.chars { form.enter(:key(key)) }
+        form.entries.apply(:backspace)  // This begins the number, so that its first key can be any.
+        for key in entry.chars { form.entries.apply(:key(key)) }
         expected = if model_tenths(entry) is some(n) and lowest <= n <= 30_000 { n } else { none }
         expect (entry, form.value(field)?.units) == (entry, expected)
       }
@@ -121,7 +129,7 @@ test "any five keys give the number that they spell, or none" {
 fn topped(keys: Str, spacers: [Spacer] = stock) -> Form {
   var form = filled(["1", "1", "1", "1"], spacers)
   form.select(:top_spacer)
-  for char in keys.chars { form.enter(:key(char)) }
+  for char in keys.chars { form.entries.apply(:key(char)) }
   form
 }
 
@@ -129,12 +137,12 @@ test "the top spacer is 0 or a listed thickness" {
   expect ["", "0", "2,5", "5.0", "10"].map(keys => topped(keys).top_spacer()) == [0, 0, 2.5, 5, 10]
 
   form = topped(each("7", "15", "2.4", "-5", "5.00", "3001", "."))
-  expect form.is_invalid(:top_spacer) and form.rider() is none
+  expect form.problem(:top_spacer) is not none and form.rider() is none
 }
 
-fn nudged(keys: Str, step: Mm, spacers: [Spacer] = stock) -> Text {
+fn nudged(keys: Str, nudge: Nudge, spacers: [Spacer] = stock) -> Text {
   var form = topped(keys, spacers)
-  form.nudge(step)
+  form.entries.apply(:nudge(nudge))
   form.text(:top_spacer)
 }
 
@@ -152,11 +160,11 @@ test "a nudge goes to the next thinner or thicker top spacer, from any number" {
     ("7 ", "5", "10"),
     ("7e0", "7e0", "7e0"),
   )
-  expect (nudged(keys, -1), nudged(keys, 1)) == (thinner, thicker)
+  expect (nudged(keys, :less), nudged(keys, :more)) == (thinner, thicker)
 }
 
 test "with no spacers listed, the top spacer stays at 0" {
-  expect nudged("", each(-1, 1), []) == "0"
+  expect nudged("", each(Nudge.all), []) == "0"
 }
 
 // A thickness that differed from its own text, as a float, would be its own neighbor.
@@ -164,7 +172,7 @@ test "no thickness traps a nudge" {
   for tenths in 2..30_000 {
     (thinner, own, thicker) = (Mm.units(tenths - 1), Mm.units(tenths), Mm.units(tenths + 1))
     spacers = [thinner, own, thicker].map(thickness => Spacer { thickness, count: 1 })
-    expect nudged(own.text(), -1, spacers) == thinner.short_text()
-    expect nudged(own.text(), 1, spacers) == thicker.short_text()
+    expect nudged(own.text(), :less, spacers) == thinner.short_text()
+    expect nudged(own.text(), :more, spacers) == thicker.short_text()
   }
 }

@@ -1,11 +1,10 @@
 // A draft's fourteen numbers, as they're being typed.
-import ./entries { Entries, Input, read_number }
-import ./units { Degrees, Length, Mm, Offset, PositiveLength, TubeAngle, TubeLength }
+import ./entries { Entries }
+import ./ranges { Range }
+import ./units { Offset, TubeAngle }
 import ./workshop { Frame, can_reach_axle }
 
-pub type Kind = tube | positive | length | offset | angle
-
-pub table Field | label: Str      | kind: Kind {
+pub table Field | label: Str      | range: Range {
   seat_tube     | "Seat tube"     | :tube
   seat_angle    | "Seat angle"    | :angle
   top_tube      | "Top tube"      | :tube
@@ -42,63 +41,34 @@ fn Field.text_in(self, frame: Frame) -> Text {
   }
 }
 
-// Returns the number in its shortest spelling, or none unless it's one in this kind's range.
-fn Kind.tidied(self, text: Str) -> Text? {
-  match self {
-    :tube => TubeLength.of(try read_number<Mm>(text))?.short_text()
-    :positive => PositiveLength.of(try read_number<Mm>(text))?.short_text()
-    :length => Length.of(try read_number<Mm>(text))?.short_text()
-    :offset => Offset.of(try read_number<Mm>(text))?.short_text()
-    :angle => TubeAngle.of(try read_number<Degrees>(text))?.short_text()
-  }
+// Its rows are in the order of `Field.all`.
+pub type FrameForm { pub readonly start: Frame, pub entries: Entries }
+
+fn texts_for(frame: Frame) -> List<Text> { Field.all.map(field => field.text_in(frame)) }
+
+pub fn FrameForm.new(start: Frame) -> FrameForm {
+  FrameForm { start, entries: Entries.new(Field.all.map(field => field.range), texts_for(start)) }
 }
 
-fn Kind.range_text(self) -> Text {
-  lowest = match self {
-    :tube => "{units.shortest_tube}"
-    :positive => "0.1"
-    :length => "0"
-    :offset => "{-units.longest}"
-    :angle => return "30° to 90°, with two decimal places at most"
-  }
+fn FrameForm.lacks_number(self, field: Field) -> Bool { not @entries.has_number(Int(field)) }
 
-  "{lowest} to {units.longest} mm, with one decimal place at most"
+fn FrameForm.length(self, field: Field) -> Offset {
+  @entries.length(Int(field)) else panic("the field has a length")
 }
 
-pub type FrameForm {
-  pub readonly start: Frame,
-  entries: Entries,
-  pub readonly selected: Field = :seat_tube,
-}
-
-fn entries_for(frame: Frame) -> Entries {
-  Entries.new(Field.all.map(field => field.text_in(frame)))
-}
-
-pub fn FrameForm.new(start: Frame) -> FrameForm { FrameForm { start, entries: entries_for(start) } }
-
-pub fn FrameForm.text(self, field: Field) -> Str { @entries.text(Int(field)) }
-
-// Whether the field is blank, or isn't a number in its range.
-fn FrameForm.lacks_number(self, field: Field) -> Bool { field.kind.tidied(@text(field)) is none }
-
-fn FrameForm.length(self, field: Field) -> Mm {
-  read_number<Mm>(@text(field)) else panic("the field has a length")
-}
-
-fn FrameForm.angle(self, field: Field) -> Degrees {
-  read_number<Degrees>(@text(field)) else panic("the field has an angle")
+fn FrameForm.angle(self, field: Field) -> TubeAngle {
+  @entries.angle(Int(field)) else panic("the field has an angle")
 }
 
 // Returns the starting value, if the field no longer has it.
 pub fn FrameForm.changed_from(self, field: Field) -> Text? {
   start = field.text_in(@start)
-  if field.kind.tidied(@text(field)) == start { none } else { start }
+  if field.range.tidied(@entries.text(Int(field))) == start { none } else { start }
 }
 
 // Returns what's wrong with the field, if anything.
 pub fn FrameForm.problem(self, field: Field) -> Text? {
-  if @lacks_number(field) { return "{field.label} needs {field.kind.range_text()}." }
+  if @lacks_number(field) { return "{field.label} needs {field.range.description()}." }
 
   if field is :chainstay | :bb_drop
       and not (@lacks_number(:chainstay) or @lacks_number(:bb_drop))
@@ -133,31 +103,4 @@ pub fn FrameForm.frame(self) -> Frame? {
 }
 
 // Puts this frame's numbers in the fields. The starting values stay.
-pub fn FrameForm.fill(edit self, frame: Frame) { @entries = entries_for(frame) }
-
-pub fn FrameForm.select(edit self, field: Field) {
-  @selected = field
-  @stop_typing()
-}
-
-pub fn FrameForm.stop_typing(edit self) { @entries.stop_typing() }
-
-pub fn FrameForm.enter(edit self, input: Input) { @entries.enter(Int(@selected), input) }
-
-pub fn FrameForm.backspace(edit self) { @entries.backspace(Int(@selected)) }
-
-// A step is 1 mm or 0.1°. It does nothing unless the field holds a number, and the new one is in
-// its range too.
-pub fn FrameForm.nudge(edit self, steps: Int) {
-  field = @selected
-  if @lacks_number(field) { return }
-
-  text = if field.kind is :angle {
-    (@angle(field) + Degrees.units(10 * steps)).short_text()
-  } else {
-    (@length(field) + Mm(steps)).short_text()
-  }
-
-  if field.kind.tidied(text) is not none { @entries.set(Int(field), text) }
-  @stop_typing()
-}
+pub fn FrameForm.fill(edit self, frame: Frame) { @entries.fill(texts_for(frame)) }

@@ -1,10 +1,11 @@
 import csv
+import ./ranges { Nudge }
 import ./samples { road_frame }
 
 fn typed(field: Field, keys: Str) -> FrameForm {
   var form = FrameForm.new(road_frame())
-  form.select(field)
-  for char in keys.chars { form.enter(:key(char)) }
+  form.entries.apply(:select(Int(field)))
+  for char in keys.chars { form.entries.apply(:key(char)) }
   form
 }
 
@@ -55,17 +56,17 @@ test "the starting value is given only while the number differs" {
 }
 
 test "a nudge is 1 mm or 0.1°, stays in range, and leaves a bad field alone" {
-  (field, entry, steps, expected) = each(
-    (Field.top_tube, "545.5", 1, "546.5"),
-    (Field.top_tube, "100.9", -1, "100.9"),
-    (Field.head_tube, "1", -1, "1"),
-    (Field.top_tube, "0", 1, "0"),
-    (Field.fork_rake, "0", -1, "-1"),
-    (Field.head_angle, "72.25", -1, "72.15"),
-    (Field.head_angle, "89.9", 1, "90"),
-    (Field.seat_angle, "89.95", 1, "89.95"),
+  (field, entry, nudge, expected) = each(
+    (Field.top_tube, "545.5", Nudge.more, "546.5"),
+    (Field.top_tube, "100.9", Nudge.less, "100.9"),
+    (Field.head_tube, "1", Nudge.less, "1"),
+    (Field.top_tube, "0", Nudge.more, "0"),
+    (Field.fork_rake, "0", Nudge.less, "-1"),
+    (Field.head_angle, "72.25", Nudge.less, "72.15"),
+    (Field.head_angle, "89.9", Nudge.more, "90"),
+    (Field.seat_angle, "89.95", Nudge.more, "89.95"),
   )
   var form = typed(field, entry)
-  form.nudge(steps)
-  expect form.text(field) == expected
+  form.entries.apply(:nudge(nudge))
+  expect form.entries.text(Int(field)) == expected
 }

@@ -36,9 +36,9 @@ fn enter_in_field(edit app: App, event: tui.Event) -> Bool {
   }
 
   if ui.has_focus("rider") {
-    app.edit_form(typed => typed.enter(input))
+    app.edit_form(input)
   } else if edit app.draft is some(draft) and ui.has_focus("numbers") {
-    draft.edit_form(typed => typed.enter(input))
+    draft.edit_form(input)
   } else {
     return false
   }
@@ -74,7 +74,7 @@ fn frames_screen(edit app: App) {
   }
 
   if app.current_frame() is not none and ui.is_pressed(:char('d'), help: "draft") {
-    app.edit_form(typed => typed.stop_typing())
+    app.edit_form(:leave)
     app.is_drafting_from_form = ui.has_focus("rider")
     app.start_draft()
   }
@@ -92,30 +92,36 @@ fn confirm_save(saved: SavedDraft) {
 
 fn rider_form(edit app: App) {
   form = app.form
-  row = ui.list("rider", Field.all.size, Int(form.selected), at => field_row(form, Field.all[at]))
-  if form.is_invalid(form.selected) {
-    ui.text(form.selected.range_text(), style: bad)
+  row = ui.list(
+    "rider",
+    Field.all.size,
+    form.entries.selected,
+    at => field_row(form, Field.all[at]),
+  )
+  field = Field.all[form.entries.selected]
+  if form.problem(field) is some(problem) {
+    ui.text(problem, style: bad)
   } else {
-    ui.text(hint(form.selected), style: muted)
+    ui.text(hint(field), style: muted)
   }
 
-  if row != Int(form.selected) { app.edit_form(typed => typed.select(Field.all[row])) }
-  if not ui.has_focus("rider") { app.edit_form(typed => typed.stop_typing()) }
-  if ui.is_pressed(:backspace) { app.edit_form(typed => typed.backspace()) }
+  if row != form.entries.selected { app.edit_form(:select(row)) }
+  if not ui.has_focus("rider") { app.edit_form(:leave) }
+  if ui.is_pressed(:backspace) { app.edit_form(:backspace) }
   if ui.is_pressed(:enter, help: "next") {
     next = Field.all.get(row + 1)
-    app.edit_form(typed => typed.select(next else Field.all[row]))
+    app.edit_form(:select(min(row + 1, Field.all.size - 1)))
     if next is none { ui.focus("frames") }
   }
 
-  (less, more) = if form.selected is :top_spacer { ("thinner", "thicker") } else { ("-1", "+1") }
-  if ui.is_pressed(:left, help: less) { app.edit_form(typed => typed.nudge(-1)) }
-  if ui.is_pressed(:right, help: more) { app.edit_form(typed => typed.nudge(1)) }
+  (less, more) = form.entries.range(Int(field)).nudge_names()
+  if ui.is_pressed(:left, help: less) { app.edit_form(:nudge(:less)) }
+  if ui.is_pressed(:right, help: more) { app.edit_form(:nudge(:more)) }
   if ui.is_pressed(:tab, help: "frames") { ui.focus("frames") }
 }
 
 fn field_row(form: Form, field: Field) {
-  text = form.text(field)
+  text = form.entries.text(Int(field))
   style = if form.value(field) is none { bad } else { Style {} }
   ui.row(() => {
     ui.label(field.label, width: :fixed(16))

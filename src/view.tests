@@ -295,22 +295,24 @@ table Step    | keys: Str {
 // replaces it. No other field changes.
 fn check_typing(steps: [Step]) {
   var program = start(rider_keys)
-  var typing_in: Field? = none
+  var typing_in: Size? = none
   for step in steps {
-    (before, was_in_form) = (copy program.app.form, program.session.focused_name() == "rider")
+    (before, was_in_form) =
+      (copy program.app.form.entries, program.session.focused_name() == "rider")
     program.press(step.keys)
 
-    for field in Field.all {
+    for field in 0..Field.all.size {
       is_here = was_in_form and field == before.selected
       if is_here and step is :digit {
         kept = if typing_in == field { before.text(field) } else { "" }
-        expect program.app.form.text(field) == "{kept}1"
+        expect program.app.form.entries.text(field) == "{kept}1"
       } else if not (is_here and step is :backspace) {
-        expect program.app.form.text(field) == before.text(field)
+        expect program.app.form.entries.text(field) == before.text(field)
       }
     }
 
-    if program.session.focused_name() != "rider" or program.app.form.selected != before.selected {
+    if program.session.focused_name() != "rider"
+        or program.app.form.entries.selected != before.selected {
       typing_in = none
     } else if was_in_form and step is :digit | :backspace {
       typing_in = before.selected
@@ -637,7 +639,8 @@ test "nothing in a paste is a command" {
   program = start(to_crank_length + pasted(each("17q5", "17d5", "17\r5", "17\t5")))
   (app, session) = (program.app, program.session)
   expect program.screen.contains("All frames: 12")
-  expect app.form.selected is :crank_length and app.form.is_invalid(:crank_length)
+  expect Field.all[app.form.entries.selected] is :crank_length
+  expect app.form.problem(:crank_length) is not none
   expect not session.has_quit() and app.draft is none and session.focused_name() == "rider"
 }
 
