@@ -1,7 +1,7 @@
 // The state of the interface, and what the builder can do to it. It's copied at each key, so
 // whatever can be large is frozen.
 import ./draft { Draft }
-import ./entries { Input }
+import ./entries { FormOwner, Input }
 import ./form { Form }
 import ./rider { Rider }
 import ./setups { Setup, all_setups, best_setup, can_fit }
@@ -63,19 +63,21 @@ pub fn App.new(take shop: Workshop) -> App {
   App { shop: Frozen.of(shop), form, search }
 }
 
-// Searches again if the input makes a different rider or top spacer.
-pub fn App.edit_form(edit self, input: Input) {
-  before = @form.rider()
-  @form.entries.apply(input)
-  if @form.top_spacer() is some(top) and top != @shop.top_spacer {
-    @shop = Frozen.of(@shop.with_top_spacer(top))
-  } else if @form.rider() == before {
-    return
-  }
+pub App is FormOwner {
+  // Searches again if the input makes a different rider or top spacer.
+  fn edit_form(edit self, input: Input) {
+    before = @form.rider()
+    @form.entries.apply(input)
+    if @form.top_spacer() is some(top) and top != @shop.top_spacer {
+      @shop = Frozen.of(@shop.with_top_spacer(top))
+    } else if @form.rider() == before {
+      return
+    }
 
-  @search = search_for(@shop.value, @form.rider())
-  @selected_frame = 0
-  @opened = none
+    @search = search_for(@shop.value, @form.rider())
+    @selected_frame = 0
+    @opened = none
+  }
 }
 
 // Does nothing unless a frame that fits is selected.

@@ -1,6 +1,6 @@
 // A frame that's being drafted for one rider, and how it suits her.
 import ./bars
-import ./entries { Input }
+import ./entries { FormOwner, Input }
 import ./frame_form { FrameForm }
 import ./rider { Rider }
 import ./saddle
@@ -74,7 +74,9 @@ pub fn Draft.new(shop: Frozen<Workshop>, start: Frame, rider: Rider) -> Draft {
   Draft { shop, rider, form, results: results_for(shop.value, rider, form.frame()) }
 }
 
-pub fn Draft.edit_form(edit self, input: Input) { @change_form(form => form.entries.apply(input)) }
+pub Draft is FormOwner {
+  fn edit_form(edit self, input: Input) { @change_form(form => form.entries.apply(input)) }
+}
 
 // Searches again if the change makes a different frame.
 fn Draft.change_form(edit self, change: fn(edit FrameForm)) {
@@ -89,7 +91,6 @@ fn Draft.change_form(edit self, change: fn(edit FrameForm)) {
 
 // Does nothing while a field is blank or bad.
 pub fn Draft.tailor(edit self) {
-  @edit_form(:leave)
   results = @results else return
   found = tailoring.tailor(results.trial()) else {
     @tailored = :no_room
@@ -110,15 +111,11 @@ pub fn Draft.open(edit self) {
 
   @opened = Frozen.of(all_setups(results.trial()))
   @selected_setup = 0
-  @edit_form(:leave)
 }
 
 pub fn Draft.close(edit self) { @opened = none }
 
 // Does nothing while a field is blank or bad.
 pub fn Draft.ask_for_name(edit self) {
-  if @results is none { return }
-
-  @naming = Naming {}
-  @edit_form(:leave)
+  if @results is not none { @naming = Naming {} }
 }

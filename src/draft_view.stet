@@ -3,6 +3,7 @@ import extra/term_ui as ui
 import extra/tui { Style }
 import ./app { App }
 import ./draft { Draft, Results, Tailored }
+import ./form_view { is_command }
 import ./frame_form { Field, FrameForm }
 import ./frame_view { stem_text }
 import ./geometry { nearest_mm }
@@ -27,9 +28,12 @@ pub fn show(edit app: App, folder: Path) {
     })
   })
 
-  if draft.fits() and ui.is_pressed(:tab, help: "open") { draft.open() }
-  if draft.results is not none and ui.is_pressed(:char('t'), help: "tailor") { draft.tailor() }
-  if draft.results is not none and ui.is_pressed(:char('s'), help: "save") { draft.ask_for_name() }
+  if draft.fits() and is_command(edit draft, :tab, "open") { draft.open() }
+  if draft.results is not none and is_command(edit draft, :char('t'), "tailor") { draft.tailor() }
+  if draft.results is not none and is_command(edit draft, :char('s'), "save") {
+    draft.ask_for_name()
+  }
+
   if draft.naming is not none {
     ui.dialog("save", "Save the draft as", width: :fixed(64), () => ask_for_name(edit app, folder))
   } else if ui.is_pressed(:escape, help: "drop") {
@@ -71,35 +75,16 @@ fn show_open(edit draft: Draft) {
 
 fn numbers(edit draft: Draft) {
   form = draft.form
-  row = ui.list(
-    "numbers",
-    Field.all.size,
-    form.entries.selected,
-    at => field_row(form, Field.all[at]),
-  )
+  _ = form_view.fields(edit draft, "numbers", form.entries, "", row => field_row(form, row))
   ui.text("Up, Down and Enter choose a number. Type a new one, in mm or degrees.", style: muted)
-
-  if row != form.entries.selected { draft.edit_form(:select(row)) }
-  if ui.is_pressed(:backspace) { draft.edit_form(:backspace) }
-  if ui.is_pressed(:enter) { draft.edit_form(:select(min(row + 1, Field.all.size - 1))) }
-
-  (less, more) = form.entries.range(form.entries.selected).nudge_names()
-  if ui.is_pressed(:left, help: less) { draft.edit_form(:nudge(:less)) }
-  if ui.is_pressed(:right, help: more) { draft.edit_form(:nudge(:more)) }
 }
 
-fn field_row(form: FrameForm, field: Field) {
-  text = form.entries.text(Int(field))
-  style = if form.problem(field) is none { Style {} } else { bad }
+fn field_row(form: FrameForm, row: Size) {
+  field = Field.all[row]
   was = if form.changed_from(field) is some(start) { "was {start}" } else { "" }
   ui.row(gap: 1, () => {
     ui.label(field.label, width: :fixed(13))
-    ui.label(
-      if text.is_empty() { "?" } else { text },
-      style: style,
-      align: :right,
-      width: :fixed(8),
-    )
+    form_view.put_entry(form.entries.text(row), form.problem(field) is none, :fixed(8))
     ui.label(was, style: muted, width: :fill)
   })
 }

@@ -10,7 +10,10 @@ pub type Input =
   | backspace
   | nudge(Nudge)
   | select(row: Size)
-  | leave  // She has turned to something else, such as a command or the list of frames.
+  | leave  // She has used a command, pressed Enter in the last field or moved the focus away.
+
+// What holds a form. Each input goes through this, so that it can search again if a number changes.
+pub trait FormOwner { edit_form(edit self, input: Input) }
 
 // A field is known by its row.
 pub type Entries {

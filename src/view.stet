@@ -3,8 +3,8 @@ import extra/term_ui as ui
 import extra/tui { Style }
 import ./app { App, SavedDraft, Search }
 import ./draft_view
-import ./entries { Input }
 import ./form { Field, Form, hint }
+import ./form_view
 import ./frame_view
 import ./geometry { Skeleton, nearest_mm }
 import ./rider { Rider }
@@ -22,28 +22,7 @@ pub fn show(edit app: App, folder: Path) {
   if app.draft is none { frames_screen(edit app) } else { draft_view.show(edit app, folder) }
   if ui.is_pressed(:char('q'), help: "quit") { ui.quit() }
   ui.key_help()
-
-  // This has to come after every command, so that it gets just the keys that none of them took.
-  ui.on_event(event => enter_in_field(edit app, event))
-}
-
-// Returns false unless it's a character or a paste, and a form has the focus.
-fn enter_in_field(edit app: App, event: tui.Event) -> Bool {
-  input = match event {
-    :key(:char(char), :plain) => Input.key(char)
-    :paste(text) => Input.paste(text)
-    else => return false
-  }
-
-  if ui.has_focus("rider") {
-    app.edit_form(input)
-  } else if edit app.draft is some(draft) and ui.has_focus("numbers") {
-    draft.edit_form(input)
-  } else {
-    return false
-  }
-
-  true
+  form_view.take_characters(edit app)
 }
 
 fn frames_screen(edit app: App) {
@@ -73,8 +52,7 @@ fn frames_screen(edit app: App) {
     }
   }
 
-  if app.current_frame() is not none and ui.is_pressed(:char('d'), help: "draft") {
-    app.edit_form(:leave)
+  if app.current_frame() is not none and form_view.is_command(edit app, :char('d'), "draft") {
     app.is_drafting_from_form = ui.has_focus("rider")
     app.start_draft()
   }
@@ -92,40 +70,22 @@ fn confirm_save(saved: SavedDraft) {
 
 fn rider_form(edit app: App) {
   form = app.form
-  row = ui.list(
-    "rider",
-    Field.all.size,
-    form.entries.selected,
-    at => field_row(form, Field.all[at]),
-  )
+  is_finished =
+    form_view.fields(edit app, "rider", form.entries, "next", row => field_row(form, row))
+  if is_finished or ui.is_pressed(:tab, help: "frames") { ui.focus("frames") }
+
   field = Field.all[form.entries.selected]
   if form.problem(field) is some(problem) {
     ui.text(problem, style: bad)
   } else {
     ui.text(hint(field), style: muted)
   }
-
-  if row != form.entries.selected { app.edit_form(:select(row)) }
-  if not ui.has_focus("rider") { app.edit_form(:leave) }
-  if ui.is_pressed(:backspace) { app.edit_form(:backspace) }
-  if ui.is_pressed(:enter, help: "next") {
-    next = Field.all.get(row + 1)
-    app.edit_form(:select(min(row + 1, Field.all.size - 1)))
-    if next is none { ui.focus("frames") }
-  }
-
-  (less, more) = form.entries.range(Int(field)).nudge_names()
-  if ui.is_pressed(:left, help: less) { app.edit_form(:nudge(:less)) }
-  if ui.is_pressed(:right, help: more) { app.edit_form(:nudge(:more)) }
-  if ui.is_pressed(:tab, help: "frames") { ui.focus("frames") }
 }
 
-fn field_row(form: Form, field: Field) {
-  text = form.entries.text(Int(field))
-  style = if form.value(field) is none { bad } else { Style {} }
+fn field_row(form: Form, row: Size) {
   ui.row(() => {
-    ui.label(field.label, width: :fixed(16))
-    ui.label(if text.is_empty() { "?" } else { text }, style: style, align: :right, width: :fill)
+    ui.label(Field.all[row].label, width: :fixed(16))
+    form_view.put_entry(form.entries.text(row), form.entries.has_number(row), :fill)
   })
 }
 
