@@ -2,14 +2,15 @@
 import extra/term_ui as ui
 import extra/tui { Style }
 import ./app { App }
+import ./display {
+  bad, good_or_tight, hands_miss_cell, muted, room_text, saddle_miss_cell, stem_text, toe_cell,
+}
 import ./draft { Draft, Results, Tailored }
 import ./form_view { is_command }
 import ./frame_form { Field, FrameForm }
-import ./frame_view { stem_text }
-import ./geometry { nearest_mm }
+import ./frame_view
 import ./save
 import ./setups { Setup }
-import ./tables { bad, good_or_tight, miss_cell, missing_for_hands, muted, room_text, toe_cell }
 import ./tailoring { Change, wanted_room, wanted_toe_gap }
 import ./workshop { Workshop }
 
@@ -97,8 +98,8 @@ fn problem(form: FrameForm) {
 
 fn show_results(results: Results) {
   (skeleton, rider) = (results.trial().skeleton, results.rider)
-  line("Stack", "{nearest_mm(skeleton.head_top.y)}")
-  line("Reach", "{nearest_mm(skeleton.head_top.x)}")
+  line("Stack", "{skeleton.stack_mm()}")
+  line("Reach", "{skeleton.reach_mm()}")
   (gap, gap_style) = toe_cell(skeleton, rider)
   line("Toe", gap, gap_style)
   ui.label("")
@@ -107,9 +108,8 @@ fn show_results(results: Results) {
     :fits(best) => show_best(results.shop, best)
     :misses(saddle, hands) => {
       ui.label("It doesn't fit.", style: bad)
-      (saddle_text, saddle_style) = miss_cell(saddle, rider.saddle_tolerance, "no post")
-      (hands_text, hands_style) =
-        miss_cell(hands, rider.hand_tolerance, missing_for_hands(results.shop))
+      (saddle_text, saddle_style) = saddle_miss_cell(saddle, rider)
+      (hands_text, hands_style) = hands_miss_cell(hands, rider, results.shop)
       line("Saddle off", saddle_text, saddle_style)
       line("Hands off", hands_text, hands_style)
     }

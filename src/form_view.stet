@@ -2,8 +2,8 @@
 import extra/term_ui as ui
 import extra/tui { Style }
 import ./app { App }
+import ./display { bad }
 import ./entries { Entries, FormOwner, Input }
-import ./tables { bad }
 
 // Draws the fields as a list that has this name, and takes the keys that move in it or edit it.
 // Returns true at Enter in the last field.

@@ -1,12 +1,15 @@
 // The screen for an open frame: its workable setups, and a sketch of the selected one.
 import extra/term_ui as ui
 import extra/tui { Run, Style }
+import ./display {
+  bad, flip_text, good_or_tight, muted, number_column, put_cell, put_with_ending, room_text,
+  stem_text,
+}
 import ./dots
 import ./rating { Room }
 import ./setups { Setup }
 import ./sketch
 import ./spacers { Stack }
-import ./tables { bad, good_or_tight, muted, number_column, put_cell, room_text }
 import ./toe
 import ./trial { Trial }
 import ./units { Mm }
@@ -145,23 +148,6 @@ fn slide_text(slide: Int) -> Text {
   if slide == 0 { "centered" } else if slide < 0 { "{-slide} back" } else { "{slide} forward" }
 }
 
-pub fn stem_text(shop: Workshop, setup: Setup) -> Text {
-  stem = shop.stems[setup.bars.stem]
-  "{stem.length.short_text()} at {stem.angle.short_text()}°{flip_text(setup)}"
-}
-
-fn flip_text(setup: Setup) -> Str {
-  if setup.bars.is_flipped { ", flipped" } else { "" }
-}
-
-// If the cell is too narrow, it's the name that's cut short.
-fn stem_cell(shop: Workshop, setup: Setup) {
-  ui.row(() => {
-    ui.label(shop.stems[setup.bars.stem].name)
-    ui.label(flip_text(setup), width: :fixed(flip_text(setup).size))
-  })
-}
-
 fn stack_text(shop: Workshop, stack: Stack) -> Text {
   var used = List<Text>()
   for at, count in stack.counts {
@@ -190,7 +176,7 @@ fn setup_list(shop: Workshop, setups: [Setup], selected: Size) -> Size {
     (text, style) = match column {
       0 => (Text(shop.seatposts[setup.saddle.post].name), Style {})
       1 => ("{setup.saddle.extension}", Style {})
-      2 => return stem_cell(shop, setup)
+      2 => return put_with_ending(shop.stems[setup.bars.stem].name, flip_text(setup))
       3 => (shop.stacks[setup.bars.stack].height.short_text(), Style {})
       4 => (room_text(setup.room()), good_or_tight(setup.room()))
       5 => (setup.saddle_rating.miss.text(), Style {})

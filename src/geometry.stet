@@ -129,3 +129,8 @@ pub fn Skeleton.new(frame: Frame) -> Skeleton {
     rear_axle: Point { x: -(chainstay * chainstay - drop * drop).isqrt(), y: drop },
   }
 }
+
+// How far the head tube's top is above and ahead of the bottom bracket, to the nearest millimeter.
+pub fn Skeleton.stack_mm(self) -> Int { nearest_mm(@head_top.y) }
+
+pub fn Skeleton.reach_mm(self) -> Int { nearest_mm(@head_top.x) }

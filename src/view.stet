@@ -2,17 +2,17 @@
 import extra/term_ui as ui
 import extra/tui { Style }
 import ./app { App, SavedDraft, Search }
+import ./display {
+  bad, good_or_tight, hands_miss_cell, muted, number_column, put_cell, put_with_ending, room_text,
+  saddle_miss_cell, toe_cell,
+}
 import ./draft_view
 import ./form { Field, Form, hint }
 import ./form_view
 import ./frame_view
-import ./geometry { Skeleton, nearest_mm }
+import ./geometry { Skeleton }
 import ./rider { Rider }
 import ./shortlist { Fit }
-import ./tables {
-  bad, good_or_tight, miss_cell, missing_for_hands, muted, number_column, put_cell, room_text,
-  toe_cell,
-}
 import ./toe
 import ./trial { Trial }
 import ./workshop { Frame }
@@ -58,14 +58,10 @@ fn frames_screen(edit app: App) {
   }
 }
 
-// If the line is too narrow, it's the name that's cut short.
 fn confirm_save(saved: SavedDraft) {
   ending = `" was saved.` + if saved.fits { "" } else { " It doesn't fit this rider." }
   style = Style { color: if saved.fits { :green } else { :yellow } }
-  ui.row(() => {
-    ui.label(`Draft "` + saved.name, style: style)
-    ui.label(ending, style: style, width: :fixed(ending.size))
-  })
+  put_with_ending(`Draft "` + saved.name, ending, style, style)
 }
 
 fn rider_form(edit app: App) {
@@ -110,15 +106,8 @@ fn frames_panel(edit app: App) {
   })
 }
 
-// If the cell is too narrow, it's the name that's cut short.
 fn put_name(name: Str, is_draft: Bool, style: Style = Style {}) {
-  if not is_draft { return ui.label(name, style: style) }
-
-  mark = " draft"
-  ui.row(() => {
-    ui.label(name, style: style)
-    ui.label(mark, style: Style { color: :cyan }, width: :fixed(mark.size))
-  })
+  put_with_ending(name, if is_draft { " draft" } else { "" }, style, Style { color: :cyan })
 }
 
 const full_columns = [
@@ -143,8 +132,8 @@ fn full_list(app: App) -> Size {
         0 => return put_name(frame.name, app.shop.is_draft(row))
         1 => frame.seat_tube.short_text()
         2 => frame.top_tube.short_text()
-        3 => "{nearest_mm(Skeleton.new(frame).head_top.y)}"
-        else => "{nearest_mm(Skeleton.new(frame).head_top.x)}"
+        3 => "{Skeleton.new(frame).stack_mm()}"
+        else => "{Skeleton.new(frame).reach_mm()}"
       }
 
       put_cell(full_columns[column], text)
@@ -225,8 +214,8 @@ fn miss_list(app: App, search: Search) -> Size {
     miss = search.misses[row]
     (text, style) = match column {
       0 => return put_name(app.shop.frames[miss.frame].name, app.shop.is_draft(miss.frame), muted)
-      1 => miss_cell(miss.saddle, search.rider.saddle_tolerance, "no post")
-      else => miss_cell(miss.hands, search.rider.hand_tolerance, missing_for_hands(app.shop.value))
+      1 => saddle_miss_cell(miss.saddle, search.rider)
+      else => hands_miss_cell(miss.hands, search.rider, app.shop.value)
     }
 
     put_cell(miss_columns[column], text, style)
