@@ -1,3 +1,4 @@
+import ./form { Field }
 import ./load
 import ./program {
   Screen, backspace, down, escape, left, pasted, rider_keys, right, screen_after, start, start_with,
@@ -6,7 +7,7 @@ import ./program {
 import ./samples
 import ./spacers { Spacer }
 import ./units { PositiveLength }
-import ./workshop { Seatpost, Stem, Workshop }
+import ./workshop { Frame, Seatpost, Stem, Workshop }
 
 with Fs, Disk, FileInfo, FileControl = samples.example_disk()
 
