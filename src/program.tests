@@ -17,6 +17,14 @@ pub const backspace = "\x7f"
 // README.md's rider. This leaves the focus in her form, on Saddle tolerance.
 pub const rider_keys = "700\r205\r620\r470\r"
 
+// These go on to open Dev's frame, which is second in her list.
+pub const open_keys = rider_keys + "\t" + down + "\r"
+
+// Types the rider, and then these keys in the last field, which is Top spacer.
+pub fn topped(keys: Str, rider: Str = "700\r205\r606\r474\r") -> Text {
+  rider + down.repeat(8) + keys
+}
+
 // What a terminal sends when this text is pasted.
 pub fn pasted(text: Str) -> Text { "\x1b[200~{text}\x1b[201~" }
 
