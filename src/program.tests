@@ -17,6 +17,8 @@ pub const backspace = "\x7f"
 // README.md's rider. This leaves the focus in her form, on Saddle tolerance.
 pub const rider_keys = "700\r205\r620\r470\r"
 
+pub const to_hand_tolerance = rider_keys + down
+
 // These go on to open Dev's frame, which is second in her list.
 pub const open_keys = rider_keys + "\t" + down + "\r"
 

@@ -1,47 +1,8 @@
-import ./form { Field }
-import ./program {
-  Screen, backspace, down, escape, left, open_keys, pasted, rider_keys, right, screen_after, start,
-  start_with, topped, up,
-}
+// What holds on the list and in an open frame alike.
+import ./program { down, open_keys, rider_keys, screen_after, start }
 import ./samples
 
 with Fs, Disk, FileInfo, FileControl = samples.example_disk()
-
-test "every frame is listed until the rider is complete" {
-  screen = screen_after("700\r205\r620\r")
-  expect screen.contains("All frames: 12") and screen.contains("Lev's hardtail")
-}
-
-test "the list narrows as the last position is typed, with the most room first" {
-  screen = screen_after("700\r205\r620\r470")
-  expect screen.contains("Frames that fit: 5 of 12")
-  expect screen.listed() == ["Cleo", "Dev", "Bo", "Eli", "Hana"]
-}
-
-test "a wider tolerance lets more frames in" {
-  expect screen_after(rider_keys + down + right.repeat(5)).contains("Frames that fit: 9 of 12")
-}
-
-test "when nothing fits, it says so and lists the closest frames first" {
-  screen = screen_after("1000\r205\r620\r470")
-  expect screen.contains("Frames that fit: 0 of 12") and screen.contains("No frame fits")
-  expect screen.listed().size == 12 and screen.listed().last() == "Ada"
-}
-
-test "a bad number is explained, and the last rider's list doesn't stay" {
-  screen = screen_after(rider_keys + "-2")
-  expect screen.contains("Needs 0 to 3000 mm") and screen.contains("All frames: 12")
-}
-
-test "digits go to the form only while it has the focus" {
-  expect screen_after(rider_keys + "\t99").listed().size == 5
-  expect screen_after(rider_keys + "\t\t" + up + "99").contains("Frames that fit: 0 of 12")
-}
-
-test "Enter in the last field goes to the frames, and a new search starts from the top" {
-  expect screen_after(rider_keys + "\r".repeat(9) + down).selection().contains("Dev's")
-  expect screen_after(rider_keys + "\t" + down + "\t" + right + "\t").selection().contains("Cleo's")
-}
 
 test "no keys or clicks break the screen" (starts_open: Bool, choices: List<u8>) {
   set_time_limit(120s)
@@ -59,217 +20,10 @@ test "a screen of any size can be drawn" (columns: u8, rows: u8, is_open: Bool) 
   program.resize(columns, rows)
 }
 
-test "each row of the list has its own frame's numbers, and every overlap is red" {
-  screen = screen_after(rider_keys + each("", "\t", "\t" + down))
-  expect screen.rows(:right)[..7] == [
-    "Frame Room Saddle Hands Toe",
-    "Cleo's road 52 ±10 0.4 0.6 -11.5",
-    "Dev's road 54 ±5 0.6 4.1 -13.1",
-    "Bo's crit bike ±0 0.6 0.5 -17.4",
-    "Eli's audax ±0 0.4 2.2 -3.0",
-    "Hana's randonneur ±0 0.4 2.7 24.1",
-    "",
-  ]
-  expect screen.colored(:red) == ["-11.5", "-13.1", "-17.4", "-3.0"]
-  expect screen.colored(:green) == ["±10", "±5"]
-  expect screen.colored(:yellow) == ["±0", "±0", "±0"]
-}
-
-test "the whole list has each frame's tubes, stack and reach" {
-  rows = screen_after("").rows(:right)
-  expect rows[0] == "Frame Seat Top Stack Reach" and rows[4] == "Dev's road 54 530 545 561 379"
-}
-
-test "when nothing fits, a miss is red only if it's outside its own tolerance" {
-  screen = screen_after("1000\r205\r620\r470\r161.3\r2.7")
-  expect screen.rows(:right)[1..5] == [
-    "Frame Saddle off Hands off",
-    "Hana's randonneur 193.8 2.7",
-    "Gus's track 55 194.7 5.2",
-    "Kit's road 61 161.3 37.9",
-  ]
-  expect screen.colored(:red)[1..5] == ["193.8", "194.7", "5.2", "37.9"]
-}
-
-test "a frame with no post or no stem says which it lacks" {
-  Fs.files["shop/stems.csv"] = copy "name,length,angle,clamp_height,flips\n".bytes
-  Fs.files["shop/seatposts.csv"] = Fs.files["shop/seatposts.csv"].replace("30.9", "25.4")
-  rows = screen_after(rider_keys).rows(:right)
-  expect rows.has("Lev's hardtail no post no stem") and rows.has("Dev's road 54 0.4 no stem")
-}
-
-test "Left, Right and Backspace change the selected field" {
-  (key, value) = each((left, "4"), (right, "6"), (backspace, "?"))
-  expect screen_after(rider_keys + key).shows("Saddle tolerance {value} │")
-}
-
-test "a bad field is red, and its message gives that field's range" {
-  screen = screen_after("700\r205\r620\r4700")
-  expect screen.colored(:red).has("4700") and screen.contains("Needs -3000 to 3000 mm")
-}
-
-test "a digit starts a new number after a visit to the frames" {
-  away_and_back = each("\t\t", "\t\r\x7f\t", Step.click_list.keys + Step.click_form.keys)
-  expect screen_after(rider_keys + "3" + away_and_back + "8").shows("Saddle tolerance 8 │")
-}
-
-table Step    | keys: Str {
-  digit       | "1"
-  backspace   | "\x7f"
-  enter       | "\r"
-  tab         | "\t"
-  shift_tab   | "\x1b[Z"
-  field_above | "\x1b[A"
-  field_below | "\x1b[B"
-  click_form  | "\x1b[<0;5;6M\x1b[<0;5;6m"
-  click_list  | "\x1b[<0;40;4M\x1b[<0;40;4m"
-}
-
-// A digit adds to a number only if she hasn't left it since she last typed there. Otherwise it
-// replaces it. No other field changes.
-fn check_typing(steps: [Step]) {
-  var program = start(rider_keys)
-  var typing_in: Size? = none
-  for step in steps {
-    (before, was_in_form) =
-      (copy program.app.form.entries, program.session.focused_name() == "rider")
-    program.press(step.keys)
-
-    for field in 0..Field.all.size {
-      is_here = was_in_form and field == before.selected
-      if is_here and step is :digit {
-        kept = if typing_in == field { before.text(field) } else { "" }
-        expect program.app.form.entries.text(field) == "{kept}1"
-      } else if not (is_here and step is :backspace) {
-        expect program.app.form.entries.text(field) == before.text(field)
-      }
-    }
-
-    if program.session.focused_name() != "rider"
-        or program.app.form.entries.selected != before.selected {
-      typing_in = none
-    } else if was_in_form and step is :digit | :backspace {
-      typing_in = before.selected
-    }
-  }
-}
-
-test "typing goes on or starts again, whatever two steps come between the digits" {
-  check_typing([:digit, each(Step.all), each(Step.all), :digit])
-}
-
-test "typing goes on or starts again, after any steps" (steps: List<Step>) {
-  set_time_limit(120s)
-  check_typing(steps)
-}
-
-test "a saved draft is marked in each list, and follows the past frame that it ties with" {
-  Fs.files["shop/drafts.csv"] = samples.drafts_file(["Twin"])
-  expect screen_after("").contains("All frames: 13")
-  expect screen_after("").rows(:right)[12..14]
-    == ["Lev's hardtail 440 625 620 447", "Twin draft 530 545 561 379"]
-
-  expect screen_after(rider_keys).contains("Frames that fit: 6 of 13")
-  expect screen_after(rider_keys).rows(:right)[2..4]
-    == ["Dev's road 54 ±5 0.6 4.1 -13.1", "Twin draft ±5 0.6 4.1 -13.1"]
-
-  misses = screen_after("1000\r205\r620\r470").rows(:right)
-  dev = misses.find_where(row => row.starts_with("Dev's")) else panic("every frame is listed")
-  expect misses[dev + 1] == misses[dev].replace("Dev's road 54", "Twin draft")
-}
-
 test "a draft is marked once on every screen, however long its name" {
   Fs.files["shop/drafts.csv"] =
     samples.drafts_file([each("x", "Road ", "日本").repeat(each(1, 60))])
   keys = each("", rider_keys, "1000\r205\r620\r470", rider_keys + "\t" + down.repeat(2) + "\r")
   (above_the_keys, _) = screen_after(keys).text().cut_last('\n')
   expect above_the_keys.count("draft") == 1
-}
-
-test "the same four frames fit with no top spacer and with one of 5" {
-  expect screen_after(topped("")).shows("Top spacer 0 │")
-    and screen_after(topped("")).shows("One spacer from your")
-  expect screen_after(topped(each("", "5"))).listed() == ["Bo", "Gus", "Dev", "Cleo"]
-}
-
-test "Left and Right step through the listed thicknesses" {
-  for presses, thickness in ["0", "2.5", "5", "10", "10"] {
-    expect screen_after(topped(right.repeat(presses))).shows("Top spacer {thickness} │")
-  }
-
-  expect screen_after(topped(left)).shows("Top spacer 0 │")
-  expect screen_after(topped("")).shows("left thinner right thicker tab frames d draft q quit")
-}
-
-test "a top spacer that isn't listed is a bad field" {
-  screen = screen_after(topped("7"))
-  expect screen.colored(:red)[..2] == ["7", "Needs 0 or a listed"]
-  expect screen.contains("All frames: 12")
-  expect screen_after(topped("7" + left)).shows("Top spacer 5 │")
-    and screen_after(topped("7" + left)).shows("fit: 4 of 12")
-  expect screen_after(topped("5.0\t\r")).text() == screen_after(topped("5\t\r")).text()
-}
-
-test "a top spacer counts even if it's typed before the rider" {
-  top_first = down.repeat(12) + "2.5" + up.repeat(12) + rider_keys
-  expect screen_after(top_first).rows(:right)
-    == screen_after(topped("2.5", rider_keys)).rows(:right)
-}
-
-test "nothing fits under a top spacer that's out of stock, and the list says why" {
-  Fs.files["shop/spacers.csv"] = Fs.files["shop/spacers.csv"].replace("5,2", "5,0")
-  screen = screen_after(topped("5"))
-  expect screen.contains("Frames that fit: 0 of 12")
-  expect screen.rows(:right)[2..14].all(row => row.ends_with(" no spacer"))
-  expect screen_after(topped("5" + left)).shows("Bo's crit bike ±")
-}
-
-const to_hand_tolerance = rider_keys + down
-
-const to_crank_length = rider_keys + down.repeat(6)
-
-test "a blank field keeps its hint, and brings back the whole list" {
-  screen = screen_after(to_hand_tolerance + backspace)
-  expect screen.shows("Hand tolerance ? │") and screen.contains("All frames: 12")
-  expect screen.words(:left).ends_with("How far off the hands may be, in any direction.")
-  expect not screen.contains("Needs")
-}
-
-test "a key that can't be part of a number is ignored until I've begun one" {
-  expect screen_after(to_hand_tolerance + each("x", " ", "½")).text()
-    == screen_after(to_hand_tolerance).text()
-}
-
-test "a number with anything else in it is a bad field, and shows what I typed" {
-  typed = each("2 1/2", "2½", "2cm", "2e1")
-  screen = screen_after(to_hand_tolerance + "x" + typed)
-  expect screen.shows("Hand tolerance {typed} │")
-  expect screen.colored(:red)[..2] == [typed, "Needs 0 to 3000 mm, with"]
-  expect screen.contains("All frames: 12")
-}
-
-test "a bad field can be corrected, and a space at its end doesn't count" {
-  keys = to_hand_tolerance + each("2 1/2\x7f\x7f\x7f\x7f.5", "2.5 ", "\x7f 2.5")
-  expect screen_after(keys).shows("Hand tolerance 2.5 │")
-    and screen_after(keys).listed() == ["Cleo", "Bo", "Eli"]
-}
-
-test "d is typed like any letter while there's no draft to start" {
-  expect screen_after("7d00").shows("Saddle height 7d00 │")
-}
-
-test "a paste replaces the field's text, and the same field stays chosen" {
-  screen = screen_after(to_crank_length + each("", "16") + pasted(each("175\n", " 175\r\n")))
-  expect screen.selection().starts_with("Crank length 175")
-  expect screen.rows(:right)[1] == "Cleo's road 52 ±10 0.4 0.6 -16.5"
-  expect screen_after(to_crank_length + pasted("172,5")).shows("Crank length 172.5 │")
-}
-
-test "nothing in a paste is a command" {
-  program = start(to_crank_length + pasted(each("17q5", "17d5", "17\r5", "17\t5")))
-  (app, session) = (program.app, program.session)
-  expect program.screen.contains("All frames: 12")
-  expect Field.all[app.form.entries.selected] is :crank_length
-  expect app.form.problem(:crank_length) is not none
-  expect not session.has_quit() and app.draft is none and session.focused_name() == "rider"
 }

@@ -1,9 +1,8 @@
 // These type and paste anything into a field of each form, through the whole interface.
 import unicode
-import ./app { App }
 import ./form
 import ./frame_form
-import ./program { Screen, backspace, down, drafting, rider_keys, right, screen_after, start, up }
+import ./program { Screen, backspace, drafting, right, screen_after, start, to_hand_tolerance, up }
 import ./samples
 
 with Fs, Disk, FileInfo, FileControl = samples.example_disk()
@@ -99,8 +98,6 @@ test "no key on a keyboard is dropped from the middle of a number" {
 
   check_steps(each(Place.all), steps)
 }
-
-const to_hand_tolerance = rider_keys + down
 
 test "a digit begins a new number after Right, even at the end of the range" {
   expect screen_after(to_hand_tolerance + each("7", "3000") + right + "3")
