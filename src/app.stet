@@ -12,7 +12,7 @@ import ./workshop { Frame, Workshop }
 // `misses` is empty unless nothing fits.
 pub data Search { rider: Rider, fits: List<Fit>, misses: List<Miss> }
 
-pub data OpenFrame { frame: Size, rider: Rider, setups: List<Setup> }
+pub data OpenFrame { frame_index: Size, rider: Rider, setups: List<Setup> }
 
 pub data SavedDraft { name: Text, fits: Bool }
 
@@ -21,7 +21,8 @@ pub type App {
   pub readonly form: Form,
   // This is none until the form is complete.
   pub readonly search: Frozen<Search>?,
-  pub selected_frame: Size = 0,
+  // This counts down the list as it's shown, and so isn't an index into the workshop's frames.
+  pub selected_row: Size = 0,
   pub readonly opened: Frozen<OpenFrame>? = none,
   pub selected_setup: Size = 0,
   // A draft covers the other screens, which are as they were once it's dropped.
@@ -39,9 +40,9 @@ pub type App {
   // An open frame's setups are always for that frame, and for the same rider.
   claim if @opened is some(opened) {
     opened.rider == @form.rider()
-      and opened.frame < @shop.frames.size
+      and opened.frame_index < @shop.frames.size
       and opened.setups
-        == all_setups(Trial.new(@shop.value, @shop.frames[opened.frame], opened.rider))
+        == all_setups(Trial.new(@shop.value, @shop.frames[opened.frame_index], opened.rider))
   }
 
 fn search_for(shop: Workshop, entered: Rider?) -> Frozen<Search>? {
@@ -75,43 +76,43 @@ pub App is FormOwner {
     }
 
     @search = search_for(@shop.value, @form.rider())
-    @selected_frame = 0
+    @selected_row = 0
     @opened = none
   }
 }
 
 // Does nothing unless a frame that fits is selected.
 pub fn App.open_selected(edit self) {
-  claim @selected_frame == old @selected_frame and @form == old @form
-  claim if @search is some(search) and search.fits.get(@selected_frame) is some(fit) {
-    @opened is some(opened) and opened.frame == fit.frame and @selected_setup == 0
+  claim @selected_row == old @selected_row and @form == old @form
+  claim if @search is some(search) and search.fits.get(@selected_row) is some(fit) {
+    @opened is some(opened) and opened.frame_index == fit.frame_index and @selected_setup == 0
   } else {
     @opened == old @opened
   }
 
   search = @search else return
-  fit = search.fits.get(@selected_frame) else return
-  setups = all_setups(Trial.new(@shop.value, @shop.frames[fit.frame], search.rider))
-  @opened = Frozen.of(OpenFrame { frame: fit.frame, rider: search.rider, setups })
+  fit = search.fits.get(@selected_row) else return
+  setups = all_setups(Trial.new(@shop.value, @shop.frames[fit.frame_index], search.rider))
+  @opened = Frozen.of(OpenFrame { frame_index: fit.frame_index, rider: search.rider, setups })
   @selected_setup = 0
 }
 
 pub fn App.close_frame(edit self) { @opened = none }
 
-// The position of the frame that's open or selected. It's none until the rider is complete.
-pub fn App.current_frame(self) -> Size? {
-  if @opened is some(opened) { return opened.frame }
+// Where the open or selected frame is among the workshop's. It's none until the rider is complete.
+pub fn App.current_index(self) -> Size? {
+  if @opened is some(opened) { return opened.frame_index }
 
-  @listed_frames().get(@selected_frame)
+  @listed_indexes().get(@selected_row)
 }
 
-// The positions of the frames that are listed for the rider, from the top.
-fn App.listed_frames(self) -> List<Size> {
+// The workshop's index for each row of the rider's list, from the top.
+fn App.listed_indexes(self) -> List<Size> {
   search = @search else return []
   if search.fits.is_empty() {
-    search.misses.map(miss => miss.frame)
+    search.misses.map(miss => miss.frame_index)
   } else {
-    search.fits.map(fit => fit.frame)
+    search.fits.map(fit => fit.frame_index)
   }
 }
 
@@ -119,8 +120,8 @@ fn App.listed_frames(self) -> List<Size> {
 pub fn App.start_draft(edit self) {
   claim identical(self, App { ..old self, draft: @draft })
 
-  (some(frame), some(rider)) = (@current_frame(), @form.rider()) else return
-  @draft = Draft.new(@shop, @shop.frames[frame], rider)
+  (some(index), some(rider)) = (@current_index(), @form.rider()) else return
+  @draft = Draft.new(@shop, @shop.frames[index], rider)
 }
 
 // Goes back to the list after a save. `drafts` are all that are saved, with the new one last.
@@ -142,7 +143,7 @@ pub fn App.list_saved(edit self, drafts: [Frame]) {
   @draft = none
   @shop = Frozen.of(@shop.with_frames(@shop.past_frames(), drafts))
   @search = search_for(@shop.value, @form.rider())
-  @selected_frame = @listed_frames().find(@shop.frames.size - 1) else 0
+  @selected_row = @listed_indexes().find(@shop.frames.size - 1) else 0
 
   newest = drafts[drafts.size - 1]
   fits =

@@ -1,6 +1,6 @@
 // Line drawing with braille characters, each of which is two dots wide and four high.
 import math { tau }
-import extra/tui { Frame, Style }
+import extra/tui { Style }
 import ./geometry { Point }
 
 pub type Shape = line(Point, Point) | circle(Point, radius: Int)
@@ -17,12 +17,12 @@ fn Shape.extremes(self) -> [Point; 2] {
   }
 }
 
-// Draws the strokes as large as they fit, in the middle of the frame. A cell has one style, which
+// Draws the strokes as large as they fit, in the middle of the canvas. A cell has one style, which
 // is that of the last stroke to cross it.
-pub fn draw(edit frame: Frame, strokes: [Stroke]) {
-  if strokes.is_empty() or frame.columns == 0 or frame.rows == 0 { return }
+pub fn draw(edit canvas: tui.Frame, strokes: [Stroke]) {
+  if strokes.is_empty() or canvas.columns == 0 or canvas.rows == 0 { return }
 
-  scale = Scale.to_fit(strokes, frame.columns * 2, frame.rows * 4)
+  scale = Scale.to_fit(strokes, canvas.columns * 2, canvas.rows * 4)
   var cells = Map<(Int, Int), Cell>()
   for stroke in strokes {
     for (x, y) in scale.dots(stroke.shape) {
@@ -33,7 +33,7 @@ pub fn draw(edit frame: Frame, strokes: [Stroke]) {
 
   for (column, row), cell in cells {
     char = Char.of(blank_braille + cell.bits) else panic("all 256 patterns are characters")
-    frame.put(column, row, "{char}", cell.style)
+    canvas.put(column, row, "{char}", cell.style)
   }
 }
 

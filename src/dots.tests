@@ -1,7 +1,7 @@
 fn drawn(columns: Int, rows: Int, shapes: [Shape]) -> Text {
-  var frame = Frame.new((columns, rows))
-  draw(edit frame, shapes.map(shape => Stroke { shape, style: Style {} }))
-  frame.text().trim_end()
+  var canvas = tui.Frame.new((columns, rows))
+  draw(edit canvas, shapes.map(shape => Stroke { shape, style: Style {} }))
+  canvas.text().trim_end()
 }
 
 fn line(x0: Int, y0: Int, x1: Int, y1: Int) -> Shape {
@@ -13,7 +13,7 @@ test "x runs right and y runs up" {
   expect drawn(2, 1, [line(0, 0, 0, 900), line(0, 0, 900, 0)]) == "⣇⣀"
 }
 
-test "a circle stays round in a wide frame, and is centered" {
+test "a circle stays round in a wide canvas, and is centered" {
   expect drawn(8, 2, [:circle(Point { x: 5, y: 5 }, 1000)]) == "  ⡔⠉⠉⢢\n  ⠣⣀⣀⠜"
 }
 
@@ -24,11 +24,11 @@ test "a point, or nothing at all, can be drawn at any size" {
 
 // The sketch relies on this to show a red foot over the tire.
 test "where strokes cross, the cell has the last one's style" {
-  var frame = Frame.new((1, 1))
+  var canvas = tui.Frame.new((1, 1))
   (under, over) = (Style { dim: true }, Style { color: :red })
-  draw(edit frame, [
+  draw(edit canvas, [
     Stroke { shape: line(0, 0, 9, 9), style: under },
     Stroke { shape: line(0, 9, 9, 0), style: over },
   ])
-  expect frame.runs()[0].map(run => run.style) == [over]
+  expect canvas.runs()[0].map(run => run.style) == [over]
 }

@@ -27,12 +27,12 @@ data Answers { best: Shown?, setups: List<Shown>, misses: (Mm?, Mm?)? }
 fn listed_answers(shop: Workshop, rider: Rider) -> Answers {
   last = shop.frames.size - 1
   setups = all_setups(Trial.new(shop, shop.frames[last], rider)).map(setup => shown(shop, setup))
-  if frames_that_fit(shop, rider).first_where(fit => fit.frame == last) is some(fit) {
+  if frames_that_fit(shop, rider).first_where(fit => fit.frame_index == last) is some(fit) {
     return Answers { best: shown(shop, fit.best), setups, misses: none }
   }
 
-  miss =
-    closest_frames(shop, rider).first_where(miss => miss.frame == last) else panic("it's there")
+  miss = closest_frames(shop, rider).first_where(miss => miss.frame_index == last)
+    else panic("it's there")
   Answers { best: none, setups, misses: (miss.saddle, miss.hands) }
 }
 

@@ -533,7 +533,7 @@ test "any save is confirmed, and the next key does its usual job" (
 
   // A program that's just been started on the same files has no message.
   var plain = listing(origin.rider)
-  plain.press(down.repeat(program.app.selected_frame))
+  plain.press(down.repeat(program.app.selected_row))
   events = plain.session.active_events().filter(event => event is :key(_, _)) + typing_events()
   program.send(events[choice % events.size])
   plain.send(events[choice % events.size])

@@ -44,7 +44,7 @@ fn frames_panel(edit app: App) {
   }
 
   ui.panel(title, width: :fill, padding: (1, 0), () => {
-    app.selected_frame = match app.search {
+    app.selected_row = match app.search {
       none => full_list(app)
       some(search) if search.fits.is_empty() => miss_list(app, search.value)
       some(search) => fit_list(app, search.value)
@@ -71,24 +71,19 @@ const full_columns = [
 // Returns the selected row.
 fn full_list(app: App) -> Size {
   frames = app.shop.frames
-  selected = ui.table_list(
-    "frames",
-    full_columns,
-    frames.size,
-    app.selected_frame,
-    (row, column) => {
-      frame = frames[row]
-      text = match column {
-        0 => return put_name(frame.name, app.shop.is_draft(row))
-        1 => frame.seat_tube.short_text()
-        2 => frame.top_tube.short_text()
-        3 => "{Skeleton.new(frame).stack_mm()}"
-        else => "{Skeleton.new(frame).reach_mm()}"
-      }
+  selected = ui.table_list("frames", full_columns, frames.size, app.selected_row, (row, column) => {
+    frame = frames[row]
+    text = match column {
+      0 => return put_name(frame.name, app.shop.is_draft(row))
+      1 => frame.seat_tube.short_text()
+      2 => frame.top_tube.short_text()
+      3 => "{Skeleton.new(frame).stack_mm()}"
+      else => "{Skeleton.new(frame).reach_mm()}"
+    }
 
-      put_cell(full_columns[column], text)
-    },
-  )
+    put_cell(full_columns[column], text)
+  })
+
   ui.text("Fill in the rider's measurements to narrow this list.", style: muted)
   selected
 }
@@ -110,11 +105,11 @@ fn fit_list(app: App, search: Search) -> Size {
     "frames",
     fit_columns,
     search.fits.size,
-    app.selected_frame,
+    app.selected_row,
     (row, column) => {
       (text, style) = fit_cell(app.shop.frames, search.rider, search.fits[row], column)
       if column == 0 {
-        return put_name(text, app.shop.is_draft(search.fits[row].frame))
+        return put_name(text, app.shop.is_draft(search.fits[row].frame_index))
       }
 
       put_cell(fit_columns[column], text, style)
@@ -125,11 +120,11 @@ fn fit_list(app: App, search: Search) -> Size {
 }
 
 fn fit_cell(frames: [Frame], rider: Rider, fit: Fit, column: Size) -> (Text, Style) {
-  require column < fit_columns.size and fit.frame < frames.size
+  require column < fit_columns.size and fit.frame_index < frames.size
 
   // Each heading is over what it names, for the row's own frame.
   spec title = fit_columns[column].title
-  spec own = frames[fit.frame]
+  spec own = frames[fit.frame_index]
   claim if title == "Frame" { result.0 == own.name }
   claim if title == "Room" { result.0 == room_text(fit.best.room()) }
   claim if title == "Saddle" { result.0 == fit.best.saddle_rating.miss.text() }
@@ -141,7 +136,7 @@ fn fit_cell(frames: [Frame], rider: Rider, fit: Fit, column: Size) -> (Text, Sty
     result.1.color == :red or toe.is_clear(Skeleton.new(own), rider)
   }
 
-  (frame, best) = (frames[fit.frame], fit.best)
+  (frame, best) = (frames[fit.frame_index], fit.best)
   match column {
     0 => (frame.name, Style {})
     1 => (room_text(best.room()), good_or_tight(best.room()))
@@ -160,10 +155,14 @@ const miss_columns = [
 // Returns the selected row.
 fn miss_list(app: App, search: Search) -> Size {
   ui.text("No frame fits. This is how close each gets.", style: bad)
-  ui.table_list("frames", miss_columns, search.misses.size, app.selected_frame, (row, column) => {
+  ui.table_list("frames", miss_columns, search.misses.size, app.selected_row, (row, column) => {
     miss = search.misses[row]
     (text, style) = match column {
-      0 => return put_name(app.shop.frames[miss.frame].name, app.shop.is_draft(miss.frame), muted)
+      0 => return put_name(
+        app.shop.frames[miss.frame_index].name,
+        app.shop.is_draft(miss.frame_index),
+        muted,
+      )
       1 => saddle_miss_cell(miss.saddle, search.rider)
       else => hands_miss_cell(miss.hands, search.rider, app.shop.value)
     }

@@ -7,11 +7,11 @@ import ./trial { Trial }
 import ./units { Mm }
 import ./workshop { Workshop }
 
-// `frame` is a position in the workshop's list.
-pub data Fit { frame: Size, best: Setup }
+// `frame_index` is a position in the workshop's frames.
+pub data Fit { frame_index: Size, best: Setup }
 
 spec fn is_real(shop: Workshop, rider: Rider, fit: Fit) -> Bool {
-  frame = shop.frames.get(fit.frame) else return false
+  frame = shop.frames.get(fit.frame_index) else return false
   is_workable(Trial.new(shop, frame, rider), fit.best)
 }
 
@@ -22,19 +22,19 @@ pub fn frames_that_fit(shop: Workshop, rider: Rider) -> List<Fit> {
 
   // That setup is the frame's best.
   claim every fit in result {
-    fit.frame < shop.frames.size
-      and best_setup(Trial.new(shop, shop.frames[fit.frame], rider)) == fit.best
+    fit.frame_index < shop.frames.size
+      and best_setup(Trial.new(shop, shop.frames[fit.frame_index], rider)) == fit.best
   }
 
   // No frame that could fit is left out.
   claim every at, frame in shop.frames {
     if can_fit(Trial.new(shop, frame, rider)) {
-      any fit in result { fit.frame == at }
+      any fit in result { fit.frame_index == at }
     }
   }
 
   // No frame is listed twice.
-  claim result.all_distinct(fit => fit.frame)
+  claim result.all_distinct(fit => fit.frame_index)
 
   // No frame comes before one that has more room to adjust.
   claim every i in 1..result.size { result[i - 1].best.room() >= result[i].best.room() }
@@ -44,18 +44,19 @@ pub fn frames_that_fit(shop: Workshop, rider: Rider) -> List<Fit> {
   for at, frame in shop.frames {
     invariant every fit in fits { is_real(shop, rider, fit) }
     invariant every fit in fits {
-      fit.frame < at and best_setup(Trial.new(shop, shop.frames[fit.frame], rider)) == fit.best
+      fit.frame_index < at
+        and best_setup(Trial.new(shop, shop.frames[fit.frame_index], rider)) == fit.best
     }
 
-    invariant fits.all_distinct(fit => fit.frame)
+    invariant fits.all_distinct(fit => fit.frame_index)
     invariant every done in 0..at {
       if can_fit(Trial.new(shop, shop.frames[done], rider)) {
-        any fit in fits { fit.frame == done }
+        any fit in fits { fit.frame_index == done }
       }
     }
 
     if best_setup(Trial.new(shop, frame, rider)) is some(best) {
-      fits.push(Fit { frame: at, best })
+      fits.push(Fit { frame_index: at, best })
     }
   }
 
@@ -79,7 +80,7 @@ fn ranked(take fits: List<Fit>) -> List<Fit> {
 }
 
 // How close a frame can get to each point. It's none if there's no part to try.
-pub data Miss { frame: Size, saddle: Mm?, hands: Mm? }
+pub data Miss { frame_index: Size, saddle: Mm?, hands: Mm? }
 
 // Returns every frame, starting with the one that's least outside the tolerances.
 pub fn closest_frames(shop: Workshop, rider: Rider) -> List<Miss> {
@@ -87,7 +88,7 @@ pub fn closest_frames(shop: Workshop, rider: Rider) -> List<Miss> {
   for at, frame in shop.frames {
     trial = Trial.new(shop, frame, rider)
     misses.push(Miss {
-      frame: at,
+      frame_index: at,
       saddle: saddle.smallest_miss(trial),
       hands: bars.smallest_miss(trial),
     })

@@ -9,7 +9,7 @@ import ./workshop { Frame }
 with Fs, Disk = samples.example_disk()
 
 fn listed(frames: List<Frame>) -> List<Size> {
-  frames_that_fit(small_shop(frames), upright_rider()).map(fit => fit.frame)
+  frames_that_fit(small_shop(frames), upright_rider()).map(fit => fit.frame_index)
 }
 
 test "frames that can't reach are dropped, and those with room come first" {
@@ -31,9 +31,9 @@ test "the closest frames are sorted by how far they are outside a tolerance" {
     Frame { ..upright_frame(), seat_tube: 440 },
   ])
   expect closest_frames(shop, upright_rider()) == [
-    Miss { frame: 2, saddle: 10, hands: 0 },
-    Miss { frame: 1, saddle: 0, hands: 30 },
-    Miss { frame: 0, saddle: none, hands: 0 },
+    Miss { frame_index: 2, saddle: 10, hands: 0 },
+    Miss { frame_index: 1, saddle: 0, hands: 30 },
+    Miss { frame_index: 0, saddle: none, hands: 0 },
   ]
 }
 
@@ -183,9 +183,9 @@ fn check_against_model(shop: Workshop, rider: Rider) -> Int {
   fits = frames_that_fit(shop, rider)
   for at, frame in shop.frames {
     excess = model_excess(shop, frame, rider)
-    fit = fits.first_where(fit => fit.frame == at)
+    fit = fits.first_where(fit => fit.frame_index == at)
     expect excess.abs() < rounding
-      or fits.count(each_fit => each_fit.frame == at) == (if excess < 0.0 { 1 } else { 0 })
+      or fits.count(each_fit => each_fit.frame_index == at) == (if excess < 0.0 { 1 } else { 0 })
 
     setups = all_setups(Trial.new(shop, frame, rider))
     expect setups.first() == fit?.best
@@ -297,13 +297,15 @@ test "how close each frame gets agrees with the model" {
   }
 
   misses = closest_frames(shop, rider)
-  expect misses.map(miss => miss.frame).sorted() == List.filled_by(shop.frames.size, at => at)
+  expect misses.map(miss => miss.frame_index).sorted() == List.filled_by(shop.frames.size, at => at)
 
   var previous = -F64.infinity()
   for miss in misses {
     (some(seat), some(hands)) = (miss.saddle, miss.hands) else panic("each frame has parts")
     excess = F64(max(seat - rider.saddle_tolerance, hands - rider.hand_tolerance))
-    expect -rounding < excess - model_excess(shop, shop.frames[miss.frame], rider) < 0.1 + rounding
+    expect -rounding
+      < excess - model_excess(shop, shop.frames[miss.frame_index], rider)
+      < 0.1 + rounding
     expect excess >= previous
     previous = excess
   }

@@ -17,7 +17,7 @@ pub fn show(edit app: App, folder: Path) {
 
 fn show_frames(edit app: App) {
   if app.opened is none { list_view.show(edit app) } else { show_open(edit app) }
-  if app.current_frame() is not none and form_view.is_command(edit app, :char('d'), "draft") {
+  if app.current_index() is not none and form_view.is_command(edit app, :char('d'), "draft") {
     app.is_drafting_from_form = ui.has_focus("rider")
     app.start_draft()
   }
@@ -25,11 +25,16 @@ fn show_frames(edit app: App) {
 
 fn show_open(edit app: App) {
   opened = app.opened else panic("a frame is open")
-  frame = app.shop.frames[opened.frame]
+  frame = app.shop.frames[opened.frame_index]
   trial = Trial.new(app.shop.value, frame, opened.rider)
 
   // The mark comes first, since a long title loses its end.
-  name = if app.shop.is_draft(opened.frame) { "draft: {frame.name}" } else { Text(frame.name) }
+  name = if app.shop.is_draft(opened.frame_index) {
+    "draft: {frame.name}"
+  } else {
+    Text(frame.name)
+  }
+
   app.selected_setup = frame_view.show(name, trial, opened.setups, app.selected_setup)
   if frame_view.is_back_pressed() {
     app.close_frame()

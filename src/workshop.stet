@@ -130,5 +130,4 @@ pub fn Workshop.with_top_spacer(self, top_spacer: Length) -> Workshop {
 
 pub fn Workshop.past_frames(self) -> [Frame] { @frames[..@past_count] }
 
-// `frame` is a position in `frames`.
-pub fn Workshop.is_draft(self, frame: Size) -> Bool { frame >= @past_count }
+pub fn Workshop.is_draft(self, frame_index: Size) -> Bool { frame_index >= @past_count }
