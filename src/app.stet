@@ -5,12 +5,12 @@ import ./entries { FormOwner, Input }
 import ./form { Form }
 import ./rider { Rider }
 import ./setups { Setup, all_setups, best_setup, can_fit }
-import ./shortlist { Fit, Miss, closest_frames, frames_that_fit }
+import ./shortlist { Fit, Misfit, closest_frames, frames_that_fit }
 import ./trial { Trial }
 import ./workshop { Frame, Workshop }
 
-// `misses` is empty unless nothing fits.
-pub data Search { rider: Rider, fits: List<Fit>, misses: List<Miss> }
+// `misfits` is empty unless nothing fits.
+pub data Search { rider: Rider, fits: List<Fit>, misfits: List<Misfit> }
 
 pub data OpenFrame { frame_index: Size, rider: Rider, setups: List<Setup> }
 
@@ -51,8 +51,8 @@ fn search_for(shop: Workshop, entered: Rider?) -> Frozen<Search>? {
 
   rider = try entered
   fits = frames_that_fit(shop, rider)
-  misses = if fits.is_empty() { closest_frames(shop, rider) } else { [] }
-  Frozen.of(Search { rider, fits, misses })
+  misfits = if fits.is_empty() { closest_frames(shop, rider) } else { [] }
+  Frozen.of(Search { rider, fits, misfits })
 }
 
 pub fn App.new(take shop: Workshop) -> App {
@@ -110,7 +110,7 @@ pub fn App.current_index(self) -> Size? {
 fn App.listed_indexes(self) -> List<Size> {
   search = @search else return []
   if search.fits.is_empty() {
-    search.misses.map(miss => miss.frame_index)
+    search.misfits.map(misfit => misfit.frame_index)
   } else {
     search.fits.map(fit => fit.frame_index)
   }

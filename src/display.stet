@@ -3,7 +3,7 @@ import extra/term_ui as ui
 import extra/tui { Style }
 import ./geometry { Skeleton }
 import ./rider { Rider }
-import ./setups { Setup }
+import ./setups { Miss, Setup }
 import ./toe
 import ./units { Mm }
 import ./workshop { Workshop }
@@ -49,17 +49,14 @@ pub fn flip_text(setup: Setup) -> Str {
   if setup.bars.is_flipped { ", flipped" } else { "" }
 }
 
-pub fn saddle_miss_cell(miss: Mm?, rider: Rider) -> (Text, Style) {
-  miss_cell(miss, rider.saddle_tolerance, "no post")
+pub fn saddle_miss_cell(miss: Miss, rider: Rider) -> (Text, Style) {
+  miss_cell(miss.saddle, rider.saddle_tolerance, "no post")
 }
 
-pub fn hands_miss_cell(miss: Mm?, rider: Rider, shop: Workshop) -> (Text, Style) {
+pub fn hands_miss_cell(miss: Miss, rider: Rider, shop: Workshop) -> (Text, Style) {
   // There are stacks unless the top spacer is out of stock.
-  miss_cell(
-    miss,
-    rider.hand_tolerance,
-    if shop.stacks.is_empty() { "no spacer" } else { "no stem" },
-  )
+  if_no_part = if shop.stacks.is_empty() { "no spacer" } else { "no stem" }
+  miss_cell(miss.hands, rider.hand_tolerance, if_no_part)
 }
 
 fn miss_cell(miss: Mm?, tolerance: Mm, if_no_part: Str) -> (Text, Style) {

@@ -1,17 +1,14 @@
 // A frame that's being drafted for one rider, and how it suits her.
-import ./bars
 import ./entries { FormOwner, Input }
 import ./frame_form { FrameForm }
 import ./rider { Rider }
-import ./saddle
-import ./setups { Setup, all_setups, best_setup }
+import ./setups { Miss, Setup, all_setups, best_setup, closest_miss }
 import ./tailoring { Tailoring }
 import ./trial { Trial }
-import ./units { Mm }
 import ./workshop { Frame, Workshop }
 
-// The best setup, or else how close each point gets, which is none if there's no part to try.
-pub type Verdict = fits(Setup) | misses(saddle: Mm?, hands: Mm?)
+// The best setup, or else how close it gets.
+pub type Verdict = fits(Setup) | misses(Miss)
 
 // `shop` has the parts, with the stacks for this frame's own spacer limit.
 pub data Results { shop: Workshop, frame: Frame, rider: Rider, verdict: Verdict }
@@ -53,7 +50,7 @@ fn results_for(parts: Workshop, rider: Rider, entered: Frame?) -> Frozen<Results
       and results.shop == parts.with_frames([], [results.frame])
       and best_setup(results.trial()) == match results.verdict {
         :fits(best) => some(best)
-        :misses(_, _) => none
+        :misses(_) => none
       }
   }
 
@@ -63,7 +60,7 @@ fn results_for(parts: Workshop, rider: Rider, entered: Frame?) -> Frozen<Results
   verdict = if best_setup(trial) is some(best) {
     Verdict.fits(best)
   } else {
-    Verdict.misses(saddle.smallest_miss(trial), bars.smallest_miss(trial))
+    Verdict.misses(closest_miss(trial))
   }
 
   Frozen.of(Results { shop, frame, rider, verdict })

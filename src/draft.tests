@@ -1,11 +1,12 @@
 import random
 import ./load
 import ./rating { Rating }
+import ./saddle
 import ./samples
 import ./shortlist { closest_frames, frames_that_fit }
 import ./spacers { Spacer, Stack }
 import ./toe
-import ./units { Length }
+import ./units { Length, Mm }
 
 with Fs, Disk = samples.example_disk()
 
@@ -21,19 +22,19 @@ fn shown(shop: Workshop, setup: Setup) -> Shown {
   }
 }
 
-data Answers { best: Shown?, setups: List<Shown>, misses: (Mm?, Mm?)? }
+data Answers { best: Shown?, setups: List<Shown>, miss: Miss? }
 
 // The answers for the workshop's last frame.
 fn listed_answers(shop: Workshop, rider: Rider) -> Answers {
   last = shop.frames.size - 1
   setups = all_setups(Trial.new(shop, shop.frames[last], rider)).map(setup => shown(shop, setup))
   if frames_that_fit(shop, rider).first_where(fit => fit.frame_index == last) is some(fit) {
-    return Answers { best: shown(shop, fit.best), setups, misses: none }
+    return Answers { best: shown(shop, fit.best), setups, miss: none }
   }
 
-  miss = closest_frames(shop, rider).first_where(miss => miss.frame_index == last)
-    else panic("it's there")
-  Answers { best: none, setups, misses: (miss.saddle, miss.hands) }
+  misfit =
+    closest_frames(shop, rider).first_where(row => row.frame_index == last) else panic("it's there")
+  Answers { best: none, setups, miss: misfit.miss }
 }
 
 fn draft_answers(shop: Workshop, frame: Frame, rider: Rider) -> Answers {
@@ -48,8 +49,8 @@ fn draft_answers(shop: Workshop, frame: Frame, rider: Rider) -> Answers {
   }
 
   match results.verdict {
-    :fits(best) => Answers { best: shown(results.shop, best), setups, misses: none }
-    :misses(seat, hands) => Answers { best: none, setups, misses: (seat, hands) }
+    :fits(best) => Answers { best: shown(results.shop, best), setups, miss: none }
+    :misses(miss) => Answers { best: none, setups, miss }
   }
 }
 

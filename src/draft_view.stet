@@ -106,10 +106,10 @@ fn show_results(results: Results) {
 
   match results.verdict {
     :fits(best) => show_best(results.shop, best)
-    :misses(saddle, hands) => {
+    :misses(miss) => {
       ui.label("It doesn't fit.", style: bad)
-      (saddle_text, saddle_style) = saddle_miss_cell(saddle, rider)
-      (hands_text, hands_style) = hands_miss_cell(hands, rider, results.shop)
+      (saddle_text, saddle_style) = saddle_miss_cell(miss, rider)
+      (hands_text, hands_style) = hands_miss_cell(miss, rider, results.shop)
       line("Saddle off", saddle_text, saddle_style)
       line("Hands off", hands_text, hands_style)
     }

@@ -155,16 +155,12 @@ const miss_columns = [
 // Returns the selected row.
 fn miss_list(app: App, search: Search) -> Size {
   ui.text("No frame fits. This is how close each gets.", style: bad)
-  ui.table_list("frames", miss_columns, search.misses.size, app.selected_row, (row, column) => {
-    miss = search.misses[row]
+  ui.table_list("frames", miss_columns, search.misfits.size, app.selected_row, (row, column) => {
+    (index, miss) = (search.misfits[row].frame_index, search.misfits[row].miss)
     (text, style) = match column {
-      0 => return put_name(
-        app.shop.frames[miss.frame_index].name,
-        app.shop.is_draft(miss.frame_index),
-        muted,
-      )
-      1 => saddle_miss_cell(miss.saddle, search.rider)
-      else => hands_miss_cell(miss.hands, search.rider, app.shop.value)
+      0 => return put_name(app.shop.frames[index].name, app.shop.is_draft(index), muted)
+      1 => saddle_miss_cell(miss, search.rider)
+      else => hands_miss_cell(miss, search.rider, app.shop.value)
     }
 
     put_cell(miss_columns[column], text, style)

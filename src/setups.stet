@@ -236,3 +236,11 @@ pub fn best_setup(trial: Trial) -> Setup? {
 
   best
 }
+
+// How close a frame can get to each point, whatever the tolerances. It's none if there's no part to
+// try.
+pub data Miss { saddle: Mm?, hands: Mm? }
+
+pub fn closest_miss(trial: Trial) -> Miss {
+  Miss { saddle: saddle.smallest_miss(trial), hands: bars.smallest_miss(trial) }
+}

@@ -1,8 +1,8 @@
 // Narrowing the workshop's frames to those that fit a rider.
-import ./bars
 import ./rider { Rider }
-import ./saddle
-import ./setups { Setup, best_setup, can_fit, is_workable, room_follows_rank, standing }
+import ./setups {
+  Miss, Setup, best_setup, can_fit, closest_miss, is_workable, room_follows_rank, standing,
+}
 import ./trial { Trial }
 import ./units { Mm }
 import ./workshop { Workshop }
@@ -79,27 +79,22 @@ fn ranked(take fits: List<Fit>) -> List<Fit> {
   fits
 }
 
-// How close a frame can get to each point. It's none if there's no part to try.
-pub data Miss { frame_index: Size, saddle: Mm?, hands: Mm? }
+// A row of the list that's shown when no frame fits.
+pub data Misfit { frame_index: Size, miss: Miss }
 
 // Returns every frame, starting with the one that's least outside the tolerances.
-pub fn closest_frames(shop: Workshop, rider: Rider) -> List<Miss> {
-  var misses = List<Miss>()
+pub fn closest_frames(shop: Workshop, rider: Rider) -> List<Misfit> {
+  var misfits = List<Misfit>()
   for at, frame in shop.frames {
-    trial = Trial.new(shop, frame, rider)
-    misses.push(Miss {
-      frame_index: at,
-      saddle: saddle.smallest_miss(trial),
-      hands: bars.smallest_miss(trial),
-    })
+    misfits.push(Misfit { frame_index: at, miss: closest_miss(Trial.new(shop, frame, rider)) })
   }
 
-  misses.sort_by(miss => miss.rank(rider))
-  misses
+  misfits.sort_by(misfit => misfit.rank(rider))
+  misfits
 }
 
 // A frame that lacks a part goes last.
-fn Miss.rank(self, rider: Rider) -> (Bool, Mm) {
-  (some(seat), some(hands)) = (@saddle, @hands) else return (true, 0)
+fn Misfit.rank(self, rider: Rider) -> (Bool, Mm) {
+  (some(seat), some(hands)) = (@miss.saddle, @miss.hands) else return (true, 0)
   (false, max(seat - rider.saddle_tolerance, hands - rider.hand_tolerance))
 }

@@ -1,5 +1,7 @@
 import random
+import ./bars
 import ./load
+import ./saddle
 import ./samples { small_shop, upright_frame, upright_rider }
 import ./setups { all_setups }
 import ./toe
@@ -31,9 +33,9 @@ test "the closest frames are sorted by how far they are outside a tolerance" {
     Frame { ..upright_frame(), seat_tube: 440 },
   ])
   expect closest_frames(shop, upright_rider()) == [
-    Miss { frame_index: 2, saddle: 10, hands: 0 },
-    Miss { frame_index: 1, saddle: 0, hands: 30 },
-    Miss { frame_index: 0, saddle: none, hands: 0 },
+    Misfit { frame_index: 2, miss: Miss { saddle: 10, hands: 0 } },
+    Misfit { frame_index: 1, miss: Miss { saddle: 0, hands: 30 } },
+    Misfit { frame_index: 0, miss: Miss { saddle: none, hands: 0 } },
   ]
 }
 
@@ -296,15 +298,17 @@ test "how close each frame gets agrees with the model" {
     rail_travel: 10,
   }
 
-  misses = closest_frames(shop, rider)
-  expect misses.map(miss => miss.frame_index).sorted() == List.filled_by(shop.frames.size, at => at)
+  misfits = closest_frames(shop, rider)
+  expect misfits.map(misfit => misfit.frame_index).sorted()
+    == List.filled_by(shop.frames.size, at => at)
 
   var previous = -F64.infinity()
-  for miss in misses {
+  for misfit in misfits {
+    miss = misfit.miss
     (some(seat), some(hands)) = (miss.saddle, miss.hands) else panic("each frame has parts")
     excess = F64(max(seat - rider.saddle_tolerance, hands - rider.hand_tolerance))
     expect -rounding
-      < excess - model_excess(shop, shop.frames[miss.frame_index], rider)
+      < excess - model_excess(shop, shop.frames[misfit.frame_index], rider)
       < 0.1 + rounding
     expect excess >= previous
     previous = excess
