@@ -3,16 +3,15 @@
 import ./draft { Draft }
 import ./entries { FormOwner, Input }
 import ./form { Form }
+import ./open_frame { OpenFrame }
 import ./rider { Rider }
-import ./setups { Setup, all_setups, best_setup, can_fit }
+import ./setups { best_setup, can_fit }
 import ./shortlist { Fit, Misfit, closest_frames, frames_that_fit }
 import ./trial { Trial }
 import ./workshop { Frame, Workshop }
 
 // `misfits` is empty unless nothing fits.
 pub data Search { rider: Rider, fits: List<Fit>, misfits: List<Misfit> }
-
-pub data OpenFrame { frame_index: Size, rider: Rider, setups: List<Setup> }
 
 pub data SavedDraft { name: Text, fits: Bool }
 
@@ -23,8 +22,7 @@ pub type App {
   pub readonly search: Frozen<Search>?,
   // This counts down the list as it's shown, and so isn't an index into the workshop's frames.
   pub selected_row: Size = 0,
-  pub readonly opened: Frozen<OpenFrame>? = none,
-  pub selected_setup: Size = 0,
+  pub readonly opened: OpenFrame? = none,
   // A draft covers the other screens, which are as they were once it's dropped.
   pub draft: Draft? = none,
   pub is_drafting_from_form: Bool = false,
@@ -37,13 +35,8 @@ pub type App {
   // The workshop's stacks are always for the top spacer that the form shows.
   claim if @form.top_spacer() is some(top) { @shop.top_spacer == top }
 
-  // An open frame's setups are always for that frame, and for the same rider.
-  claim if @opened is some(opened) {
-    opened.rider == @form.rider()
-      and opened.frame_index < @shop.frames.size
-      and opened.setups
-        == all_setups(Trial.new(@shop.value, @shop.frames[opened.frame_index], opened.rider))
-  }
+  // An open frame is always one of this workshop's, and for the same rider.
+  claim if @opened is some(opened) { opened.shop == @shop and opened.rider == @form.rider() }
 
 fn search_for(shop: Workshop, entered: Rider?) -> Frozen<Search>? {
   claim result?.rider == entered
@@ -85,16 +78,18 @@ pub App is FormOwner {
 pub fn App.open_selected(edit self) {
   claim @selected_row == old @selected_row and @form == old @form
   claim if @search is some(search) and search.fits.get(@selected_row) is some(fit) {
-    @opened is some(opened) and opened.frame_index == fit.frame_index and @selected_setup == 0
+    @opened is some(opened) and opened.frame_index == fit.frame_index and opened.selected_setup == 0
   } else {
     @opened == old @opened
   }
 
   search = @search else return
   fit = search.fits.get(@selected_row) else return
-  setups = all_setups(Trial.new(@shop.value, @shop.frames[fit.frame_index], search.rider))
-  @opened = Frozen.of(OpenFrame { frame_index: fit.frame_index, rider: search.rider, setups })
-  @selected_setup = 0
+  @opened = OpenFrame.new(@shop, fit.frame_index, search.rider)
+}
+
+pub fn App.select_setup(edit self, row: Size) {
+  if edit @opened is some(opened) { opened.selected_setup = row }
 }
 
 pub fn App.close_frame(edit self) { @opened = none }

@@ -1,8 +1,9 @@
 // A frame that's being drafted for one rider, and how it suits her.
 import ./entries { FormOwner, Input }
 import ./frame_form { FrameForm }
+import ./open_frame { OpenFrame }
 import ./rider { Rider }
-import ./setups { Miss, Setup, all_setups, best_setup, closest_miss }
+import ./setups { Miss, Setup, best_setup, closest_miss }
 import ./tailoring { Tailoring }
 import ./trial { Trial }
 import ./workshop { Frame, Workshop }
@@ -10,10 +11,10 @@ import ./workshop { Frame, Workshop }
 // The best setup, or else how close it gets.
 pub type Verdict = fits(Setup) | misses(Miss)
 
-// `shop` has the parts, with the stacks for this frame's own spacer limit.
-pub data Results { shop: Workshop, frame: Frame, rider: Rider, verdict: Verdict }
+// `shop` has the parts, with this as its only frame, and so with the stacks for its spacer limit.
+pub data Results { shop: Frozen<Workshop>, frame: Frame, rider: Rider, verdict: Verdict }
 
-pub fn Results.trial(self) -> Trial { Trial.new(@shop, @frame, @rider) }
+pub fn Results.trial(self) -> Trial { Trial.new(@shop.value, @frame, @rider) }
 
 pub type Tailored = not_tried | no_room | changed(Tailoring)
 
@@ -28,17 +29,18 @@ pub type Draft {
   pub readonly results: Frozen<Results>?,
   // What tailoring did, until a number is next changed.
   pub readonly tailored: Tailored = :not_tried,
-  // The workable setups, while it's open like any other frame.
-  pub readonly opened: Frozen<List<Setup>>? = none,
-  pub selected_setup: Size = 0,
+  pub readonly opened: OpenFrame? = none,
   pub naming: Naming? = none,
 }
   // The results are always for the numbers that the form shows.
   claim @results == results_for(@shop.value, @rider, @form.frame())
 
-  // So are the setups.
+  // When it's open, that's for the same parts, frame and rider as the results.
   claim if @opened is some(opened) {
-    @results is some(results) and opened.value == all_setups(results.trial())
+    @results is some(results)
+      and opened.shop == results.shop
+      and opened.frame() == results.frame
+      and opened.rider == results.rider
   }
 
 fn results_for(parts: Workshop, rider: Rider, entered: Frame?) -> Frozen<Results>? {
@@ -47,7 +49,7 @@ fn results_for(parts: Workshop, rider: Rider, entered: Frame?) -> Frozen<Results
   // The draft is searched as one of the workshop's own frames is.
   claim if result is some(results) {
     results.rider == rider
-      and results.shop == parts.with_frames([], [results.frame])
+      and results.shop.value == parts.with_frames([], [results.frame])
       and best_setup(results.trial()) == match results.verdict {
         :fits(best) => some(best)
         :misses(_) => none
@@ -63,7 +65,7 @@ fn results_for(parts: Workshop, rider: Rider, entered: Frame?) -> Frozen<Results
     Verdict.misses(closest_miss(trial))
   }
 
-  Frozen.of(Results { shop, frame, rider, verdict })
+  Frozen.of(Results { shop: Frozen.of(shop), frame, rider, verdict })
 }
 
 pub fn Draft.new(shop: Frozen<Workshop>, start: Frame, rider: Rider) -> Draft {
@@ -104,10 +106,11 @@ pub fn Draft.fits(self) -> Bool { @results is some(results) and results.verdict 
 // Does nothing unless it fits.
 pub fn Draft.open(edit self) {
   results = @results else return
-  if not @fits() { return }
+  if @fits() { @opened = OpenFrame.new(results.shop, 0, results.rider) }
+}
 
-  @opened = Frozen.of(all_setups(results.trial()))
-  @selected_setup = 0
+pub fn Draft.select_setup(edit self, row: Size) {
+  if edit @opened is some(opened) { opened.selected_setup = row }
 }
 
 pub fn Draft.close(edit self) { @opened = none }

@@ -3,6 +3,7 @@ import ./load
 import ./rating { Rating }
 import ./saddle
 import ./samples
+import ./setups { all_setups }
 import ./shortlist { closest_frames, frames_that_fit }
 import ./spacers { Spacer, Stack }
 import ./toe
@@ -43,13 +44,13 @@ fn draft_answers(shop: Workshop, frame: Frame, rider: Rider) -> Answers {
   draft.open()
   results = draft.results else panic("it's a valid frame")
   setups = if draft.opened is some(opened) {
-    opened.value.map(setup => shown(results.shop, setup))
+    opened.setups.value.map(setup => shown(opened.shop.value, setup))
   } else {
     []
   }
 
   match results.verdict {
-    :fits(best) => Answers { best: shown(results.shop, best), setups, miss: none }
+    :fits(best) => Answers { best: shown(results.shop.value, best), setups, miss: none }
     :misses(miss) => Answers { best: none, setups, miss }
   }
 }

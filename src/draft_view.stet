@@ -68,9 +68,8 @@ fn ask_for_name(edit app: App, folder: Path) {
 }
 
 fn show_open(edit draft: Draft) {
-  (some(results), some(setups)) = (draft.results, draft.opened) else panic("the draft is open")
-  title = "Unsaved draft from {draft.form.start.name}"
-  draft.selected_setup = frame_view.show(title, results.trial(), setups.value, draft.selected_setup)
+  opened = draft.opened else panic("the draft is open")
+  draft.select_setup(frame_view.show("Unsaved draft from {draft.form.start.name}", opened))
   if frame_view.is_back_pressed() { draft.close() }
 }
 
@@ -105,11 +104,11 @@ fn show_results(results: Results) {
   ui.label("")
 
   match results.verdict {
-    :fits(best) => show_best(results.shop, best)
+    :fits(best) => show_best(results.shop.value, best)
     :misses(miss) => {
       ui.label("It doesn't fit.", style: bad)
       (saddle_text, saddle_style) = saddle_miss_cell(miss, rider)
-      (hands_text, hands_style) = hands_miss_cell(miss, rider, results.shop)
+      (hands_text, hands_style) = hands_miss_cell(miss, rider, results.shop.value)
       line("Saddle off", saddle_text, saddle_style)
       line("Hands off", hands_text, hands_style)
     }

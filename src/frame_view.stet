@@ -6,6 +6,7 @@ import ./display {
   stem_text,
 }
 import ./dots
+import ./open_frame { OpenFrame }
 import ./rating { Room }
 import ./setups { Setup }
 import ./sketch
@@ -23,7 +24,11 @@ const narrowest_value = 23
 const widest_value = 29
 
 // Returns the selected row.
-pub fn show(name: Str, trial: Trial, setups: [Setup], row: Size) -> Size {
+pub fn show(name: Str, opened: OpenFrame) -> Size {
+  show_setups(name, opened.trial(), opened.setups.value, opened.selected_setup)
+}
+
+fn show_setups(name: Str, trial: Trial, setups: [Setup], row: Size) -> Size {
   setup = setups[row]
 
   ui.row(height: :fill, () => {

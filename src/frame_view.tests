@@ -470,7 +470,7 @@ fn details_rows(given: Details, stock: List<Spacer>, size: (Int, Int)) -> List<T
 
   var session = ui.Session.new(size)
   cells = session.render((edit provider) => with ui.View = edit provider {
-    _ = show("Road", Trial.new(shop, frame, samples.upright_rider()), [setup], 0)
+    _ = show_setups("Road", Trial.new(shop, frame, samples.upright_rider()), [setup], 0)
     ui.key_help()
     _ = is_back_pressed()
   })

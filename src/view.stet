@@ -5,7 +5,6 @@ import ./draft_view
 import ./form_view
 import ./frame_view
 import ./list_view
-import ./trial { Trial }
 
 // `folder` is the workshop's, where drafts are saved.
 pub fn show(edit app: App, folder: Path) {
@@ -25,17 +24,10 @@ fn show_frames(edit app: App) {
 
 fn show_open(edit app: App) {
   opened = app.opened else panic("a frame is open")
-  frame = app.shop.frames[opened.frame_index]
-  trial = Trial.new(app.shop.value, frame, opened.rider)
 
   // The mark comes first, since a long title loses its end.
-  name = if app.shop.is_draft(opened.frame_index) {
-    "draft: {frame.name}"
-  } else {
-    Text(frame.name)
-  }
-
-  app.selected_setup = frame_view.show(name, trial, opened.setups, app.selected_setup)
+  mark = if app.shop.is_draft(opened.frame_index) { "draft: " } else { "" }
+  app.select_setup(frame_view.show("{mark}{opened.frame().name}", opened))
   if frame_view.is_back_pressed() {
     app.close_frame()
     ui.focus("frames")
