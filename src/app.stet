@@ -1,6 +1,6 @@
 // The state of the interface, and what the builder can do to it. It's copied at each key, so
 // whatever can be large is frozen.
-import ./draft { Draft }
+import ./draft { Draft, StartedFrom }
 import ./entries { FormOwner, Input }
 import ./form { Form }
 import ./open_frame { OpenFrame }
@@ -25,7 +25,6 @@ pub type App {
   pub readonly opened: OpenFrame? = none,
   // A draft covers the other screens, which are as they were once it's dropped.
   pub draft: Draft? = none,
-  pub is_drafting_from_form: Bool = false,
   // What the list's screen confirms, from a save until the next key.
   pub just_saved: SavedDraft? = none,
 }
@@ -112,11 +111,11 @@ fn App.listed_indexes(self) -> List<Size> {
 }
 
 // Does nothing unless there's a current frame.
-pub fn App.start_draft(edit self) {
+pub fn App.start_draft(edit self, started_from: StartedFrom) {
   claim identical(self, App { ..old self, draft: @draft })
 
   (some(index), some(rider)) = (@current_index(), @form.rider()) else return
-  @draft = Draft.new(@shop, @shop.frames[index], rider)
+  @draft = Draft.new(@shop, @shop.frames[index], rider, started_from)
 }
 
 // Goes back to the list after a save. `drafts` are all that are saved, with the new one last.

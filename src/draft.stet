@@ -21,9 +21,13 @@ pub type Tailored = not_tried | no_room | changed(Tailoring)
 // The name that's being typed, and why the last try to save failed, if it did.
 pub data Naming { name: Text = "", refusal: Text? = none }
 
+// What had the focus when a draft was started, and gets it back when that's dropped.
+pub type StartedFrom = rider_form | frames
+
 pub type Draft {
   shop: Frozen<Workshop>,
   rider: Rider,
+  pub readonly started_from: StartedFrom,
   pub readonly form: FrameForm,
   // This is none while a field is blank or bad.
   pub readonly results: Frozen<Results>?,
@@ -68,9 +72,14 @@ fn results_for(parts: Workshop, rider: Rider, entered: Frame?) -> Frozen<Results
   Frozen.of(Results { shop: Frozen.of(shop), frame, rider, verdict })
 }
 
-pub fn Draft.new(shop: Frozen<Workshop>, start: Frame, rider: Rider) -> Draft {
+pub fn Draft.new(
+  shop: Frozen<Workshop>,
+  start: Frame,
+  rider: Rider,
+  started_from: StartedFrom,
+) -> Draft {
   form = FrameForm.new(start)
-  Draft { shop, rider, form, results: results_for(shop.value, rider, form.frame()) }
+  Draft { shop, rider, started_from, form, results: results_for(shop.value, rider, form.frame()) }
 }
 
 pub Draft is FormOwner {

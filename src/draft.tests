@@ -39,7 +39,7 @@ fn listed_answers(shop: Workshop, rider: Rider) -> Answers {
 }
 
 fn draft_answers(shop: Workshop, frame: Frame, rider: Rider) -> Answers {
-  var draft = Draft.new(Frozen.of(shop), shop.frames[0], rider)
+  var draft = Draft.new(Frozen.of(shop), shop.frames[0], rider, :frames)
   draft.change_form(form => form.fill(frame))
   draft.open()
   results = draft.results else panic("it's a valid frame")
@@ -86,7 +86,7 @@ test "a draft has a past frame's answers, before and after it's saved" {
 }
 
 fn check_tailoring(frame: Frame, rider: Rider) {
-  var draft = Draft.new(Frozen.of(samples.small_shop([frame])), frame, rider)
+  var draft = Draft.new(Frozen.of(samples.small_shop([frame])), frame, rider, :frames)
   draft.tailor()
   results = draft.results else panic("it's still a valid frame")
   if draft.tailored is :changed(found) {

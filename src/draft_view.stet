@@ -38,8 +38,8 @@ pub fn show(edit app: App, folder: Path) {
   if draft.naming is not none {
     ui.dialog("save", "Save the draft as", width: :fixed(64), () => ask_for_name(edit app, folder))
   } else if ui.is_pressed(:escape, help: "drop") {
+    ui.focus(if draft.started_from is :rider_form { "rider" } else { "frames" })
     app.draft = none
-    ui.focus(if app.is_drafting_from_form { "rider" } else { "frames" })
   }
 }
 

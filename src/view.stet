@@ -17,8 +17,7 @@ pub fn show(edit app: App, folder: Path) {
 fn show_frames(edit app: App) {
   if app.opened is none { list_view.show(edit app) } else { show_open(edit app) }
   if app.current_index() is not none and form_view.is_command(edit app, :char('d'), "draft") {
-    app.is_drafting_from_form = ui.has_focus("rider")
-    app.start_draft()
+    app.start_draft(if ui.has_focus("rider") { :rider_form } else { :frames })
   }
 }
 
