@@ -139,6 +139,8 @@ pub fn App.list_saved(edit self, drafts: [Frame]) {
   @search = search_for(@shop.value, @form.rider())
   @selected_row = @listed_indexes().find(@shop.frames.size - 1) else 0
 
+  // The list already says whether the new draft fits, but the claim would need a long proof to read
+  // it from there. `best_setup` claims just what's needed, and one more frame costs little.
   newest = drafts[drafts.size - 1]
   fits =
     @form.rider() is some(rider) and best_setup(Trial.new(@shop.value, newest, rider)) is not none
