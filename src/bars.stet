@@ -32,8 +32,9 @@ pub spec fn is_same_stem(a: Setting, b: Setting) -> Bool {
   a.stem == b.stem and a.is_flipped == b.is_flipped
 }
 
-// Whether no allowed stack under the same stem puts the hands closer, or is as close and lower.
-pub spec fn is_closest(trial: Trial, setting: Setting) -> Bool {
+// Whether it's the one setting that's offered for its stem, that way up: the closest that's
+// allowed. Of two that are equally close, that's the lower.
+pub spec fn is_chosen(trial: Trial, setting: Setting) -> Bool {
   is_allowed(trial, setting) and every other: Setting {
     if is_same_stem(other, setting) and is_allowed(trial, other) {
       exact_rank(trial, setting) <= exact_rank(trial, other)
@@ -69,7 +70,7 @@ pub spec fn can_move(trial: Trial, setting: Setting, mm: Int) -> Bool {
 pub spec fn offers_room(trial: Trial, mm: Int) -> Bool {
   opaque
   any setting: Setting {
-    is_workable(trial, setting) and is_closest(trial, setting) and can_move(trial, setting, mm)
+    is_workable(trial, setting) and is_chosen(trial, setting) and can_move(trial, setting, mm)
   }
 }
 
@@ -147,7 +148,7 @@ fn closest_setting(trial: Trial, stem: Size, is_flipped: Bool) -> Setting? {
   require stem < trial.shop.stems.size
 
   claim if result is some(closest) {
-    closest.stem == stem and closest.is_flipped == is_flipped and is_closest(trial, closest)
+    closest.stem == stem and closest.is_flipped == is_flipped and is_chosen(trial, closest)
   }
 
   claim every other: Setting {
@@ -169,7 +170,7 @@ fn closest_setting(trial: Trial, stem: Size, is_flipped: Bool) -> Setting? {
 
 // Returns each stem, each way up that it may go, on its closest stack.
 fn closest_settings(trial: Trial) -> List<Setting> {
-  claim every setting in result { is_closest(trial, setting) }
+  claim every setting in result { is_chosen(trial, setting) }
   claim every other: Setting {
     if is_allowed(trial, other) {
       any setting in result { is_same_stem(setting, other) }
@@ -201,7 +202,7 @@ pub fn workable_settings(trial: Trial) -> List<Setting> {
     }
   }
 
-  claim every setting in result { is_closest(trial, setting) }
+  claim every setting in result { is_chosen(trial, setting) }
   claim result.all_distinct(setting => (setting.stem, setting.is_flipped))
   claim every mm: u8 {
     offers_room(trial, mm) == any setting in result { can_move(trial, setting, mm) }
@@ -212,7 +213,7 @@ pub fn workable_settings(trial: Trial) -> List<Setting> {
   )
   workable.sort_by(setting => (setting.stem, setting.stack))
   prove every other: Setting {
-    if is_workable(trial, other) and is_closest(trial, other) {
+    if is_workable(trial, other) and is_chosen(trial, other) {
       any setting in workable {
         is_same_stem(setting, other)
           and trial.shop.stacks[setting.stack].height == trial.shop.stacks[other.stack].height
@@ -322,6 +323,6 @@ pub proof fn ignores_seat_tube(a: Trial, b: Trial, mm: Int) {
   claim if offers_room(a, mm) { offers_room(b, mm) }
 
   prove every setting: Setting {
-    if is_closest(a, setting) { is_closest(b, setting) }
+    if is_chosen(a, setting) { is_chosen(b, setting) }
   }
 }

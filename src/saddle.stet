@@ -29,18 +29,9 @@ pub spec fn is_workable(trial: Trial, setting: Setting) -> Bool {
     and is_within(position(trial, setting), trial.rider.saddle(), trial.rider.saddle_tolerance)
 }
 
-// Whether no allowed setting of the same post puts the saddle closer.
-pub spec fn is_closest(trial: Trial, setting: Setting) -> Bool {
-  every other: Setting {
-    if other.post == setting.post and is_allowed(trial, other) {
-      exact_squared_miss(trial, setting) <= exact_squared_miss(trial, other)
-    }
-  }
-}
-
-// Whether it's the one setting of its post that's offered. Of those that are equally close, that's
-// the lowest, and then the farthest forward.
-spec fn is_chosen(trial: Trial, setting: Setting) -> Bool {
+// Whether it's the one setting of its post that's offered: the closest that's allowed. Of those
+// that are equally close, that's the lowest, and then the farthest forward.
+pub spec fn is_chosen(trial: Trial, setting: Setting) -> Bool {
   is_allowed(trial, setting) and every other: Setting {
     if other.post == setting.post and is_allowed(trial, other) {
       exact_rank(trial, setting) <= exact_rank(trial, other)
@@ -175,7 +166,7 @@ pub fn workable_settings(trial: Trial) -> List<Setting> {
     }
   }
 
-  claim every setting in result { is_closest(trial, setting) and is_chosen(trial, setting) }
+  claim every setting in result { is_chosen(trial, setting) }
   claim every i in 1..result.size { result[i - 1].post < result[i].post }
   claim every mm: u8 {
     offers_room(trial, mm) == any setting in result { can_move(trial, setting, mm) }

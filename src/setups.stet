@@ -123,8 +123,8 @@ pub fn all_setups(trial: Trial) -> List<Setup> {
   }
 
   // Each post is at its closest setting, and each stem is on its closest stack and no other.
-  claim every setup in result { saddle.is_closest(trial, setup.saddle) }
-  claim every setup in result { bars.is_closest(trial, setup.bars) }
+  claim every setup in result { saddle.is_chosen(trial, setup.saddle) }
+  claim every setup in result { bars.is_chosen(trial, setup.bars) }
   claim every a in result {
     every b in result {
       if bars.is_same_stem(a.bars, b.bars) { a.bars == b.bars }

@@ -30,15 +30,7 @@ pub spec fn has_gap(skeleton: Skeleton, rider: Rider, mm: Int) -> Bool {
 // Returns the narrowest gap in a turn of the cranks, seen from the side, and rounded down. It's
 // negative if the toe overlaps the tire.
 pub fn clearance(skeleton: Skeleton, rider: Rider) -> Mm {
-  // There's a gap only if the toe's circle and the tire's are apart.
-  claim if result > 0 {
-    not is_within(
-      skeleton.front_axle,
-      circle_center(rider),
-      rider.crank_length + skeleton.frame.wheel_radius,
-    )
-  }
-
+  // There's a gap only if the toe can't touch the tire.
   claim if result > 0 { is_clear(skeleton, rider) }
 
   // The crank, the gap and the wheel reach from one center to the other, to within 0.1 mm.
