@@ -4,7 +4,7 @@ import ./rating { Rating, Room }
 import ./spacers { is_built_from, leaves_one }
 import ./trial { Trial }
 import ./units { Degrees, Length, Mm }
-import ./workshop { Frame, Stem }
+import ./workshop { Stem }
 
 // A shorter or longer stem only counts as room if it can be fitted this close to the same angle.
 const angle_tolerance: Degrees = 2
@@ -66,7 +66,8 @@ pub spec fn can_move(trial: Trial, setting: Setting, mm: Int) -> Bool {
     })
 }
 
-// Whether a setting that's offered has this many millimeters of room.
+// Whether a setting that's offered has this many millimeters of room. `setups.offers_room` says why
+// the claims about room range over `every mm: u8`.
 pub spec fn offers_room(trial: Trial, mm: Int) -> Bool {
   opaque
   any setting: Setting {
@@ -307,22 +308,4 @@ pub fn has_room(trial: Trial, wanted: u8) -> Bool {
   claim result == offers_room(trial, wanted)
 
   workable_settings(trial).any(setting => rate(trial, setting).room() >= Mm(wanted))
-}
-
-pub spec fn has_same_front(a: Trial, b: Trial) -> Bool {
-  a.shop == b.shop
-    and a.rider == b.rider
-    and a.skeleton.head_top == b.skeleton.head_top
-    and a.skeleton.head_axis == b.skeleton.head_axis
-    and b.skeleton.frame == Frame { ..a.skeleton.frame, seat_tube: b.skeleton.frame.seat_tube }
-}
-
-// The seat tube's length makes no difference to the hands.
-pub proof fn ignores_seat_tube(a: Trial, b: Trial, mm: Int) {
-  require has_same_front(a, b)
-  claim if offers_room(a, mm) { offers_room(b, mm) }
-
-  prove every setting: Setting {
-    if is_chosen(a, setting) { is_chosen(b, setting) }
-  }
 }

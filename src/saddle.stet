@@ -54,7 +54,8 @@ pub spec fn can_move(trial: Trial, setting: Setting, mm: Int) -> Bool {
     and 10 * (setting.slide + mm) <= trial.rider.rail_travel.units
 }
 
-// Whether a setting that's offered has this many millimeters of room.
+// Whether a setting that's offered has this many millimeters of room. `setups.offers_room` says why
+// the claims about room range over `every mm: u8`.
 pub spec fn offers_room(trial: Trial, mm: Int) -> Bool {
   opaque
   any setting: Setting {
@@ -246,22 +247,4 @@ pub fn has_room(trial: Trial, wanted: u8) -> Bool {
   claim result == offers_room(trial, wanted)
 
   workable_settings(trial).any(setting => rate(trial, setting).room() >= Mm(wanted))
-}
-
-pub spec fn has_same_seat(a: Trial, b: Trial) -> Bool {
-  a.shop == b.shop
-    and a.rider == b.rider
-    and a.skeleton.seat_axis == b.skeleton.seat_axis
-    and a.skeleton.frame.seat_tube == b.skeleton.frame.seat_tube
-    and a.skeleton.frame.post_diameter == b.skeleton.frame.post_diameter
-}
-
-// The top tube and the head tube make no difference to the saddle.
-pub proof fn ignores_front(a: Trial, b: Trial, mm: Int) {
-  require has_same_seat(a, b)
-  claim if offers_room(a, mm) { offers_room(b, mm) }
-
-  prove every setting: Setting {
-    if is_chosen(a, setting) { is_chosen(b, setting) }
-  }
 }

@@ -192,6 +192,11 @@ pub spec fn is_best(trial: Trial, best: Setup) -> Bool {
 }
 
 // Whether the best setup has this many millimeters of room, which it does if each half can.
+//
+// Tailoring asks the saddle, the bars and the toe each for a number of millimeters, and doesn't
+// build whole setups. The claims over `every mm: u8`, here and in those modules, show that it gets
+// the answer that the screen would give, for whatever number it wants. That's a u8 only because
+// `Mm(mm)` would overflow for the largest Ints, and 255 is far more than tailoring asks for.
 pub spec fn offers_room(trial: Trial, mm: Int) -> Bool {
   saddle.offers_room(trial, mm) and bars.offers_room(trial, mm)
 }

@@ -66,8 +66,8 @@ test "a tube stays a valid length" {
   expect upright(long_top, Rider { ..far, bar_reach: -104 }) is none
 }
 
-// The model is written from the ticket. It tries whole frames, all three tubes at once, and judges
-// each as the list would.
+// The model follows the rule for tailoring in README.md and NOTES.md. It tries whole frames, all
+// three tubes at once, and judges each as the list would.
 fn model(shop: Workshop, frame: Frame, rider: Rider) -> (Int, Int, Int, Bool)? {
   var room_only: (Int, Int, Int, Bool)? = none
   for total in 0..=120 {

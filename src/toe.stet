@@ -37,6 +37,8 @@ pub fn clearance(skeleton: Skeleton, rider: Rider) -> Mm {
   spec span = squared_span(skeleton.front_axle, circle_center(rider))
   spec both_radii = rider.crank_length.units + skeleton.frame.wheel_radius.units
   claim is_rounded_down(result.units + both_radii, span)
+
+  // This is for tailoring, and `setups.offers_room` says why it's over a u8.
   claim every mm: u8 { (result >= Mm(mm)) == has_gap(skeleton, rider, mm) }
 
   between_centers = skeleton.front_axle.squared_distance(circle_center(rider)).isqrt()
