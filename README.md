@@ -1,15 +1,38 @@
 # Frames That Fit This Rider
 
-Narrows a builder's past bicycle designs to those that can put the saddle and handlebars where a
-new rider needs them. It's a full-screen terminal program, for 80 by 24 characters or more.
+This program is for a custom bicycle builder who likes to start from a design that has already
+worked. You give it your past frames, the stems, spacers and seatposts that you have, and where a
+new rider needs her saddle and hands. It lists the frames that can fit her, and shows how to set
+each one up. If none is quite right, it helps you draft a new one.
+
+## Try it
+It fills the terminal, which needs to be 80 by 24 characters or more. Build it, and start it on the
+example workshop:
 
     stet build
     tmp/main example
 
-Type `700`, `205`, `620` and `470`, with Enter after each. The example's 12 frames narrow to 5.
-Press Tab and then Enter to open the first, which lists its setups, sketches the best and shows the
-toe clearance. If no frame fits, the list shows how close each one gets.
+Type `700`, `205`, `620` and `470`, with Enter after each. The example's 12 frames narrow to 5, and
+the top of the screen shows this:
 
+    ╭ Rider (mm) ──────────────╮╭ Frames that fit: 5 of 12 ────────────────────────╮
+    │ Saddle height       700  ││ Frame                  Room Saddle Hands    Toe  │
+    │ Saddle setback      205  ││ Cleo's road 52          ±10    0.4   0.6  -11.5  │
+    │ Hand height         620  ││ Dev's road 54            ±5    0.6   4.1  -13.1  │
+    │ Hand reach          470  ││ Bo's crit bike           ±0    0.6   0.5  -17.4  │
+    │ Saddle tolerance      5  ││ Eli's audax              ±0    0.4   2.2   -3.0  │
+    │ Hand tolerance        5  ││ Hana's randonneur        ±0    0.4   2.7   24.1  │
+
+Cleo's frame comes first because it has the most room, with 10 mm of adjustment left in every
+direction. It puts the saddle within 0.4 mm of the rider's point and the hands within 0.6 mm, but
+her toe would overlap the front tire by 11.5 mm. If no frame fits, the list shows how close each
+one gets.
+
+Press Tab and then Enter to open Cleo's frame. It has three workable setups, and the best is
+sketched. That one uses the Setback 350 seatpost with 182 mm showing, and the 110 x 6° stem on 15 mm
+of spacers. Press `q` to quit.
+
+## Using it
 | Key | In the rider's form | In the list of frames | In an open frame |
 |-|-|-|-|
 | Up, Down | choose a field | choose a frame | choose a setup to sketch |
@@ -22,9 +45,10 @@ toe clearance. If no frame fits, the list shows how close each one gets.
 | `q` | quit | quit | quit |
 
 The rider's points are measured straight up and straight along from the center of the bottom
-bracket, and the form explains each field. Bar reach and rise start at 0, so the hands are at the
-stem's bar clamp until you change them. You can also paste a number, which replaces the field's.
-Anything else in a number, as in `2 1/2` or `2cm`, makes the field red until you correct it.
+bracket, and a tolerance is a straight-line distance. The form explains each field. Bar reach and
+rise start at 0, so the hands are at the stem's bar clamp until you change them. You can also paste
+a number, which replaces the field's. Anything else in a number, as in `2 1/2` or `2cm`, makes the
+field red until you correct it.
 
 **Top spacer** is the thickness of one spacer that goes on top of the stem in every setup, or 0 for
 none. It has to be a thickness in spacers.csv, and it comes out of that stock, so there's one fewer
@@ -33,8 +57,9 @@ spacer limit, and "Spacers" always means those under the stem.
 
 **Room** is how far a setup can still go in every direction: the post down and up, the saddle back
 and forward on its rails, the spacers down and up, and to a shorter and a longer stem that can be
-fitted within 2° of the same angle. It counts from the post's closest setting and the closest stack
-of spacers. Frames and setups with more room come first.
+fitted within 2° of the same angle. It's the distance to the nearest of those ends, and you may not
+have the spacers or the stems for the steps in between. Each post is offered only at its closest
+setting, and each stem on its closest stack of spacers, even if another would leave more room.
 
 ## Drafting a new frame
 Once the rider is complete, `d` starts a draft from the frame that's open or selected, even if it
@@ -95,92 +120,70 @@ converted: one bad row stops the program with its file and line.
 | | `min_insertion` | the least that has to be inside the frame |
 | | `min_extension` | the least that shows, from the frame's top to the rails |
 
-## What's proved
-These hold for any workshop and rider.
+## What you can rely on
+What's proved holds for every workshop and rider. What's only tested has been tried on examples and
+on generated inputs.
 
-**Limits**
-- No frame or draft has a seat tube or a top tube under 100 mm, and no stem is steeper than 45°.
-  That's checked whenever one is made. That a bad row or field is refused with a reason is only
-  tested.
+### Proved
+- **A setup keeps to your parts and limits.** It uses a listed stem, and a listed seatpost of the
+  frame's diameter that isn't raised past its minimum insertion. Its spacers are whole ones that you
+  have, counting the one on top. Those under the stem are within the frame's limit, and only they
+  place the hands.
+- **No frame that fits is missed, and none that doesn't is said to fit.** That covers every stem,
+  every mix of your spacers, and every whole millimeter of the post and the rails. A frame's setups
+  pair every post that works with every stem that does, each at its closest setting.
+- **A setup's numbers are right.** Its room is as described above, and its misses are the distances
+  from the rider's points, rounded up to 0.1 mm.
+- **The most room comes first,** among the frames and among a frame's setups. Each frame is listed
+  once, with its best setup.
+- **A toe that can touch the tire is red** in the list, the sketch, the line below the sketch and a
+  draft's results. Its clearance is seen from the side, and rounded down to 0.1 mm.
+- **Answers are never out of date.** The list and an open frame are for the rider and the top spacer
+  in the form. A draft's setups are for its present numbers, and come from the same search.
+- **Tailoring finds the least change that will do,** and gives up on the toe or the room only if no
+  change in its range gives it. That change has the room and the toe clearance that it reports.
+- **A save only adds to the end of drafts.csv,** unless that file was blank, and it changes no past
+  frame. Nothing else writes a file.
 
-**Setups**
-- Every setup uses a listed stem and a listed seatpost of the frame's diameter.
-- Its spacers are whole ones, and no more of a size than you have, counting the one on top. Those
-  under the stem are within the frame's limit.
-- Its seatpost is never raised past its minimum insertion.
-- Its room is exactly the distance to each end of an adjustment. The post and the rails count in
-  whole millimeters. The spacers go from none to the tallest allowed stack. The stem goes from the
-  shortest to the longest that can be fitted within 2° of its own. You may not have the spacers or
-  the stems for the steps in between.
-- Its misses are the true distances from the rider's two points, rounded up to 0.1 mm.
-- A frame's setups pair every post that can work with every stem that can, each way up that it
-  can. Each post is at its closest setting.
-- Each stem, each way up, is offered on one stack only. No allowed stack would put the hands closer,
-  and none that's lower is as close.
-- The top spacer doesn't move the hands. With none on top, the whole stock can go under the stem.
+### Checked each time
+- No frame or draft is made with a seat or top tube under 100 mm, nor a stem steeper than 45°.
+- Before a save writes, it checks that the new file reads back as the earlier drafts and then the
+  new one. It may write only drafts.csv, but if that's a link, it writes the file that it leads to.
 
-**The list**
-- A frame is listed as fitting exactly when some such setup meets both tolerances. That covers every
-  stem, every mix of spacers that leaves one for the top if it's needed, and every whole millimeter
-  of the post and the rails.
-- It's listed once, with the best of its setups. A post's other settings and a stem's other stacks
-  aren't among those, even if they'd leave more room.
-- No frame or setup comes before one with more room, and both follow the order in NOTES.md. A
-  frame's room is that of its best setup.
-- The list is always the one for the rider and the top spacer in the form.
-- Opening a frame opens the selected one, and its setups are for that frame and that rider.
-
-**The toe**
-- Toe clearance is the gap between the toe's circle and the front tire's, rounded down to 0.1 mm.
-- If the toe can touch the tire at any angle of the cranks, seen from the side, its cell in the list
-  is red. So is the foot in the sketch, and the line below it says "touches" or "overlaps" in red.
-
-**Drafts**
-- A draft's best setup, and its setups when it's open, are those for the numbers in its form. They
-  come from the same search as a past frame's, so all that's said of setups above holds for them.
-- Its toe clearance is red if the toe can touch the tire.
-- The change that tailoring finds moves only the three tubes, leaves each a valid length, and gives
-  a best setup with room of ±10 or more. It's said to clear the toe by 5 mm exactly when it does.
-- Tailoring gives up on the toe, or on the room, only if no change in its range gives it. No change
-  that would do is smaller, or as small and ahead in a tie.
-- A save only adds to the end of what it read from drafts.csv, unless that was nothing but blanks
-  and byte order marks. Listing the saved drafts changes no past frame, and nothing but a save
-  writes a file.
-- A save's confirmation is given the new draft's name, and whether some setup fits it to the rider.
-
-Every save also checks, before it writes, that the new file reads back as the earlier drafts and
-then the new one. The limits in package.stet let the program write only drafts.csv, but if that's a
-link, a save writes the file that it leads to.
-
-### Where the proofs stop
-- They take for granted the geometry that places the saddle, the hands, the axles and the rider's
-  two points. That's only tested, against hand calculations, and against a separate model on
-  generated frames, parts and riders.
-- They start from the numbers that were read. Reading the files and the forms is only tested,
-  including that no typed character is dropped. A number's range is checked as it's read.
-- They end at the text and color of a cell in the list of fitting frames, a draft's toe clearance,
-  the line about the toe and the foot's color. Handing those the right row or frame is only tested,
-  as are the keys and all else that's drawn. That includes that a setup's details are all in sight,
-  "On top", a save's confirmation, the number in the line about the toe, and that a toe that's clear
-  isn't red.
-- Also only tested: that ties keep the files' order, that no setup is listed twice, that a stack has
-  the fewest spacers, and the closest frames when none fits.
-- For a draft, it's only tested that it gets your parts, the rider and the top spacer, and so has
-  the very same answers as a past frame. How close it gets when it doesn't fit is only tested too.
-- For tailoring, it's only tested that each change is tried on the draft's own numbers, that the
-  range is 40 mm, and that the change that's found reaches the form and the screen.
-- For saving, it's only tested that a blank or taken name is refused, that a link to one of your
-  four files is refused, and that a failed save or a power cut leaves the file whole.
-- They're about calls that return. Indexes and overflow are checked at run time, and that none of
-  those checks fails is only tested.
+### Only tested
+- **The geometry** that places the saddle, the hands, the axles and the rider's points. The proofs
+  take it for granted. It's tested against hand calculations and a separate model.
+- **Reading your files and your typing,** including that no character is dropped from a number. The
+  proofs start from the numbers that were read.
+- **The keys and the drawing.** The proofs end at the answers and the toe's color. Showing each in
+  the right place, with nothing cut off, is only tested, and so is that a clear toe isn't red.
+- **The lesser choices:** the order of ties, that no setup is listed twice, that a stack has the
+  fewest spacers, and how close a frame or a draft gets when it doesn't fit.
+- **That a draft is given your parts, the rider and the top spacer,** and so has the very same
+  answers as a past frame. So is that tailoring tries each change on the draft's own numbers, goes
+  as far as 40 mm, and puts what it finds in the form.
+- **That a save refuses** a blank or taken name, or a link to one of your four files, and that a
+  failed save or a power cut leaves the file whole.
+- **That the program doesn't crash or hang.** The proofs are about the answers that it gives.
 
 ## The code
+`stet prove` proves the claims, and `stet test --scripts` runs the tests. NOTES.md has the rules.
+
 | In src/ | What it has |
 |-|-|
 | units, workshop, spacers, load | the frames and parts, and reading them |
-| rider, form, entries | the rider, and typing her in |
-| geometry, trial, saddle, bars, toe | where things are, and each half of the search |
+| geometry, rider, trial, saddle, bars, toe | where things are, and each half of the search |
 | rating, setups, shortlist | ranking the setups and the frames |
-| draft, frame_form, tailoring, save | a draft, and typing, tailoring and saving it |
-| app, view, frame_view, draft_view, tables, sketch, dots, main | the interface |
+| ranges, entries | what a field can hold, and typing into it, for both forms |
+| form, frame_form | the rider's fields, and a draft's |
+| draft, tailoring, save | a draft, and tailoring and saving it |
+| main, app, open_frame | starting up, and the state of the interface |
+| view | choosing the screen |
+| list_view, rider_view, frame_view, draft_view | the screens |
+| form_view, display | the keys of both forms, and the styles and wording that the screens share |
+| sketch, dots | the drawing of a frame |
 | proofs/ | the lemmas for spacers, toe and tailoring |
+
+A module's tests are in the .tests file beside it. They share the frames and parts in samples.tests,
+and the screens' tests run the program through program.tests. test/run.stet types into the built
+program on a real terminal.
