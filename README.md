@@ -33,6 +33,8 @@ sketched. That one uses the Setback 350 seatpost with 182 mm showing, and the 11
 of spacers. Press `q` to quit.
 
 ## Using it
+The bottom line of each screen names its main keys. A draft has its own, which are given below.
+
 | Key | In the rider's form | In the list of frames | In an open frame |
 |-|-|-|-|
 | Up, Down | choose a field | choose a frame | choose a setup to sketch |
@@ -78,8 +80,8 @@ with the best setup if it fits, or else how close the saddle and the hands get.
 | `q` | quit, without saving |
 
 **Tailoring** moves the seat, top and head tubes by whole millimeters, 40 at most each. It takes the
-least change that gives room of ±10 and clears the toe by 5 mm. If none does both, it takes the least
-that gives the room, and says so. If none gives the room, the draft stays as it is.
+least change that gives room of ±10 and clears the toe by 5 mm. If none does both, it takes the
+least that gives the room, and says so. If none gives the room, the draft stays as it is.
 
 **Saving** adds a row to drafts.csv, in the workshop's folder. That file has the columns of
 frames.csv, and you may edit it at any time: its rows, its column order and any extra columns are
@@ -132,14 +134,16 @@ on generated inputs.
 - **No frame that fits is missed, and none that doesn't is said to fit.** That covers every stem,
   every mix of your spacers, and every whole millimeter of the post and the rails. A frame's setups
   pair every post that works with every stem that does, each at its closest setting.
-- **A setup's numbers are right.** Its room is as described above, and its misses are the distances
-  from the rider's points, rounded up to 0.1 mm.
+- **A setup's room and misses are right.** Its room is as described above, with the post and the
+  rails counted in whole millimeters. Its misses are the distances from the rider's points, rounded
+  up to 0.1 mm.
 - **The most room comes first,** among the frames and among a frame's setups. Each frame is listed
   once, with its best setup.
 - **A toe that can touch the tire is red** in the list, the sketch, the line below the sketch and a
   draft's results. Its clearance is seen from the side, and rounded down to 0.1 mm.
-- **Answers are never out of date.** The list and an open frame are for the rider and the top spacer
-  in the form. A draft's setups are for its present numbers, and come from the same search.
+- **The answers follow your numbers.** The list and an open frame are always for the rider and the
+  top spacer in the form. A draft's setups are for its present numbers, and come from the same
+  search.
 - **Tailoring finds the least change that will do,** and gives up on the toe or the room only if no
   change in its range gives it. That change has the room and the toe clearance that it reports.
 - **A save only adds to the end of drafts.csv,** unless that file was blank, and it changes no past
